@@ -1,0 +1,120 @@
+// What the player can do with the shards. Each move proposes new places, and Layout checks them.
+import ./layout { Layout, Place }
+import ./shards { Edge, Shard, course_of }
+
+// Whether the two edges have the same shape, wherever their shards are now.
+pub fn fit(layout: Layout, a: Edge, b: Edge) -> Bool {
+  if a.shard == b.shard { return false }
+  match (layout.course(a.shard).end(a.side), layout.course(b.shard).end(b.side)) {
+    (none, none) => course_of(a.shard) == course_of(b.shard)
+    (some(one), some(other)) => one.fits(other) and is_left_when_up(a) != is_left_when_up(b)
+    else => false
+  }
+}
+
+fn is_left_when_up(edge: Edge) -> Bool { shards.is_left_half(edge.shard) == (edge.side == :dotted) }
+
+pub fn fitting(layout: Layout, edge: Edge) -> List<Edge> {
+  layout.edges().filter(other => fit(layout, edge, other))
+}
+
+// Brings the piece that has `moving` up against `fixed`, turning it over if it has to be.
+// It's none if the edges don't fit, or if any other part of the two pieces would clash.
+pub fn joined(layout: Layout, moving: Edge, fixed: Edge) -> Layout? {
+  claim if result is some(after) { after.are_joined(moving, fixed) }
+
+  if layout.are_together(moving.shard, fixed.shard) or not fit(layout, moving, fixed) {
+    return none
+  }
+
+  aligned = if must_turn(layout, moving, fixed) { turned(layout, moving.shard) } else { layout }
+  target = aligned.places[fixed.shard]
+  step = match aligned.facing(fixed) {
+    :up => 1
+    :down => -1
+    :across => 0
+  }
+
+  // Whichever piece starts higher is raised, so that no row is negative.
+  gap = target.row + step - aligned.places[moving.shard].row
+  var places = copy aligned.places
+  for shard in aligned.piece_of(fixed.shard) { places[shard].row += max(-gap, 0) }
+  for shard in aligned.piece_of(moving.shard) {
+    places[shard].row += max(gap, 0)
+    places[shard].piece = target.piece
+  }
+
+  after = try regrouped(layout, places)
+  if after.are_joined(moving, fixed) { after } else { none }
+}
+
+fn must_turn(layout: Layout, moving: Edge, fixed: Edge) -> Bool {
+  if moving.side != :inner { return layout.facing(moving) == layout.facing(fixed) }
+  layout.places[moving.shard].is_turned != layout.places[fixed.shard].is_turned
+}
+
+// Turns the shard's whole piece upside down.
+pub fn turned(layout: Layout, shard: Shard) -> Layout {
+  piece = layout.piece_of(shard)
+  top = piece.map(member => layout.places[member].row).max() else 0
+  var places = copy layout.places
+  for member in piece {
+    place = layout.places[member]
+    places[member] = Place { ..place, row: top - place.row, is_turned: not place.is_turned }
+  }
+
+  regrouped(layout, places) else panic("turning a piece keeps its joins")
+}
+
+// Takes one shard out of its piece.
+pub fn lifted(layout: Layout, shard: Shard) -> Layout { separated(layout, [shard]) }
+
+// Parts the shard's piece along the whole break that this edge is on.
+pub fn parted(layout: Layout, edge: Edge) -> Layout {
+  row = layout.places[edge.shard].row
+  piece = layout.piece_of(edge.shard)
+  match layout.facing(edge) {
+    :up => separated(layout, piece.filter(shard => layout.places[shard].row > row))
+    :down => separated(layout, piece.filter(shard => layout.places[shard].row < row))
+    :across => lifted(layout, edge.shard)
+  }
+}
+
+fn separated(layout: Layout, leaving: [Shard]) -> Layout {
+  var places = copy layout.places
+  for shard in leaving { places[shard].piece = -1 }
+  regrouped(layout, places) else panic("parting a piece makes no new joins")
+}
+
+// Makes a piece of each set of shards that touch, names it for its first shard, and starts its rows
+// at 0. Two layouts with the same joins and the same way up are then equal.
+pub fn regrouped(like: Layout, places: [Place]) -> Layout? {
+  layout = try Layout.checked(like.courses, places)
+  var tidied = copy layout.places, done = Set<Shard>()
+  for first in layout.shards() {
+    if done.has(first) { continue }
+    piece = connected(layout, first)
+    bottom = piece.map(shard => places[shard].row).min() else 0
+    for shard in piece {
+      done.add(shard)
+      tidied[shard].piece = first
+      tidied[shard].row -= bottom
+    }
+  }
+
+  Layout.checked(like.courses, tidied)
+}
+
+fn connected(layout: Layout, first: Shard) -> List<Shard> {
+  var reached: List<Shard> = [first], at = 0
+  while at < reached.size {
+    for side in shards.Side.all {
+      other = layout.partner(Edge { shard: reached[at], side }) else continue
+      if not reached.has(other.shard) { reached.push(other.shard) }
+    }
+
+    at += 1
+  }
+
+  reached
+}
