@@ -1,5 +1,6 @@
 // Small sets of courses that the tests of the rules share.
 import ./layout { Layout, Place }
+import ./moves
 import ./shards { Contour, Course, Crack, End }
 
 pub const contour = Contour { radius: 50, flare: 0 }
@@ -33,4 +34,43 @@ pub fn jar() -> Layout {
 
 pub fn bowls() -> Layout {
   stacked(two_bowls(), [(0, 0, false), (2, 0, true)]) else panic("the bowls fit together")
+}
+
+// A slow model of the search. It pairs up the halves, tries every series of the player's own joins,
+// and then stands each piece both ways up.
+pub fn by_hand(courses: [Course]) -> List<Layout> {
+  rings = stacked(courses, List.filled_by(courses.size, at => (2 * at, Size(0), false)))
+  var built: List<Layout> = [rings else panic("a course's halves fit")], at = 0
+  var seen = Set<List<Place>>()
+  while at < built.size {
+    layout = copy built[at]
+    for edge in layout.edges().filter(edge => edge.shard % 2 == 0 and edge.side != :inner) {
+      for other in moves.fitting(layout, edge) {
+        after = moves.joined(layout, edge, other) else continue
+        upright = first_shards_upright(after)
+        if not seen.has(upright.places) {
+          seen.add(upright.places)
+          built.push(upright)
+        }
+      }
+    }
+
+    at += 1
+  }
+
+  built.flat_map(layout => both_ways_up(layout)).filter(layout => layout.is_whole())
+}
+
+fn first_shards_upright(take layout: Layout) -> Layout {
+  for piece in layout.pieces() {
+    if layout.places[piece[0]].is_turned { layout = moves.turned(layout, piece[0]) }
+  }
+
+  layout
+}
+
+fn both_ways_up(layout: Layout) -> List<Layout> {
+  var ways: List<Layout> = [layout]
+  for piece in layout.pieces() { ways += ways.map(way => moves.turned(way, piece[0])) }
+  ways
 }
