@@ -1,0 +1,135 @@
+// One attempt at a tray: the hidden truth, the tests that have been paid for, and the verdict.
+import ./evidence { Neighbor, neighbor_in, survives }
+import ./lab { Finding, Test, hours_for, predict }
+import ./layout { Layout }
+import ./shards { Edge }
+import ./tray { Tray }
+
+pub type Refusal = closed | nothing_to_learn | over_budget | not_whole | contradicted(Finding)
+
+pub type Verdict = established | unproved | mistaken
+
+// `assembly` is a position in the tray's list.
+pub data Report { assembly: Size, cited: List<Finding>, verdict: Verdict }
+
+pub type Inquiry {
+  pub readonly tray: Tray,
+  truth: Size,
+  pub readonly findings: List<Finding> = [],
+  pub readonly report: Report? = none,
+}
+  claim @truth < @tray.assemblies.size
+  // The laboratory never lies, and the budget is never overspent.
+  claim every finding in @findings { not finding.contradicts(@tray.assemblies[@truth]) }
+  claim @findings.sum(finding => Int(finding.test.method.hours)) <= @tray.budget
+
+pub fn Inquiry.new(tray: Tray, truth: Size) -> Inquiry {
+  require truth < tray.assemblies.size
+
+  Inquiry { tray, truth }
+}
+
+pub fn Inquiry.hours_left(self) -> Int {
+  @tray.budget - @findings.sum(finding => Int(finding.test.method.hours))
+}
+
+// The assemblies that none of these results contradicts.
+pub fn Inquiry.standing(self, findings: [Finding]) -> List<Layout> {
+  @tray.assemblies.filter(layout => survives(findings, layout))
+}
+
+// The laboratory won't take money for a reading that's already certain.
+pub fn Inquiry.refusal(self, test: Test) -> Refusal? {
+  if @report is not none { return :closed }
+  standing = @standing(@findings)
+  if not standing.any(layout => test.tells_apart(layout, standing[0])) { return :nothing_to_learn }
+  if test.method.hours > @hours_left() { return :over_budget }
+  none
+}
+
+pub fn Inquiry.run(edit self, test: Test) -> Finding {
+  claim fails == (old @refusal(test) is not none)
+  claim if fails {
+    identical(self, old self)
+  } else {
+    @findings == old @findings + [result] and result.test == test
+  }
+
+  if @refusal(test) is some(refusal) { fail refusal }
+  finding = Finding { test, reading: predict(@tray.assemblies[@truth], test) }
+  @findings.push(finding)
+  finding
+}
+
+// Ends the inquiry. A citation of a test that wasn't run is left out.
+pub fn Inquiry.submit(edit self, layout: Layout, cited_tests: [Test]) -> Verdict {
+  claim if fails { identical(self, old self) }
+
+  // Only the pots that really existed are accepted, and they're never called a mistake.
+  claim if succeeds {
+    (result != :mistaken) == (layout == @tray.assemblies[@truth])
+  }
+
+  // They're established just when the cited results contradict every other assembly.
+  claim if succeeds {
+    (result == :established) == (every rival in @tray.assemblies {
+      rival == layout
+        or any finding in @findings { cited_tests.has(finding.test) and finding.contradicts(rival) }
+    })
+  }
+
+  if @report is not none { fail Refusal.closed }
+  assembly = @tray.assemblies.find(layout) else fail Refusal.not_whole
+  if evidence.objection(@findings, layout) is some(finding) { fail Refusal.contradicted(finding) }
+
+  cited = @findings.filter(finding => cited_tests.has(finding.test))
+  verdict: Verdict = if @tray.assemblies.all(
+    rival => rival == layout or not survives(cited, rival)
+  ) {
+    :established
+  } else if layout == @tray.assemblies[@truth] {
+    :unproved
+  } else {
+    :mistaken
+  }
+
+  @report = Report { assembly, cited, verdict }
+  verdict
+}
+
+// The truth stays hidden until the report is in.
+pub fn Inquiry.originals(self) -> Layout? {
+  if @report is none { none } else { @tray.assemblies[@truth] }
+}
+
+pub type Stars = Int where 0 <= it <= 3
+
+// There's one for being right, one for proving it, and one for a proof no longer than the plan.
+pub fn Inquiry.stars(self) -> Stars {
+  report = @report else return 0
+  match report.verdict {
+    :mistaken => 0
+    :unproved => 1
+    :established => if hours_for(report.cited.map(finding => finding.test)) <= @tray.par() {
+      3
+    } else {
+      2
+    }
+  }
+}
+
+pub proof fn true_joins_are_never_ruled_out(inquiry: Inquiry, edge: Edge) {
+  require edge.shard < inquiry.tray.assemblies[inquiry.truth].places.size
+
+  spec real = neighbor_in(inquiry.tray.assemblies[inquiry.truth], edge)
+  claim evidence.status(inquiry.findings, inquiry.tray.assemblies, edge, real) is not :ruled_out(_)
+}
+
+pub proof fn the_plan_leaves_only_the_truth(inquiry: Inquiry, rival: Size) {
+  require rival < inquiry.tray.assemblies.size and rival != inquiry.truth
+  require every test in inquiry.tray.plan {
+    any finding in inquiry.findings { finding.test == test }
+  }
+
+  claim not survives(inquiry.findings, inquiry.tray.assemblies[rival])
+}

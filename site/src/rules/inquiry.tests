@@ -1,0 +1,55 @@
+import ./samples { bowls, jar, two_bowls }
+
+const marks = Test { shard: 2, method: :marks }
+const wall = Test { shard: 2, method: :wall }
+const clay = Test { shard: 2, method: :clay }
+
+// The truth is the jar, and there are two hours to spend.
+fn begin() -> Inquiry {
+  Inquiry(Tray.checked(two_bowls(), 1) else panic("it's a fair tray"), 0)
+}
+
+test "a test costs its hours, and reads the originals" {
+  var inquiry = begin()
+  expect inquiry.run(wall).reading == :wall(8)
+  expect inquiry.hours_left() == 0
+  expect inquiry.standing(inquiry.findings) == [jar()]
+}
+
+test "the lab refuses what can't be afforded, and what's already certain" {
+  var inquiry = begin()
+  expect inquiry.run(clay) fails Refusal.over_budget
+  expect inquiry.run(Test { shard: 0, method: :marks }) fails Refusal.nothing_to_learn
+  _ = inquiry.run(marks)
+  expect inquiry.run(marks) fails Refusal.nothing_to_learn
+  expect inquiry.hours_left() == 1
+}
+
+test "a proof earns three stars if it's as cheap as the plan, and otherwise two" {
+  (test, stars) = each((marks, 3), (wall, 2))
+  var inquiry = begin()
+  _ = inquiry.run(test)
+  expect inquiry.submit(jar(), [test]) == :established and inquiry.stars() == stars
+}
+
+test "a result only counts if it was both obtained and cited" {
+  var inquiry = begin()
+  _ = inquiry.run(marks)
+  expect inquiry.submit(jar(), [wall]) == :unproved and inquiry.stars() == 1
+}
+
+test "a wrong guess closes the inquiry, and shows the originals" {
+  var inquiry = begin()
+  expect inquiry.originals() is none
+  expect inquiry.submit(bowls(), []) == :mistaken and inquiry.stars() == 0
+  expect inquiry.originals() == jar()
+  expect inquiry.submit(jar(), []) fails Refusal.closed
+  expect inquiry.run(marks) fails Refusal.closed
+}
+
+test "loose shards, and pots that a result contradicts, can't be submitted" {
+  var inquiry = begin()
+  finding = inquiry.run(marks)
+  expect inquiry.submit(Layout.loose(two_bowls()), [marks]) fails Refusal.not_whole
+  expect inquiry.submit(bowls(), []) fails Refusal.contradicted(finding)
+}
