@@ -14,9 +14,9 @@ pub table Case | title: Str    | spare_hours: Size {
 
 pub table story(case: Case) -> Str {
   :well    => "The digger's notes say one tall jar. The old label says two squat bowls."
-  :cellar  => "Two pots fell from one shelf, and either body could have worn either neck."
+  :cellar  => "Two pots fell from one shelf. Which neck went where, and is a neck really a foot?"
   :shrine  => "One offering flask, all agree. But in what order did its bulbs rise?"
-  :kitchen => "Three open pans, or did one of them have a shoulder and a neck?"
+  :kitchen => "Three open bowls, or did one of them have a shoulder and a neck?"
   :wreck   => "The sea has polished these breaks until some could pass for rims."
   :kiln    => "Three pots burst in one firing, and there isn't an hour to spare."
 }
@@ -47,13 +47,13 @@ fn well() -> List<Course> {
 }
 
 fn cellar() -> List<Course> {
-  (waist, throat) = (sharp(21, 92, 25), sharp(22, 62, -60))
+  (waist, throat) = (sharp(21, 92, 25), sharp(22, 62, -30))
   [
     course(base(48, -90), :groove(throat), 132, :ferns, swell: 26),
-    course(:tongue(throat), collar(58, 60), 92, :bands, swell: -14),
+    course(:tongue(throat), collar(58, 60), 92, :bands, swell: -4),
     course(collar(56, 45), :tongue(waist), 100, :rays, swell: -4),
     course(:groove(waist), :tongue(throat), 104, :waves, swell: 14),
-    course(:groove(throat), collar(46, 25), 78, :dots, swell: -6),
+    course(:groove(throat), collar(46, 25), 78, :dots, swell: 2),
   ]
 }
 
@@ -85,21 +85,21 @@ fn wreck() -> List<Course> {
   [
     course(collar(52, 55), :tongue(low), 74, :dots, swell: -10),
     course(:groove(low), :tongue(girth), 84, :waves),
-    course(:groove(girth), :groove(girth), 72, :lattice, swell: 8),
+    course(:groove(girth), :groove(girth), 76, :ferns, swell: 8),
     course(base(56, -75), :tongue(girth), 78, :arches),
     course(base(38, -30), :tongue(low), 80, :rays),
-    course(:groove(low), :tongue(neck), 100, :ferns, swell: 14),
+    course(:groove(low), :tongue(neck), 100, :lattice, swell: 14),
     course(:groove(neck), lip(60, 70), 70, :zigzag, swell: -4),
   ]
 }
 
 fn kiln() -> List<Course> {
-  (waist, low) = (sharp(61, 56, -45), sharp(62, 82, 20))
+  (waist, low) = (sharp(61, 58, -25), sharp(62, 82, 20))
   [
-    course(base(46, -70), :tongue(waist), 104, :waves, swell: 28),
-    course(:groove(waist), :groove(waist), 72, :arches, swell: -2),
+    course(base(46, -70), :tongue(waist), 116, :waves, swell: 32),
+    course(:groove(waist), :groove(waist), 80, :rays, swell: 10),
     course(:tongue(waist), lip(66, 80), 68, :dots, swell: -6),
-    course(collar(52, 50), :groove(low), 84, :rays, swell: -6),
+    course(collar(52, 50), :groove(low), 84, :arches, swell: -6),
     course(:tongue(low), :groove(waist), 84, :lattice, swell: 6),
     course(:tongue(waist), collar(46, 40), 76, :bands, swell: -8),
     course(base(44, -60), :tongue(low), 92, :ferns, swell: 4),
