@@ -41,6 +41,10 @@ pub fn Bounds.moved(self, by: Point) -> Bounds {
   Bounds { low: @low.plus(by), high: @high.plus(by) }
 }
 
+pub fn Bounds.grown(self, by: F64) -> Bounds {
+  Bounds { low: @low.minus(point(by, by)), high: @high.plus(point(by, by)) }
+}
+
 // The area that the two have in common.
 pub fn Bounds.overlap(self, other: Bounds) -> F64 {
   width = min(@high.x, other.high.x) - max(@low.x, other.low.x)

@@ -1,0 +1,148 @@
+// Where each shard lies on the felt. Every move keeps the pieces on it, and out of each other's
+// way.
+import random
+import ../art/geometry { Bounds, Point, point }
+import ../art/shapes { Shape, bounds_of, lined_up, offset }
+import ../rules/layout { Layout }
+import ../rules/moves
+import ../rules/shards { Course, Edge, Shard }
+
+// What stays the same from one move to the next.
+pub data Felt { size: Point, shapes: List<Shape> }
+
+// `spots` has the center of each shard.
+pub data Bench { layout: Layout, spots: List<Point> }
+
+const margin = 18.0
+
+// Lays the shards out loose, in reading order, each a random way up.
+pub fn Felt.scatter(self, courses: [Course], order: [Shard], seed: Int) -> Bench {
+  var rng = random.new(seed)
+  var layout = Layout.loose(courses)
+  for shard in order {
+    if rng.chance(0.3) { layout = moves.turned(layout, shard) }
+  }
+
+  rows = (F64(order.size) * @size.y / @size.x).sqrt().round().to_int_clamped(1, order.size)
+  columns = order.size.ceil_div(rows)
+  cell = point((@size.x - 2.0 * margin) / F64(columns), (@size.y - 2.0 * margin) / F64(rows))
+  var spots = List.filled(order.size, Point {})
+  for at, shard in order {
+    x = F64(at % columns) + 0.42 + 0.16 * rng.float()
+    y = F64(at / columns) + 0.42 + 0.16 * rng.float()
+    spots[shard] = point(margin + x * cell.x, margin + y * cell.y)
+  }
+
+  @settled(Bench { layout, spots }, order[0])
+}
+
+// Stands the pieces in a row across the middle, as far as there's room.
+pub fn Felt.arrange(self, layout: Layout) -> Bench {
+  row = lined_up(layout, @shapes, 56.0)
+  shift = @size.times(0.5).minus(bounds_of(layout, @shapes, row, layout.shards()).center())
+  @settled(Bench { layout, spots: row.map(spot => spot.plus(shift)) }, 0)
+}
+
+// Puts a piece down after a drag. If something is there, it slides to the nearest clear place.
+pub fn Felt.slide(self, take bench: Bench, shard: Shard, by: Point) -> Bench {
+  piece = bench.layout.piece_of(shard)
+  bench.shift(piece, by)
+  bench.shift(piece, @way_out(bench, piece))
+  bench
+}
+
+pub fn Felt.turn(self, bench: Bench, shard: Shard) -> Bench {
+  piece = bench.layout.piece_of(shard)
+  pivot = @bounds(bench, piece).center()
+  var spots = bench.spots
+  for member in piece { spots[member] = pivot.times(2.0).minus(spots[member]) }
+  @settled(Bench { layout: moves.turned(bench.layout, shard), spots }, shard)
+}
+
+pub fn Felt.lift(self, bench: Bench, shard: Shard) -> Bench {
+  anchor = bench.layout.piece_of(shard).first_where(other => other != shard) else shard
+  @settled(Bench { ..bench, layout: moves.lifted(bench.layout, shard) }, anchor)
+}
+
+pub fn Felt.part(self, bench: Bench, edge: Edge) -> Bench {
+  @settled(Bench { ..bench, layout: moves.parted(bench.layout, edge) }, edge.shard)
+}
+
+// The bench just as the join closes, before anything has been moved out of its way.
+pub fn Felt.closed(self, bench: Bench, moving: Edge, fixed: Edge) -> Bench? {
+  layout = try moves.joined(bench.layout, moving, fixed)
+  origin = bench.spots[fixed.shard].minus(offset(layout, @shapes, fixed.shard))
+  var spots = bench.spots
+  for shard in layout.piece_of(fixed.shard) {
+    spots[shard] = origin.plus(offset(layout, @shapes, shard))
+  }
+
+  Bench { layout, spots }
+}
+
+// Brings one edge to another, after undoing whatever joins they're in.
+pub fn Felt.rejoin(self, bench: Bench, moving: Edge, fixed: Edge) -> Bench? {
+  parted = Bench { ..bench, layout: moves.parted(moves.parted(bench.layout, moving), fixed) }
+  closed = @closed(bench, moving, fixed) else try @closed(parted, moving, fixed)
+  @settled(closed, fixed.shard)
+}
+
+// Pulls everything onto the felt, and moves the other pieces out of the way of the anchor's.
+pub fn Felt.settled(self, take bench: Bench, anchor: Shard) -> Bench {
+  pieces = bench.layout.pieces()
+  for piece in pieces {
+    bench.shift(piece, @kept_inside(@bounds(bench, piece), Point {}))
+  }
+
+  for piece in pieces.sorted_by(piece => piece.size) {
+    if not piece.has(anchor) { bench.shift(piece, @way_out(bench, piece)) }
+  }
+
+  bench
+}
+
+pub fn Felt.bounds(self, bench: Bench, members: [Shard]) -> Bounds {
+  bounds_of(bench.layout, @shapes, bench.spots, members)
+}
+
+fn Bench.shift(edit self, members: [Shard], by: Point) {
+  for shard in members { @spots[shard] = @spots[shard].plus(by) }
+}
+
+// The nearest thing to this shift that keeps the box on the felt.
+pub fn Felt.kept_inside(self, bounds: Bounds, shift: Point) -> Point {
+  x = max(min(shift.x, @size.x - margin - bounds.high.x), margin - bounds.low.x)
+  y = max(min(shift.y, @size.y - margin - bounds.high.y), margin - bounds.low.y)
+  point(x, y)
+}
+
+// The shift that best trades a short move against lying on other shards.
+fn Felt.way_out(self, bench: Bench, piece: [Shard]) -> Point {
+  bounds = @bounds(bench, piece)
+  own = piece.map(shard => @bounds(bench, [shard]).grown(5.0))
+  strangers = bench.layout.shards().filter(shard => not piece.has(shard))
+  others = strangers.map(shard => @bounds(bench, [shard]))
+
+  var best = Point {}, least_cost = F64.infinity()
+  for ring in 0..45 {
+    if F64(ring) * search_step > least_cost { break }
+    for wanted in points_round(ring) {
+      shift = @kept_inside(bounds, wanted)
+      cost = shift.length() + own.sum(box => others.sum(other => box.moved(shift).overlap(other)))
+      if cost < least_cost { (best, least_cost) = (shift, cost) }
+    }
+  }
+
+  best
+}
+
+const search_step = 18.0
+
+// Points about a step apart, on a circle whose radius is `ring` steps.
+fn points_round(ring: Size) -> List<Point> {
+  count = max(8 * ring, 1)
+  List.filled_by(count, at => {
+    angle = (360.0 * F64(at) / F64(count)).to_radians()
+    point(angle.cos(), angle.sin()).times(F64(ring) * search_step)
+  })
+}

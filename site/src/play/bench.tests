@@ -1,0 +1,89 @@
+import ../art/shapes { shapes_of }
+import ../rules/catalog { Case }
+import ../rules/shards { Side }
+import ./grip { Grip }
+
+fn felt_for(case: Case, size: Point = point(960.0, 520.0)) -> Felt {
+  Felt { size, shapes: shapes_of(case.courses()) }
+}
+
+fn scattered(felt: Felt, case: Case, seed: Int) -> Bench {
+  felt.scatter(case.courses(), Layout.loose(case.courses()).shards(), seed)
+}
+
+// Every shard is on the felt, lies as its piece requires, and has no stranger over its center.
+fn expect_tidy(felt: Felt, bench: Bench) {
+  layout = bench.layout
+  all = felt.bounds(bench, layout.shards())
+  expect all.low.x > 0.0
+    and all.low.y > 0.0
+    and all.high.x < felt.size.x
+    and all.high.y < felt.size.y
+  origins =
+    layout.shards().map(shard => bench.spots[shard].minus(offset(layout, felt.shapes, shard)))
+  for a in layout.shards() {
+    label = Bounds.around([bench.spots[a]]).grown(1.0)
+    for b in layout.shards() {
+      if layout.are_together(a, b) {
+        expect origins[a].minus(origins[b]).length() < 0.001
+      } else {
+        expect felt.bounds(bench, [b]).overlap(label) == 0.0
+      }
+    }
+  }
+}
+
+test "every tray and every assembly fits on a wide felt and on a tall one" {
+  case = each(Case.all)
+  felt = felt_for(case, each(point(960.0, 520.0), point(600.0, 800.0)))
+  expect_tidy(felt, scattered(felt, case, 1))
+  for layout in case.tray().assemblies { expect_tidy(felt, felt.arrange(layout)) }
+}
+
+test "a shard that's dropped near its mate joins it, and one that's dropped farther off doesn't" {
+  felt = felt_for(:well)
+  bench = scattered(felt, :well, each(1, 2, 3))
+  grip = Grip(felt, bench, 0)
+  landing = grip.landings.first_where(one => one.fixed.side == :inner) else panic("it has a mate")
+  expect grip.drop(felt, bench, landing.shift.plus(point(20.0, -20.0))).layout.piece_of(0) == [0, 1]
+  expect grip.drop(felt, bench, landing.shift.plus(point(0.0, 50.0))).layout == bench.layout
+}
+
+test "joining an edge that's taken undoes its join first" {
+  felt = felt_for(:cellar)
+  bench = felt.arrange(Case.cellar.tray().assemblies[0])
+  expect bench.layout.pieces() == [[0, 1, 2, 3], [4, 5, 6, 7, 8, 9]]
+  after = felt.rejoin(bench, Edge { shard: 8, side: :plain }, Edge { shard: 3, side: :plain })
+  expect after?.layout.pieces() == [[0, 1], [2, 3, 8, 9], [4, 5, 6, 7]]
+}
+
+type Pick = Int where 0 <= it < 1000
+type Move = drag(Pick, Pick, Pick) | join(Pick, Pick) | turn(Pick) | lift(Pick) | part(Pick, Side)
+
+test "the bench stays tidy through any moves" (case: Case, moves: List<Move>) { play(case, moves) }
+
+fn play(case: Case, moves: [Move]) {
+  felt = felt_for(case)
+  var bench = scattered(felt, case, 7)
+  count = bench.spots.size
+  for move in moves {
+    bench = match move {
+      :drag(pick, x, y) =>
+        Grip(felt, bench, pick % count).drop(felt, bench, point(F64(x - 500), F64(y - 500)))
+      :join(pick, choice) => {
+        grip = Grip(felt, bench, pick % count)
+        if grip.landings.is_empty() { continue }
+        grip.drop(felt, bench, grip.landings[choice % grip.landings.size].shift)
+      }
+      :turn(pick) => felt.turn(bench, pick % count)
+      :lift(pick) => felt.lift(bench, pick % count)
+      :part(pick, side) => felt.part(bench, Edge { shard: pick % count, side })
+    }
+
+    expect_tidy(felt, bench)
+  }
+}
+
+test "turning an L-shaped piece moves its neighbors out of the way" {
+  play(:kiln, [:drag(0, 0, 0), :join(998, 998), :drag(41, 0, 0), :join(998, 998), :turn(998)])
+}
