@@ -2,5 +2,26 @@
 
 @palette { color: #a8481f; gray: warm }
 
-.gallery { display: grid; grid-template-columns: repeat(6, 1fr); gap: 2rem; padding: 1rem; }
-.sketch { width: 100%; height: 14rem; }
+:root {
+  --font-heading: "Iowan Old Style", "Palatino Linotype", Palatino, Georgia, serif;
+  --paper: light-dark(#f3ebdc, #1c1814);
+  --sheet: light-dark(#fffbf2, #29231d);
+  --rule: light-dark(#dccfb6, #453b30);
+  --supported: light-dark(#1c6b45, #7fdba6);
+  --refuted: light-dark(#b3261e, #ff9d92);
+}
+
+html, body { background: var(--paper); }
+h1, h2, h3 { font-family: var(--font-heading); }
+
+.page { max-width: 90rem; margin: 0 auto; padding: 0.75rem 1.25rem 1.5rem; }
+
+.masthead { display: flex; align-items: center; gap: 0.5rem 1.5rem; margin-bottom: 0.75rem; }
+.masthead h1 { font-size: 1.75rem; white-space: nowrap; }
+
+.workroom { display: grid; grid-template-columns: minmax(0, 1fr) 23rem; gap: 1.25rem; align-items: start; }
+
+.bench { display: grid; grid-template-columns: minmax(0, 1fr); gap: 0.6rem; }
+.bench > header { display: flex; align-items: center; justify-content: space-between; gap: 0.5rem 1rem; }
+.story { font: italic 1.05rem/1.25 var(--font-heading); }
+.tools { --gap: 0.25rem; flex: none; }

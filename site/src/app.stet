@@ -1,22 +1,21 @@
-import ./art/shapes { shapes_of }
-import ./rules/catalog { Case }
+import ./play/session
+import ./rules/catalog
 import ./views/shard { ShardDefinitions }
-import ./views/sketch { Sketch }
-
-var case = Case.well
-live shapes = shapes_of(@case.courses())
+import ./views/toolbar { Toolbar }
+import ./views/tray { Tray }
 
 view Page() {
-  <main>
-    <h1>"One Pot or Two"</h1>
-    for choice in Case.all {
-      <button on.click={@case = choice}>{choice.title}</button>
-    }
-    <ShardDefinitions shapes={@shapes}/>
-    <div class="gallery">
-      for at, layout in @case.tray().assemblies key at {
-        <Sketch layout={layout} shapes={@shapes}/>
-      }
-    </div>
-  </main>
+  <div class="page">
+    <ShardDefinitions shapes={session.felt.shapes}/>
+    <header class="masthead"><h1>"One Pot or Two"</h1></header>
+    <main class="workroom">
+      <section class="bench" aria-label="Workbench">
+        <header>
+          <p class="story">{catalog.story(session.case)}</p>
+          <Toolbar/>
+        </header>
+        <Tray/>
+      </section>
+    </main>
+  </div>
 }

@@ -43,6 +43,22 @@ pub fn Felt.arrange(self, layout: Layout) -> Bench {
   @settled(Bench { layout, spots: row.map(spot => spot.plus(shift)) }, 0)
 }
 
+// Finds places for a layout that has none yet, as on a felt of a new shape.
+pub fn Felt.restore(self, layout: Layout, order: [Shard], seed: Int) -> Bench {
+  if layout.is_whole() { return @arrange(layout) }
+  var spots = @scatter(layout.courses, order, seed).spots
+  for piece in layout.pieces() { @align(layout, edit spots, piece[0]) }
+  @settled(Bench { layout, spots }, order[0])
+}
+
+// Puts the rest of the anchor's piece where it belongs around the anchor.
+fn Felt.align(self, layout: Layout, edit spots: [Point], anchor: Shard) {
+  origin = spots[anchor].minus(offset(layout, @shapes, anchor))
+  for shard in layout.piece_of(anchor) {
+    spots[shard] = origin.plus(offset(layout, @shapes, shard))
+  }
+}
+
 // Puts a piece down after a drag. If something is there, it slides to the nearest clear place.
 pub fn Felt.slide(self, take bench: Bench, shard: Shard, by: Point) -> Bench {
   piece = bench.layout.piece_of(shard)
@@ -71,12 +87,8 @@ pub fn Felt.part(self, bench: Bench, edge: Edge) -> Bench {
 // The bench just as the join closes, before anything has been moved out of its way.
 pub fn Felt.closed(self, bench: Bench, moving: Edge, fixed: Edge) -> Bench? {
   layout = try moves.joined(bench.layout, moving, fixed)
-  origin = bench.spots[fixed.shard].minus(offset(layout, @shapes, fixed.shard))
   var spots = bench.spots
-  for shard in layout.piece_of(fixed.shard) {
-    spots[shard] = origin.plus(offset(layout, @shapes, shard))
-  }
-
+  @align(layout, edit spots, fixed.shard)
   Bench { layout, spots }
 }
 

@@ -82,6 +82,8 @@ fn play(case: Case, moves: [Move]) {
 
     expect_tidy(felt, bench)
   }
+
+  expect_tidy(felt, felt.restore(bench.layout, bench.layout.shards(), 7))
 }
 
 test "turning an L-shaped piece moves its neighbors out of the way" {

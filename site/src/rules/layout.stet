@@ -120,6 +120,18 @@ pub fn Layout.partner(self, edge: Edge) -> Edge? {
   none
 }
 
+// For each break that runs across the shard's piece, one joined edge just below it. That's the one
+// on the right, if there are two.
+pub fn Layout.breaks_across(self, shard: Shard) -> List<Edge> {
+  tops =
+    @piece_of(shard).map(member => Edge { shard: member, side: @places[member].side_facing(:up) })
+  joined = tops.filter(edge => @partner(edge) is not none)
+  joined.filter(edge => {
+    is_alone = joined.count(other => course_of(other.shard) == course_of(edge.shard)) == 1
+    is_alone or not @places[edge.shard].is_left(edge.shard)
+  })
+}
+
 // Whether every piece is a finished pot, standing on its foot.
 pub fn Layout.is_whole(self) -> Bool {
   @edges().all(edge => @partner(edge) is not none or @can_stay_open(edge))

@@ -1,0 +1,25 @@
+// What the page's tests share. Shards are named here by number, as in the catalog.
+import test_tabs { BrowserTab, css }
+
+pub fn shard(number: Int) -> Text { css("#shard-{number}") }
+
+// The center of a shard's letter, in the units of the wide felt.
+pub fn spot(tab: BrowserTab, number: Int) -> (F64, F64) {
+  (tray, label) = (tab.bounding_box(css("#tray")), tab.bounding_box(css("#shard-{number} .label")))
+  scale = 960.0 / tray.width
+  ((label.x + label.width / 2.0 - tray.x) * scale, (label.y + label.height / 2.0 - tray.y) * scale)
+}
+
+// Presses on one shard, and carries it to a point that's measured from another.
+pub fn carry(tab: BrowserTab, moving: Int, near: Int, right: F64, down: F64) {
+  (from, to) = (spot(tab, moving), spot(tab, near))
+  tab.point_at(css("#tray"), from.0, from.1)
+  tab.pointer_down()
+  tab.point_at(css("#tray"), to.0 + right, to.1 + down)
+}
+
+pub fn is_turned(tab: BrowserTab, number: Int) -> Bool {
+  style = tab.attribute(css("#shard-{number} .turning"), "style") else panic("a shard has an angle")
+  angle = style.cut('(').1?.cut('d').0.to_float() else panic("an angle is a number")
+  angle > 90.0
+}

@@ -1,0 +1,44 @@
+// One deal of a tray, and the reconstructions that the player has found so far.
+import random
+import ../rules/catalog { Case }
+import ../rules/inquiry { Inquiry }
+import ../rules/layout { Layout }
+import ../rules/shards { Shard }
+
+pub data Game {
+  case: Case,
+  seed: Int,
+  inquiry: Inquiry,
+  // The shards in the order of their letters.
+  order: List<Shard>,
+  // Positions in the tray's assemblies. The player sees them numbered from 1, in this order.
+  found: List<Size> = [],
+}
+
+// The seed chooses the truth and the letters, so the same seed always gives the same game.
+pub fn Game.new(case: Case, seed: Int) -> Game {
+  var rng = random.new(seed)
+  tray = case.tray()
+  truth = rng.below(tray.assemblies.size)
+  var order = tray.assemblies[0].shards()
+  rng.shuffle(edit order)
+  Game { case, seed, inquiry: Inquiry(tray, truth), order }
+}
+
+pub fn Game.assemblies(self) -> [Layout] { @inquiry.tray.assemblies }
+
+pub fn Game.letter(self, shard: Shard) -> Text {
+  at = @order.find(shard) else panic("every shard has a letter")
+  "ABCDEFGHIJKLMNOPQRSTUVWXYZ"[at..at + 1]
+}
+
+// The number of the reconstruction that has this layout, if it has been found.
+pub fn Game.number_of(self, layout: Layout) -> Int? {
+  1 + try @found.find(try @assemblies().find(layout))
+}
+
+// Adds the layout to those found, if it's whole and new.
+pub fn Game.note(edit self, layout: Layout) {
+  assembly = @assemblies().find(layout) else return
+  if not @found.has(assembly) { @found.push(assembly) }
+}
