@@ -25,3 +25,8 @@ h1, h2, h3 { font-family: var(--font-heading); }
 .bench > header { display: flex; align-items: center; justify-content: space-between; gap: 0.5rem 1rem; }
 .story { font: italic 1.05rem/1.25 var(--font-heading); }
 .tools { --gap: 0.25rem; flex: none; }
+.guidance { min-height: 1.5em; text-align: center; }
+
+.desk { display: grid; grid-template-columns: minmax(0, 1fr); gap: 0.75rem; }
+.sheet { display: grid; gap: 0.55rem; padding: 0.8rem 0.95rem; border: 1px solid var(--rule); border-radius: 10px; background: var(--sheet); }
+.sheet h2 { font-size: 1.1rem; }

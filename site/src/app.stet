@@ -1,5 +1,9 @@
+import widgets/toasts
+import ./play/guidance { guidance }
 import ./play/session
 import ./rules/catalog
+import ./views/neighbors { Neighbors }
+import ./views/rivals { Rivals }
 import ./views/shard { ShardDefinitions }
 import ./views/toolbar { Toolbar }
 import ./views/tray { Tray }
@@ -15,7 +19,13 @@ view Page() {
           <Toolbar/>
         </header>
         <Tray/>
+        <p class="guidance" role="status">{guidance(session.game, session.bench.layout)}</p>
+        <Rivals/>
       </section>
+      <aside class="desk">
+        if session.selected is some(shard) { <Neighbors shard={shard}/> }
+      </aside>
     </main>
+    <toasts.ToastList/>
   </div>
 }

@@ -23,3 +23,15 @@ pub fn is_turned(tab: BrowserTab, number: Int) -> Bool {
   angle = style.cut('(').1?.cut('d').0.to_float() else panic("an angle is a number")
   angle > 90.0
 }
+
+pub fn letter(tab: BrowserTab, number: Int) -> Text {
+  tab.texts(css("#shard-{number} > .face > text"))[0]
+}
+
+// Joins two shards from the list of what fits.
+pub fn join(tab: BrowserTab, moving: Int, fixed: Int) {
+  tab.press_in(shard(moving), "enter")
+  tab.click("Join {letter(tab, fixed)}")
+}
+
+pub fn guidance(tab: BrowserTab) -> Text { tab.texts(css(".guidance"))[0] }

@@ -1,9 +1,11 @@
 // One deal of a tray, and the reconstructions that the player has found so far.
 import random
 import ../rules/catalog { Case }
+import ../rules/evidence { Neighbor }
 import ../rules/inquiry { Inquiry }
 import ../rules/layout { Layout }
-import ../rules/shards { Shard }
+import ../rules/moves
+import ../rules/shards { Edge, Shard }
 
 pub data Game {
   case: Case,
@@ -41,4 +43,20 @@ pub fn Game.number_of(self, layout: Layout) -> Int? {
 pub fn Game.note(edit self, layout: Layout) {
   assembly = @assemblies().find(layout) else return
   if not @found.has(assembly) { @found.push(assembly) }
+}
+
+// An assembly that hasn't been found. One that's still standing comes first, and the truth plays no
+// part in the choice.
+pub fn Game.suggestion(self) -> Layout? {
+  unfound = @assemblies().filter(layout => @number_of(layout) is none)
+  unfound.first_where(layout => evidence.survives(@inquiry.findings, layout))
+    else try unfound.first()
+}
+
+// Each edge that fits this one, by letter, and then the rim or the foot if it could be one.
+pub fn Game.candidates(self, edge: Edge) -> List<Neighbor> {
+  fits = moves.fitting(@assemblies()[0], edge).sorted_by(other => @letter(other.shard))
+  endings =
+    evidence.neighbors_across(@assemblies(), edge).filter(neighbor => neighbor is not :edge(_))
+  fits.map(other => Neighbor.edge(other)) + endings
 }

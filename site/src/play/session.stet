@@ -1,8 +1,10 @@
 // The page's state, and everything that changes it.
 import extra/undo
+import widgets/toasts
 import ../art/geometry { Point, point }
 import ../art/shapes { shapes_of }
 import ../rules/catalog { Case }
+import ../rules/layout { Layout }
 import ../rules/shards { Edge, Shard }
 import ./bench { Bench, Felt }
 import ./game { Game }
@@ -46,6 +48,17 @@ pub fn part(edge: Edge) { change(@felt.part(@bench, edge)) }
 
 pub fn scatter() {
   change(@felt.scatter(@case.courses(), @game.order, @game.seed))
+}
+
+pub fn lay_out(layout: Layout) { change(@felt.arrange(layout)) }
+pub fn ask_colleague() { lay_out(@game.suggestion() else return) }
+
+pub fn join(moving: Edge, fixed: Edge) {
+  if @felt.rejoin(@bench, moving, fixed) is some(next) {
+    change(next)
+  } else {
+    toasts.show("Those edges fit, but other shards are in the way. Part them first.")
+  }
 }
 
 pub fn undo() { @history.undo(edit @bench) }

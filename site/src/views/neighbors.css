@@ -1,0 +1,7 @@
+dl { display: grid; grid-template-columns: 3.4rem minmax(0, 1fr); gap: 0.45rem 0.25rem; margin: 0; align-items: baseline; }
+dt { color: var(--muted-foreground); font-weight: 400; }
+dd { display: flex; flex-wrap: wrap; align-items: baseline; gap: 0.3rem; margin: 0; }
+
+button { border: 1px solid var(--rule); background: var(--paper); }
+button:hover, button.joined { border-color: var(--foreground); }
+.ending { padding-inline: 0.25rem; font-size: 0.85rem; font-style: italic; }

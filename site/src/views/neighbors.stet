@@ -1,0 +1,50 @@
+// What could lie beyond each edge of the selected shard, and what the results say about it.
+import ../play/session
+import ../play/words
+import ../rules/evidence { Neighbor }
+import ../rules/layout { Facing }
+import ../rules/shards { Edge, Shard }
+
+table heading(facing: Facing) -> Str {
+  :up     => "Above"
+  :across => "Beside"
+  :down   => "Below"
+}
+
+pub view Neighbors(shard: Shard) {
+  <section class="sheet neighbors" aria-label="Neighbors">
+    <h2>"What fits {session.game.letter(shard)}"</h2>
+    <dl>
+      for facing in [Facing.up, Facing.across, Facing.down] {
+        edge = Edge { shard, side: session.bench.layout.places[shard].side_facing(facing) }
+        <dt>{heading(facing)}</dt>
+        <dd data-facing={facing}>
+          for at, neighbor in session.game.candidates(edge) key at {
+            <Candidate edge={edge} neighbor={neighbor}/>
+          }
+        </dd>
+      }
+    </dl>
+  </section>
+}
+
+view Candidate(edge: Edge, neighbor: Neighbor) {
+  live name = words.neighbor_name(session.game, neighbor)
+
+  <div class="candidate">
+    if neighbor is :edge(other) {
+      is_joined = session.bench.layout.are_joined(edge, other)
+      <button
+        class="small"
+        class.joined={is_joined}
+        on.click={if is_joined { session.part(edge) } else { session.join(edge, other) }}
+      >
+        if is_joined { "Part from {@name}" } else { "Join {@name}" }
+      </button>
+    } else {
+      <span class="ending">
+        if neighbor == :rim { "Left as a rim" } else { "Left as a foot" }
+      </span>
+    }
+  </div>
+}

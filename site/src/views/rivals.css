@@ -1,0 +1,45 @@
+header { display: flex; flex-wrap: wrap; align-items: baseline; gap: 0 0.75rem; margin-bottom: 0.4rem; }
+header button { margin-inline-start: auto; }
+h2 { font-size: 1.1rem; }
+
+ol {
+  display: grid;
+  grid-template-columns: repeat(auto-fill, minmax(8rem, 1fr));
+  gap: 0.5rem;
+  margin: 0;
+  padding: 0;
+  list-style: none;
+}
+
+li { display: grid; min-height: 6.5rem; margin: 0; }
+
+.blank {
+  place-items: center;
+  border: 1.5px dashed var(--rule);
+  border-radius: 8px;
+  color: var(--muted-foreground);
+  font: 1.5rem var(--font-heading);
+}
+
+.rival {
+  position: relative;
+  display: grid;
+  grid-template-columns: minmax(0, 1fr);
+  align-content: start;
+  gap: 0.15rem;
+  padding: 0.4rem;
+  border: 1px solid var(--rule);
+  border-radius: 8px;
+  background: var(--sheet);
+  text-align: center;
+  --sketch-height: 4.6rem;
+  animation: arrive 0.4s ease-out;
+}
+
+.rival:hover { border-color: var(--primary); }
+.rival[aria-pressed="true"] { border-color: var(--primary); box-shadow: 0 0 0 1.5px var(--primary); }
+.numeral { position: absolute; top: 0.2rem; left: 0.45rem; font-weight: 700; }
+.caption { color: var(--muted-foreground); font-size: 0.75rem; line-height: 1.2; }
+
+@keyframes arrive { from { opacity: 0; scale: 0.8; } }
+@media (prefers-reduced-motion: reduce) { .rival { animation: none; } }

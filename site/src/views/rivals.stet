@@ -1,0 +1,50 @@
+// The reconstructions that have been found, and blanks for those that haven't.
+import icons { Icon }
+import ../play/session
+import ../play/words
+import ../rules/layout { Layout }
+import ./sketch { Sketch, frame_for }
+
+live assemblies = session.case.tray().assemblies
+pub live frame = frame_for(@assemblies, session.felt.shapes)
+
+pub view Rivals() {
+  live found = session.game.found.size
+  live total = @assemblies.size
+
+  <section class="rivals" aria-label="Reconstructions">
+    <header>
+      <h2>"Reconstructions"</h2>
+      <p class="muted tally">"{@found} of {@total} found"</p>
+      <button class="ghost small" disabled={@found == @total} on.click={session.ask_colleague()}>
+        <Icon name={icons.pencil}/>"Ask a colleague for one"
+      </button>
+    </header>
+    <ol>
+      for at, assembly in session.game.found key assembly {
+        <Rival number={at + 1} layout={@assemblies[assembly]}/>
+      }
+      for _blank in @found..@total { <li class="blank" aria-label="Not found yet">"?"</li> }
+    </ol>
+  </section>
+}
+
+view Rival(number: Int, layout: Layout) {
+  <li>
+    <button
+      class="plain rival"
+      aria-label="Lay out reconstruction {number}"
+      aria-pressed={layout == session.bench.layout}
+      on.click={session.lay_out(layout)}
+    >
+      <span class="numeral">{number}</span>
+      <Sketch
+        layout={layout}
+        shapes={session.felt.shapes}
+        frame={@frame}
+        marked={session.selected}
+      />
+      <small class="caption">{words.pots(layout)}</small>
+    </button>
+  </li>
+}

@@ -1,0 +1,53 @@
+import test_tabs { BrowserTab, css, open_tab }
+import ../helpers { guidance, is_turned, join, letter, shard }
+
+with test_tabs
+
+fn build_the_jar(tab: BrowserTab) {
+  for (moving, fixed) in [(1, 0), (2, 0), (3, 2), (4, 2), (5, 4), (7, 4), (6, 7)] {
+    join(tab, moving, fixed)
+  }
+}
+
+fn stand_up(tab: BrowserTab, number: Int, is_wanted_turned: Bool) {
+  tab.press_in(shard(number), "enter")
+  if is_turned(tab, number) != is_wanted_turned { tab.click("Turn over") }
+}
+
+test "the jar, and then the two bowls, can be built without a pointer" {
+  tab = open_tab("/")
+  expect tab.texts(css(".tally")) == ["0 of 2 found"] and tab.count(css(".blank")) == 2
+  stand_up(tab, 0, true)
+  build_the_jar(tab)
+  expect guidance(tab).starts_with("Nearly there") and tab.count(css(".rival")) == 0
+
+  tab.click("Turn over")
+  expect guidance(tab) == "Reconstruction 1 makes one pot. But it isn't the only way."
+  tab.press_in(shard(2), "enter")
+  tab.click("Part from {letter(tab, 4)}")
+  stand_up(tab, 4, true)
+  expect tab.texts(css(".rival .caption")) == ["one pot", "two pots"]
+  expect tab.texts(css(".tally")) == ["2 of 2 found"] and tab.count(css(".blank")) == 0
+}
+
+test "a colleague supplies each missing reconstruction once, and any can be laid out again" {
+  tab = open_tab("/")
+  tab.click("Ask a colleague for one")
+  tab.click("Ask a colleague for one")
+  expect tab.is_disabled("Ask a colleague for one")
+  expect guidance(tab).starts_with("Reconstruction 2 makes two pots.")
+  tab.click("Lay out reconstruction 1")
+  expect guidance(tab).starts_with("Reconstruction 1 makes one pot.")
+  tab.click("Scatter")
+  expect guidance(tab).starts_with("Drag a shard") and tab.count(css(".rival")) == 2
+}
+
+test "a shard's neighbors are listed by the way that it lies" {
+  tab = open_tab("/")
+  stand_up(tab, 2, false)
+  expect tab.texts(css("[data-facing=up] .candidate")) == ["Join {letter(tab, 4)}", "Left as a rim"]
+  expect tab.texts(css("[data-facing=across] .candidate")) == ["Join {letter(tab, 3)}"]
+  expect tab.texts(css("[data-facing=down] .candidate")) == ["Join {letter(tab, 0)}"]
+  tab.click("Turn over")
+  expect tab.texts(css("[data-facing=up] .candidate")) == ["Join {letter(tab, 0)}"]
+}
