@@ -13,6 +13,7 @@
 
 html, body { background: var(--paper); }
 h1, h2, h3 { font-family: var(--font-heading); }
+h1, h2, h3, p { margin: 0; }
 
 .page { max-width: 90rem; margin: 0 auto; padding: 0.75rem 1.25rem 1.5rem; }
 
@@ -30,3 +31,4 @@ h1, h2, h3 { font-family: var(--font-heading); }
 .desk { display: grid; grid-template-columns: minmax(0, 1fr); gap: 0.75rem; }
 .sheet { display: grid; gap: 0.55rem; padding: 0.8rem 0.95rem; border: 1px solid var(--rule); border-radius: 10px; background: var(--sheet); }
 .sheet h2 { font-size: 1.1rem; }
+.tools button:not(.ghost) { border: 1px solid var(--rule); background: var(--sheet); }

@@ -2,6 +2,7 @@ import widgets/toasts
 import ./play/guidance { guidance }
 import ./play/session
 import ./rules/catalog
+import ./views/laboratory { Laboratory, Results }
 import ./views/neighbors { Neighbors }
 import ./views/rivals { Rivals }
 import ./views/shard { ShardDefinitions }
@@ -23,6 +24,8 @@ view Page() {
         <Rivals/>
       </section>
       <aside class="desk">
+        <Laboratory/>
+        <Results/>
         if session.selected is some(shard) { <Neighbors shard={shard}/> }
       </aside>
     </main>

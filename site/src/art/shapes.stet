@@ -1,7 +1,7 @@
 // Each shard's size and drawing, and where the shards of a piece lie in relation to each other.
 import random
 import ../rules/layout { Layout }
-import ../rules/shards { Course, Edge, End, Shard, course_of, is_left_half }
+import ../rules/shards { Course, Edge, End, Shard, Side, course_of, is_left_half }
 import ./geometry { Bounds, Point, between, closed_path, line_path, point }
 import ./motifs
 import ./outlines
@@ -13,6 +13,8 @@ pub data Shape {
   outline: Text,
   paint: Text,
   grit: Text,
+  // The line of each edge, in the order of Side.all.
+  edges: List<Text>,
   // The lines of a base and of a lip, which are empty if the shard has none.
   base: Text,
   lip: Text,
@@ -43,6 +45,7 @@ fn shape_of(course: Course, shard: Shard) -> Shape {
     outline: closed_path(outline),
     paint: motifs.front_path(course),
     grit,
+    edges: Side.all.map(side => line_path(outlines.edge_line(course, is_left_half(shard), side))),
     base: end_path(course, end => end is :base(_)),
     lip: end_path(course, end => end is :lip(_)),
     tilt: between(-20.0, 20.0, rng.float()),

@@ -1,8 +1,9 @@
 // One deal of a tray, and the reconstructions that the player has found so far.
 import random
 import ../rules/catalog { Case }
-import ../rules/evidence { Neighbor }
+import ../rules/evidence { Neighbor, Status }
 import ../rules/inquiry { Inquiry }
+import ../rules/lab { Finding, Reading, Test, predict }
 import ../rules/layout { Layout }
 import ../rules/moves
 import ../rules/shards { Edge, Shard }
@@ -59,4 +60,30 @@ pub fn Game.candidates(self, edge: Edge) -> List<Neighbor> {
   endings =
     evidence.neighbors_across(@assemblies(), edge).filter(neighbor => neighbor is not :edge(_))
   fits.map(other => Neighbor.edge(other)) + endings
+}
+
+// What the results say about a neighbor. A join that's strengthened from either side counts.
+pub fn Game.status(self, edge: Edge, neighbor: Neighbor) -> Status {
+  ours = evidence.status(@inquiry.findings, @assemblies(), edge, neighbor)
+  :edge(other) = neighbor else return ours
+  if ours != :open { return ours }
+  evidence.status(@inquiry.findings, @assemblies(), other, :edge(edge))
+}
+
+pub fn Game.objection(self, layout: Layout) -> Finding? {
+  evidence.objection(@inquiry.findings, layout)
+}
+
+// Each reading that the test could give, with the numbers of the reconstructions that predict it.
+// It covers those that have been found and are still standing.
+pub fn Game.forecast(self, test: Test) -> Map<Reading, List<Int>> {
+  var numbers = Map<Reading, List<Int>>()
+  for at, assembly in @found {
+    layout = @assemblies()[assembly]
+    if @objection(layout) is none {
+      numbers.get_or_insert(predict(layout, test), []).push(at + 1)
+    }
+  }
+
+  numbers
 }

@@ -1,34 +1,60 @@
 // The line under the tray, which says how things stand and what to do next.
+import ../rules/lab { Method, Test }
 import ../rules/layout { Layout }
+import ../rules/shards { Edge }
 import ./game { Game }
 import ./words
 
 pub fn guidance(game: Game, layout: Layout) -> Text {
+  if game.number_of(layout) is some(number) { return about_reconstruction(game, layout, number) }
+  if refuted_join(game, layout) is some(sentence) { return sentence }
+
   pieces = layout.pieces().size
   if pieces == layout.places.size {
-    return "Drag a shard against one that it fits. Double-click to turn it over."
+    "Drag a shard against one that it fits. Double-click to turn it over."
+  } else if layout.edges()
+      .all(edge => layout.partner(edge) is not none or could_end_a_pot(layout, edge)) {
+    "Nearly there, but a pot has to stand on a dark base or a plain, flat collar. Turn one over, or join two."
+  } else {
+    "{pieces.with_noun("piece", "pieces")} on the tray. Keep joining until every shard is in a whole pot."
+  }
+}
+
+fn could_end_a_pot(layout: Layout, edge: Edge) -> Bool {
+  end = layout.course(edge.shard).end(edge.side) else return false
+  end.can_be_rim() or end.can_be_foot()
+}
+
+fn refuted_join(game: Game, layout: Layout) -> Text? {
+  for edge in layout.edges() {
+    other = layout.partner(edge) else continue
+    :ruled_out(finding) = game.status(edge, :edge(other)) else continue
+    return "The join of {game.letter(edge.shard)} and {game.letter(other.shard)} is ruled out by {words.citation(game, finding)}."
   }
 
-  number = game.number_of(layout) else return unfinished(layout)
-  next = if game.found.size < game.assemblies().size {
-    "But it isn't the only way."
+  none
+}
+
+fn about_reconstruction(game: Game, layout: Layout, number: Int) -> Text {
+  if game.objection(layout) is some(finding) {
+    return "Reconstruction {number} is ruled out by {words.citation(game, finding)}."
+  }
+
+  next = if game.inquiry.standing(game.inquiry.findings).size == 1 {
+    "It's the only one left, so submit it."
+  } else if not can_test(game) {
+    "You can't afford to rule out its rivals, but you can submit your best guess."
+  } else if game.found.size == 1 {
+    "But it isn't the only way. Select a shard, part a break and try another."
   } else {
-    "But did it exist?"
+    "Did it exist? Test a shard that the reconstructions disagree about."
   }
 
   "Reconstruction {number} makes {words.pots(layout)}. {next}"
 }
 
-fn unfinished(layout: Layout) -> Text {
-  open = layout.edges().filter(edge => layout.partner(edge) is none)
-  if open.all(
-    edge => layout.course(edge.shard)
-        .end(edge.side)
-        .map(end => end.can_be_rim() or end.can_be_foot())
-      == true
-  ) {
-    return "Nearly there, but a pot has to stand on a base or a narrow collar. Turn one over, or join it to another."
-  }
-
-  "{layout.pieces().size.with_noun("piece", "pieces")} on the tray. Keep joining until every shard is in a whole pot."
+fn can_test(game: Game) -> Bool {
+  game.order.any(
+    shard => Method.all.any(method => game.inquiry.refusal(Test { shard, method }) is none)
+  )
 }

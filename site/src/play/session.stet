@@ -4,6 +4,7 @@ import widgets/toasts
 import ../art/geometry { Point, point }
 import ../art/shapes { shapes_of }
 import ../rules/catalog { Case }
+import ../rules/lab { Test }
 import ../rules/layout { Layout }
 import ../rules/shards { Edge, Shard }
 import ./bench { Bench, Felt }
@@ -59,6 +60,11 @@ pub fn join(moving: Edge, fixed: Edge) {
   } else {
     toasts.show("Those edges fit, but other shards are in the way. Part them first.")
   }
+}
+
+// The page offers only tests that the laboratory will run, so a refusal needs no message.
+pub fn run(test: Test) {
+  _ = @game.inquiry.run(test) catch _ { return }
 }
 
 pub fn undo() { @history.undo(edit @bench) }

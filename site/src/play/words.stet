@@ -1,7 +1,15 @@
 // The sentences in which the page reports readings and what follows from them.
-import ../rules/evidence { Neighbor }
+import ../rules/evidence { Neighbor, neighbor_in }
+import ../rules/lab { Finding, Reading, Test, predict }
 import ../rules/layout { Layout }
+import ../rules/shards { Edge }
 import ./game { Game }
+
+// Such as "A, B or C".
+pub fn listed(items: [Text], conjunction: Str) -> Text {
+  if items.size < 2 { return items.join("") }
+  "{items[..items.size - 1].join(", ")} {conjunction} {items[items.size - 1]}"
+}
 
 pub fn pots(layout: Layout) -> Text {
   match layout.pieces().size {
@@ -12,6 +20,37 @@ pub fn pots(layout: Layout) -> Text {
   }
 }
 
+pub fn test_name(game: Game, test: Test) -> Text {
+  "{test.method.noun} of {game.letter(test.shard)}"
+}
+
+pub fn reading(game: Game, value: Reading) -> Text {
+  match value {
+    :marks(is_dot_up) => if is_dot_up { "dot up" } else { "dot down" }
+    :wall(mm) => "{mm} mm"
+    :clay(none) => "like no base"
+    :clay(some(course)) =>
+      "like base {[2 * course, 2 * course + 1].map(half => game.letter(half)).sorted().join("")}"
+  }
+}
+
+// Such as "the wall thickness of C (8 mm)".
+pub fn citation(game: Game, finding: Finding) -> Text {
+  "the {test_name(game, finding.test)} ({reading(game, finding.reading)})"
+}
+
+// Names the result that rules a neighbor out, and says what it would have had to be.
+pub fn refutation(game: Game, finding: Finding, edge: Edge, neighbor: Neighbor) -> Text {
+  having = game.assemblies().filter(layout => neighbor_in(layout, edge) == neighbor)
+  var needed = List<Text>()
+  for layout in having {
+    value = reading(game, predict(layout, finding.test))
+    if not needed.has(value) { needed.push(value) }
+  }
+
+  "Ruled out by {citation(game, finding)}. It would have read {listed(needed.sorted(), "or")}."
+}
+
 pub fn neighbor_name(game: Game, neighbor: Neighbor) -> Text {
   match neighbor {
     :edge(other) => game.letter(other.shard)
@@ -19,3 +58,5 @@ pub fn neighbor_name(game: Game, neighbor: Neighbor) -> Text {
     :foot => "Foot"
   }
 }
+
+pub fn hours(count: Int) -> Text { count.with_noun("hour", "hours") }

@@ -5,3 +5,10 @@ dd { display: flex; flex-wrap: wrap; align-items: baseline; gap: 0.3rem; margin:
 button { border: 1px solid var(--rule); background: var(--paper); }
 button:hover, button.joined { border-color: var(--foreground); }
 .ending { padding-inline: 0.25rem; font-size: 0.85rem; font-style: italic; }
+
+.ruled-out, .strengthened { display: flex; flex-basis: 100%; align-items: baseline; gap: 0.5rem; }
+.candidate > :first-child { flex: none; }
+small { font-size: 0.78rem; line-height: 1.25; }
+.ruled-out small { color: var(--refuted); }
+.ruled-out > :first-child { text-decoration: line-through; }
+.strengthened small { color: var(--supported); }

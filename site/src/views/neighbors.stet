@@ -30,8 +30,13 @@ pub view Neighbors(shard: Shard) {
 
 view Candidate(edge: Edge, neighbor: Neighbor) {
   live name = words.neighbor_name(session.game, neighbor)
+  live status = session.game.status(edge, neighbor)
 
-  <div class="candidate">
+  <div
+    class="candidate"
+    class.ruled-out={@status is :ruled_out(_)}
+    class.strengthened={@status is :strengthened(_)}
+  >
     if neighbor is :edge(other) {
       is_joined = session.bench.layout.are_joined(edge, other)
       <button
@@ -45,6 +50,15 @@ view Candidate(edge: Edge, neighbor: Neighbor) {
       <span class="ending">
         if neighbor == :rim { "Left as a rim" } else { "Left as a foot" }
       </span>
+    }
+    match @status {
+      :open => {}
+      :strengthened(finding) => <small>
+        "Strengthened by {words.citation(session.game, finding)}."
+      </small>
+      :ruled_out(finding) => <small>
+        {words.refutation(session.game, finding, edge, neighbor)}
+      </small>
     }
   </div>
 }

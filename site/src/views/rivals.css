@@ -41,5 +41,10 @@ li { display: grid; min-height: 6.5rem; margin: 0; }
 .numeral { position: absolute; top: 0.2rem; left: 0.45rem; font-weight: 700; }
 .caption { color: var(--muted-foreground); font-size: 0.75rem; line-height: 1.2; }
 
+.struck { background: none; }
+.struck :global(svg) { opacity: 0.4; filter: grayscale(0.8); }
+.struck .numeral { color: var(--refuted); text-decoration: line-through; }
+.struck .caption { color: var(--refuted); }
+
 @keyframes arrive { from { opacity: 0; scale: 0.8; } }
 @media (prefers-reduced-motion: reduce) { .rival { animation: none; } }

@@ -30,9 +30,13 @@ pub view Rivals() {
 }
 
 view Rival(number: Int, layout: Layout) {
+  live objection = session.game.objection(layout)
+
   <li>
     <button
       class="plain rival"
+      class.struck={@objection is not none}
+      aria-describedby="caption-{number}"
       aria-label="Lay out reconstruction {number}"
       aria-pressed={layout == session.bench.layout}
       on.click={session.lay_out(layout)}
@@ -44,7 +48,13 @@ view Rival(number: Int, layout: Layout) {
         frame={@frame}
         marked={session.selected}
       />
-      <small class="caption">{words.pots(layout)}</small>
+      <small id="caption-{number}" class="caption">
+        if @objection is some(finding) {
+          "Ruled out by {words.test_name(session.game, finding.test)}"
+        } else {
+          {words.pots(layout)}
+        }
+      </small>
     </button>
   </li>
 }

@@ -22,7 +22,7 @@ test "the jar, and then the two bowls, can be built without a pointer" {
   expect guidance(tab).starts_with("Nearly there") and tab.count(css(".rival")) == 0
 
   tab.click("Turn over")
-  expect guidance(tab) == "Reconstruction 1 makes one pot. But it isn't the only way."
+  expect guidance(tab).starts_with("Reconstruction 1 makes one pot. But it isn't the only way.")
   tab.press_in(shard(2), "enter")
   tab.click("Part from {letter(tab, 4)}")
   stand_up(tab, 4, true)

@@ -5,6 +5,7 @@ import ../art/shapes
 import ../play/grip { Grip }
 import ../play/session
 import ../rules/shards { Edge, Shard }
+import ./annotations { EdgeMarks, Tags }
 import ./shard { Pottery }
 
 // A press has to move this far before it counts as a drag.
@@ -131,10 +132,12 @@ view Face(shard: Shard) {
   <g class="face" class.selected={session.selected == shard}>
     <g class="turning" style.transform="rotate({angle_of(shard)}deg)">
       <Pottery shard={shard} shape={session.felt.shapes[shard]}/>
+      <EdgeMarks shard={shard}/>
       <circle class="chalk" cy="-20" r="4"/>
     </g>
     <circle class="label" r="12"/>
     <text y="5.5">{session.game.letter(shard)}</text>
+    <Tags shard={shard}/>
   </g>
 }
 

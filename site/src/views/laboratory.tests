@@ -1,0 +1,66 @@
+import test_tabs { BrowserTab, css, open_tab }
+import ../helpers { guidance, letter, shard }
+
+with test_tabs
+
+// The jar is reconstruction 1, and the truth. The bowls are 2, and are on the tray.
+fn open_both() -> BrowserTab {
+  tab = open_tab("/")
+  tab.click("Ask a colleague for one")
+  tab.click("Ask a colleague for one")
+  tab
+}
+
+test "each test says what each reconstruction predicts" {
+  tab = open_both()
+  tab.press_in(shard(6), "enter")
+  base = [letter(tab, 0), letter(tab, 1)].sorted().join("")
+  expect tab.texts(css("[data-method=marks] .forecast")) == ["dot down if 1", "dot up if 2"]
+  expect tab.texts(css("[data-method=wall] .forecast")) == ["6 mm if 1", "9 mm if 2"]
+  expect tab.texts(css("[data-method=clay] .forecast"))
+    == ["like base {base} if 1", "like no base if 2"]
+}
+
+test "a result costs its hours, and is named wherever it rules something out" {
+  tab = open_both()
+  tab.press_in(shard(4), "enter")
+  name = letter(tab, 4)
+  expect tab.texts(css(".hours")) == ["3 of 3 hours left"] and tab.count(css("[data-mark]")) == 0
+  tab.click("Test the wall thickness of {name}, for 2 hours")
+
+  expect tab.texts(css(".hours")) == ["1 of 3 hours left"] and tab.count(css(".pips .spent")) == 2
+  expect tab.texts(css(".results li")) == ["Wall thickness of {name}: 7 mm"]
+  expect tab.texts(css("#shard-4 .tag")) == ["7 mm"]
+  expect tab.texts(css(".rival .caption")) == ["one pot", "Ruled out by wall thickness of {name}"]
+  expect guidance(tab) == "Reconstruction 2 is ruled out by the wall thickness of {name} (7 mm)."
+  expect tab.texts(css(".candidate small")) == [
+    "Strengthened by the wall thickness of {name} (7 mm).",
+    "Ruled out by the wall thickness of {name} (7 mm). It would have read 8 mm.",
+  ]
+
+  // Four shards make the bowls' two rims, and two more make the foot that's really a mouth.
+  expect tab.count(css("[data-mark=ruled_out]")) == 6
+  tab.click("Lay out reconstruction 1")
+  expect tab.count(css("[data-mark=ruled_out]")) == 0
+    and tab.count(css("[data-mark=strengthened]")) == 6
+}
+
+test "no hours go on a reading that's already certain, and Undo gives none back" {
+  tab = open_both()
+  tab.press_in(shard(0), "enter")
+  expect tab.is_disabled(css("[data-method=marks] button"))
+  tab.press_in(shard(4), "enter")
+  tab.double_click(css("[data-method=marks] button"))
+  tab.click("Undo")
+  expect tab.texts(css(".hours")) == ["2 of 3 hours left"]
+  expect tab.is_disabled(css("[data-method=wall] button"))
+}
+
+test "the open edges that fit the selected shard light up" {
+  tab = open_tab("/")
+  tab.press_in(shard(2), "enter")
+  expect tab.count(css("[data-mark=fits]")) == 3
+  for (number, side) in [(0, "dotted"), (3, "inner"), (4, "plain")] {
+    expect tab.count(css("#shard-{number} [data-mark=fits][data-side={side}]")) == 1
+  }
+}
