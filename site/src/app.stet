@@ -2,33 +2,47 @@ import widgets/toasts
 import ./play/guidance { guidance }
 import ./play/session
 import ./rules/catalog
+import ./views/exhibition { Exhibition }
 import ./views/laboratory { Laboratory, Results }
 import ./views/neighbors { Neighbors }
+import ./views/report { Submission }
 import ./views/rivals { Rivals }
 import ./views/shard { ShardDefinitions }
 import ./views/toolbar { Toolbar }
 import ./views/tray { Tray }
 
 view Page() {
+  live inquiry = session.game.inquiry
+
   <div class="page">
     <ShardDefinitions shapes={session.felt.shapes}/>
     <header class="masthead"><h1>"One Pot or Two"</h1></header>
-    <main class="workroom">
-      <section class="bench" aria-label="Workbench">
-        <header>
-          <p class="story">{catalog.story(session.case)}</p>
-          <Toolbar/>
-        </header>
-        <Tray/>
-        <p class="guidance" role="status">{guidance(session.game, session.bench.layout)}</p>
-        <Rivals/>
-      </section>
-      <aside class="desk">
-        <Laboratory/>
-        <Results/>
-        if session.selected is some(shard) { <Neighbors shard={shard}/> }
-      </aside>
+    <main>
+      if @inquiry.report is some(report) and @inquiry.originals() is some(originals) {
+        <Exhibition report={report} originals={originals}/>
+      } else {
+        <Workroom/>
+      }
     </main>
     <toasts.ToastList/>
+  </div>
+}
+
+view Workroom() {
+  <div class="workroom">
+    <section class="bench" aria-label="Workbench">
+      <header>
+        <p class="story">{catalog.story(session.case)}</p>
+        <Toolbar/>
+      </header>
+      <Tray/>
+      <p class="guidance" role="status">{guidance(session.game, session.bench.layout)}</p>
+      <Rivals/>
+    </section>
+    <aside class="desk">
+      <Laboratory/>
+      <Results><Submission/></Results>
+      if session.selected is some(shard) { <Neighbors shard={shard}/> }
+    </aside>
   </div>
 }

@@ -1,5 +1,5 @@
 // What the page's tests share. Shards are named here by number, as in the catalog.
-import test_tabs { BrowserTab, css }
+import test_tabs { BrowserTab, css, open_tab }
 
 pub fn shard(number: Int) -> Text { css("#shard-{number}") }
 
@@ -35,3 +35,23 @@ pub fn join(tab: BrowserTab, moving: Int, fixed: Int) {
 }
 
 pub fn guidance(tab: BrowserTab) -> Text { tab.texts(css(".guidance"))[0] }
+
+// The jar is reconstruction 1, and the truth. The bowls are 2, and are on the tray.
+pub fn open_both() -> BrowserTab {
+  tab = open_tab("/")
+  tab.click("Ask a colleague for one")
+  tab.click("Ask a colleague for one")
+  tab
+}
+
+pub fn run_test(tab: BrowserTab, number: Int, method: Str) {
+  tab.press_in(shard(number), "enter")
+  tab.click(css("[data-method={method}] button"))
+}
+
+pub fn submit(tab: BrowserTab) {
+  tab.click("Submit these pots…")
+  tab.click("Submit")
+}
+
+pub fn stars(tab: BrowserTab) -> Int { tab.count(css(".verdict .earned")) }

@@ -59,4 +59,22 @@ pub fn line_path(points: [Point]) -> Text {
 
 pub fn closed_path(points: [Point]) -> Text { line_path(points) + "Z" }
 
+// The path of whatever parts of the lines can be seen. `project` gives none for a hidden point.
+pub fn visible_path<T>(lines: [List<T>], project: fn(T) -> Point?) -> Text {
+  var path = ""
+  for line in lines {
+    var is_drawing = false
+    for spot in line {
+      seen = project(spot)
+      if seen is some(at) {
+        path.add("{if is_drawing { "L" } else { "M" }}{at.x.to_fixed(1)} {at.y.to_fixed(1)}")
+      }
+
+      is_drawing = seen is not none
+    }
+  }
+
+  path
+}
+
 expect closed_path([point(0.0, 1.25), point(-3.0, 4.0)]) == "M0.0 1.3L-3.0 4.0Z"

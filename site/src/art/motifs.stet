@@ -1,6 +1,6 @@
 // The painted decoration, as brush strokes that run all the way round a course.
 import ../rules/shards { Course, Motif }
-import ./geometry { Point, point }
+import ./geometry { Point, point, visible_path }
 import ./outlines { half_height, radius_at }
 
 pub const full_turn = 6.283185307179586
@@ -59,24 +59,6 @@ fn curve(height: fn(F64) -> F64) -> List<Point> {
 fn slant(from_x: F64, from_y: F64, to_x: F64, to_y: F64) -> List<Point> {
   (from, to) = (point(from_x, from_y), point(to_x, to_y))
   List.filled_by(5, at => from.plus(to.minus(from).times(F64(at) / 4.0)))
-}
-
-// The path of whatever parts of the strokes can be seen. `project` gives none for a hidden point.
-pub fn visible_path(lines: [List<WallPoint>], project: fn(WallPoint) -> Point?) -> Text {
-  var path = ""
-  for line in lines {
-    var is_drawing = false
-    for spot in line {
-      seen = project(spot)
-      if seen is some(at) {
-        path.add("{if is_drawing { "L" } else { "M" }}{at.x.to_fixed(1)} {at.y.to_fixed(1)}")
-      }
-
-      is_drawing = seen is not none
-    }
-  }
-
-  path
 }
 
 // The decoration as it's seen from straight in front.

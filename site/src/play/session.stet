@@ -62,9 +62,13 @@ pub fn join(moving: Edge, fixed: Edge) {
   }
 }
 
-// The page offers only tests that the laboratory will run, so a refusal needs no message.
+// The page offers only tests and reports that will be accepted, so a refusal needs no message.
 pub fn run(test: Test) {
   _ = @game.inquiry.run(test) catch _ { return }
+}
+
+pub fn submit(cited: [Test]) {
+  _ = @game.inquiry.submit(@bench.layout, cited) catch _ { return }
 }
 
 pub fn undo() { @history.undo(edit @bench) }

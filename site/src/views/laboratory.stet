@@ -100,7 +100,7 @@ view Outlook(test: Test) {
   </div>
 }
 
-pub view Results() {
+pub view Results(children: view()) {
   live findings = session.game.inquiry.findings
 
   <section class="sheet" aria-label="Results">
@@ -111,6 +111,7 @@ pub view Results() {
         <li><MethodIcon method={finding.test.method}/><Result finding={finding}/></li>
       }
     </ol>
+    children()
   </section>
 }
 

@@ -1,15 +1,7 @@
-import test_tabs { BrowserTab, css, open_tab }
-import ../helpers { guidance, letter, shard }
+import test_tabs { css, open_tab }
+import ../helpers { guidance, letter, open_both, shard }
 
 with test_tabs
-
-// The jar is reconstruction 1, and the truth. The bowls are 2, and are on the tray.
-fn open_both() -> BrowserTab {
-  tab = open_tab("/")
-  tab.click("Ask a colleague for one")
-  tab.click("Ask a colleague for one")
-  tab
-}
 
 test "each test says what each reconstruction predicts" {
   tab = open_both()

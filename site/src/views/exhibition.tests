@@ -1,0 +1,74 @@
+import test_tabs { css, open_tab, wait }
+import ../helpers { letter, open_both, run_test, stars, submit }
+
+with test_tabs
+
+test "loose shards, and pots that a result contradicts, can't be submitted" {
+  expect open_tab("/", browser: "other").is_disabled("Submit these pots…")
+  tab = open_both()
+  expect tab.is_enabled("Submit these pots…")
+  run_test(tab, 4, "marks")
+  expect tab.is_disabled("Submit these pots…")
+  expect tab.texts(css(".obstacle"))
+    == ["The finger marks of {letter(tab, 4)} ruled these pots out."]
+}
+
+test "the cheapest proof earns three stars, and a dearer one two" {
+  (method, earned, account) = each(
+    ("marks", 3, "Your evidence rules out 1 rival in 1 hour. The curator couldn't ask for better."),
+    ("clay", 2, "Your evidence rules out 1 rival in 3 hours. It can be done in 1."),
+  )
+
+  tab = open_both()
+  run_test(tab, 4, method)
+  tab.click("Lay out reconstruction 1")
+  submit(tab)
+  expect tab.is_focused(css("h2", text: "Established")) and stars(tab) == earned
+  expect tab.texts(css(".account")) == [account]
+  expect tab.texts(css(".members")) == ["Shards A B C D E F G H"]
+}
+
+test "a result that isn't cited proves nothing" {
+  tab = open_both()
+  run_test(tab, 4, "marks")
+  tab.click("Lay out reconstruction 1")
+  tab.click("Submit these pots…")
+  expect tab.texts(css(".strength")) == ["This rules out every rival, with 1 hour of tests."]
+  tab.click(css("dialog input"))
+  expect tab.texts(css(".strength")) == ["This leaves 1 rival standing, so it's a guess."]
+  tab.click("Submit")
+  expect tab.is_visible("Right, but not proved") and stars(tab) == 1
+}
+
+test "a report that's put aside submits nothing, and starts afresh" {
+  tab = open_both()
+  run_test(tab, 4, "marks")
+  tab.click("Lay out reconstruction 1")
+  tab.click("Submit these pots…")
+  tab.click(css("dialog input"))
+  tab.click("Keep working")
+  submit(tab)
+  expect stars(tab) == 3
+}
+
+test "a wrong guess shows the originals, and the test that would have told" {
+  tab = open_both()
+  name = letter(tab, 4)
+  submit(tab)
+  expect tab.is_visible("Those pots never existed") and stars(tab) == 0
+  expect tab.texts(css(".summary")) == ["These shards were one pot."]
+    and tab.count(css("figure")) == 1
+  expect tab.texts(css(".lesson"))
+    == ["A test of the finger marks of {name} gives dot up, where this needs dot down."]
+}
+
+test "the originals turn until they're stopped" {
+  tab = open_both()
+  submit(tab)
+  first = tab.attribute(css(".mend"), "d")
+  wait(500ms)
+  tab.click("Stop turning")
+  stopped = tab.attribute(css(".mend"), "d")
+  wait(500ms)
+  expect stopped != first and tab.attribute(css(".mend"), "d") == stopped
+}
