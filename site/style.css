@@ -32,3 +32,8 @@ h1, h2, h3, p { margin: 0; }
 .sheet { display: grid; gap: 0.55rem; padding: 0.8rem 0.95rem; border: 1px solid var(--rule); border-radius: 10px; background: var(--sheet); }
 .sheet h2 { font-size: 1.1rem; }
 .tools button:not(.ghost) { border: 1px solid var(--rule); background: var(--sheet); }
+
+.masthead [role="tablist"] { flex: 1; min-width: 0; justify-content: safe end; overflow-x: auto; border: 0; box-shadow: none; }
+.masthead [role="tab"] { display: grid; flex: none; gap: 0; height: auto; padding-block: 0.2rem; line-height: 1.2; justify-items: center; }
+.masthead [role="tab"] .stars { font-size: 0.8rem; }
+[role="tabpanel"] { padding: 0; margin: 0; }

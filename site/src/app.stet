@@ -1,31 +1,51 @@
+import widgets/tabs
 import widgets/toasts
 import ./play/guidance { guidance }
 import ./play/session
-import ./rules/catalog
+import ./rules/catalog { Case }
 import ./views/exhibition { Exhibition }
 import ./views/laboratory { Laboratory, Results }
 import ./views/neighbors { Neighbors }
 import ./views/report { Submission }
 import ./views/rivals { Rivals }
 import ./views/shard { ShardDefinitions }
+import ./views/stars { StarRow }
 import ./views/toolbar { Toolbar }
 import ./views/tray { Tray }
 
 view Page() {
-  live inquiry = session.game.inquiry
-
   <div class="page">
     <ShardDefinitions shapes={session.felt.shapes}/>
-    <header class="masthead"><h1>"One Pot or Two"</h1></header>
+    <header class="masthead">
+      <h1>"One Pot or Two"</h1>
+      <tabs.Tabs
+        id="trays"
+        aria-label="Trays"
+        items={Case.all}
+        selected={session.case}
+        on.select={session.open(value)}
+      >
+        view label(case) {
+          <span class="tray-name">{case.title}</span>
+          <StarRow stars={session.saves.value.best(case)}/>
+        }
+      </tabs.Tabs>
+    </header>
     <main>
-      if @inquiry.report is some(report) and @inquiry.originals() is some(originals) {
-        <Exhibition report={report} originals={originals}/>
-      } else {
-        <Workroom/>
-      }
+      <tabs.Panel id="trays"><Room key={"{session.case.name} {session.game.seed}"}/></tabs.Panel>
     </main>
     <toasts.ToastList/>
   </div>
+}
+
+view Room() {
+  live inquiry = session.game.inquiry
+
+  if @inquiry.report is some(report) and @inquiry.originals() is some(originals) {
+    <Exhibition report={report} originals={originals}/>
+  } else {
+    <Workroom/>
+  }
 }
 
 view Workroom() {

@@ -1,50 +1,101 @@
-import test_tabs { BrowserTab, css, open_blank_tab }
-import ./helpers { carry, is_turned, shard, spot }
+import test_tabs { BrowserTab, css, open_tab, wait }
+import ./helpers { letter, open_both, open_deal, run_test, shard, stars, submit }
 
 with test_tabs
 
-fn open_well() -> BrowserTab {
-  tab = open_blank_tab()
-  tab.set_reduced_motion(true)
-  tab.visit("/")
-  if is_turned(tab, 0) { tab.double_click(shard(0)) }
-  tab
+fn visit(tab: BrowserTab, title: Str) { tab.click(css(".tray-name", text: title)) }
+
+fn scores(tab: BrowserTab) -> List<Text> { tab.texts(css("[role=tab] .stars")) }
+
+test "a game outlasts a reload, and a visit to another tray" {
+  tab = open_both()
+  run_test(tab, 4, "wall")
+  (results, advice) = (tab.texts(css(".results li")), helpers.guidance(tab))
+  visit(tab, "The Kiln")
+  tab.reload()
+  expect tab.count(css(".handle")) == 16 and tab.texts(css(".hours")) == ["6 of 6 hours left"]
+  visit(tab, "The Well")
+  expect tab.texts(css(".hours")) == ["1 of 3 hours left"] and tab.is_disabled("Undo")
+  expect tab.texts(css(".results li")) == results and helpers.guidance(tab) == advice
 }
 
-test "a shard that's dragged to its mate shows where it will land, and joins it" {
-  tab = open_well()
-  carry(tab, 1, 0, 85.0, 5.0)
-  expect tab.count(css(".landing")) == 1 and tab.is_disabled("Lift out")
+test "leaving a large tray with its last shard selected, or held, is harmless" {
+  tab = open_deal(:kiln, 0)
+  tab.hover(css("#shard-15 > .face > text"))
+  tab.pointer_down()
+  tab.press_in(css("[role=tab][aria-selected=true]"), "home")
   tab.pointer_up()
-  expect tab.count(css(".landing")) == 0 and tab.is_enabled("Lift out")
-  expect (spot(tab, 0).1 - spot(tab, 1).1).abs() < 0.5 and spot(tab, 0).0 < spot(tab, 1).0
-
-  tab.click("Undo")
-  expect tab.is_disabled("Lift out")
+  expect tab.count(css(".handle")) == 8 and tab.is_disabled("Turn over") and tab.is_disabled("Undo")
 }
 
-test "a shard that's dragged to a stranger doesn't join it" {
-  tab = open_well()
-  carry(tab, 7, 0, 85.0, 5.0)
-  expect tab.count(css(".landing")) == 0 and tab.count(css(".overlay .face")) == 1
-  tab.pointer_up()
-  expect tab.is_disabled("Lift out")
+test "a verdict outlasts a reload, and a new deal keeps the stars" {
+  tab = open_both()
+  run_test(tab, 4, "wall")
+  tab.click("Lay out reconstruction 1")
+  submit(tab)
+  tab.reload()
+  expect stars(tab) == 2
+  tab.click("Deal this tray again")
+  expect tab.texts(css(".tally")) == ["0 of 2 found"]
+    and tab.texts(css(".hours")) == ["3 of 3 hours left"]
+  expect scores(tab)[..2] == ["★★☆", "☆☆☆"]
 }
 
-test "a click moves nothing, and a double click turns a shard over" {
-  tab = open_well()
-  (before, was_turned) = (spot(tab, 3), is_turned(tab, 3))
-  tab.click(shard(3))
-  expect spot(tab, 3) == before and tab.attribute(shard(3), "aria-pressed") == "true"
-  tab.double_click(shard(3))
-  expect is_turned(tab, 3) != was_turned
+test "two tabs share one tray's hours, and leave each other's other trays alone" {
+  first = open_both()
+  (second, third) = (open_tab("/"), open_tab("/"))
+  visit(third, "The Cellar")
+  third.click("Ask a colleague for one")
+  run_test(first, 4, "wall")
+  wait(1s)
+  expect second.texts(css(".hours")) == ["1 of 3 hours left"]
+  expect third.texts(css(".tally")) == ["1 of 4 found"] and third.is_enabled("Undo")
 }
 
-test "scissors part a break" {
-  tab = open_well()
-  carry(tab, 2, 0, -20.0, -90.0)
-  tab.pointer_up()
-  expect tab.is_enabled("Lift out")
-  tab.click(css(".scissors"))
-  expect tab.is_disabled("Lift out") and tab.count(css(".scissors")) == 0
+test "saved text that can't be read gives a fresh first tray" {
+  tab = open_tab("/")
+  tab.store(:local, "one-pot-or-two", "\{\"current\": 7")
+  tab.reload()
+  expect tab.count(css(".handle")) == 8
+}
+
+// The kitchen's fifth assembly is the stemmed jar with the zigzag band, and the bowl with the
+// ferns.
+test "a larger tray can be played from start to finish" {
+  tab = open_deal(:kitchen, 4)
+  for _ in 0..6 { tab.click("Ask a colleague for one") }
+  tab.press_in(shard(6), "enter")
+  expect tab.texts(css("[data-method=wall] .forecast"))
+    == ["9 mm if 1 or 4", "6 mm if 2 or 5", "7 mm if 3 or 6"]
+  run_test(tab, 6, "wall")
+  expect tab.texts(css(".rival:not(.struck) .numeral")) == ["2", "5"]
+  run_test(tab, 4, "wall")
+  expect tab.texts(css(".rival:not(.struck) .numeral")) == ["5"]
+
+  tab.click("Lay out reconstruction 5")
+  expect helpers.guidance(tab)
+    == "Reconstruction 5 makes two pots. It's the only one left, so submit it."
+  pots = [[0, 1, 2, 3, 6, 7, 10, 11][..], [4, 5, 8, 9][..]]
+  members = pots.map(pot => "Shards " + pot.map(number => letter(tab, number)).sorted().join(" "))
+  submit(tab)
+  expect stars(tab) == 3 and tab.texts(css(".members")) == members
+  tab.click("On to The Wreck")
+  expect scores(tab)[3] == "★★★" and tab.texts(css(".tally")) == ["0 of 10 found"]
+}
+
+test "hours that are badly spent leave only a guess" {
+  tab = open_deal(:kitchen, 4)
+  for _ in 0..6 { tab.click("Ask a colleague for one") }
+  run_test(tab, 6, "marks")
+  run_test(tab, 4, "clay")
+  tab.press_in(shard(6), "enter")
+  expect tab.texts(css("[data-method=wall] .outlook")) == ["There aren't enough hours left."]
+  expect tab.is_disabled(css("[data-method=wall] button"))
+  tab.click("Lay out reconstruction 5")
+  expect helpers.guidance(tab).ends_with("but you can submit your best guess.")
+}
+
+test "no series of clicks makes the page panic" {
+  set_time_limit(120s)
+  open_deal(each(Case.well, Case.wreck), 1).run_random_steps(80)
 }

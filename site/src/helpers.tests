@@ -1,5 +1,9 @@
 // What the page's tests share. Shards are named here by number, as in the catalog.
+import json
 import test_tabs { BrowserTab, css, open_tab }
+import ./play/game { Game }
+import ./play/saves { SavedGame, Saves }
+import ./rules/catalog { Case }
 
 pub fn shard(number: Int) -> Text { css("#shard-{number}") }
 
@@ -36,9 +40,31 @@ pub fn join(tab: BrowserTab, moving: Int, fixed: Int) {
 
 pub fn guidance(tab: BrowserTab) -> Text { tab.texts(css(".guidance"))[0] }
 
+// Opens a deal of the tray whose truth is the given one of its assemblies.
+pub fn open_deal(case: Case, truth: Int) -> BrowserTab {
+  tab = open_tab("/")
+  saves = Saves { current: case, games: [SavedGame { case, seed: seed_for(case, truth) }] }
+  tab.store(:local, "one-pot-or-two", json.encode(saves))
+  tab.reload()
+  tab
+}
+
+fn seed_for(case: Case, truth: Int) -> Int {
+  for seed in 0..200 {
+    var game = Game(case, seed)
+    _ = game.inquiry.submit(copy game.assemblies()[0], []) catch _ {
+      panic("nothing contradicts it")
+    }
+
+    if game.inquiry.originals() == game.assemblies()[truth] { return seed }
+  }
+
+  panic("no seed deals that truth")
+}
+
 // The jar is reconstruction 1, and the truth. The bowls are 2, and are on the tray.
 pub fn open_both() -> BrowserTab {
-  tab = open_tab("/")
+  tab = open_deal(:well, 0)
   tab.click("Ask a colleague for one")
   tab.click("Ask a colleague for one")
   tab

@@ -1,4 +1,5 @@
 // The page's state, and everything that changes it.
+import storage
 import extra/undo
 import widgets/toasts
 import ../art/geometry { Point, point }
@@ -10,10 +11,14 @@ import ../rules/shards { Edge, Shard }
 import ./bench { Bench, Felt }
 import ./game { Game }
 import ./grip { Grip }
+import ./saves { SavedGame, Saves }
 
-pub var game = Game(:well, Random.below(1_000_000_000))
+pub live saves = storage.slot("one-pot-or-two", Saves {}, on.outside_change: follow_other_tab())
+
+var opened = saved_or_new(@saves.value.current).restore()
 var is_narrow = is_narrow_window()
 
+pub var game = @opened.0
 pub live case: Case = @game.case
 
 pub live felt = Felt {
@@ -21,11 +26,55 @@ pub live felt = Felt {
   shapes: shapes_of(@case.courses()),
 }
 
-pub var bench = @felt.scatter(@case.courses(), @game.order, @game.seed)
+pub var bench = bench_for(@opened.1)
 pub var selected: Shard? = none
 var history = undo.History<Bench>.new(max_steps: 200)
 
 pub live can_undo = @history.can_undo()
+
+fn new_deal(chosen: Case) -> SavedGame {
+  SavedGame { case: chosen, seed: Random.below(1_000_000_000) }
+}
+
+fn saved_or_new(chosen: Case) -> SavedGame { @saves.value.game(chosen) else new_deal(chosen) }
+
+fn bench_for(layout: Layout?) -> Bench {
+  if layout is some(built) { return @felt.restore(built, @game.order, @game.seed) }
+  @felt.scatter(@case.courses(), @game.order, @game.seed)
+}
+
+fn load(saved: SavedGame) {
+  (restored, layout) = saved.restore()
+  @selected = none
+  @game = restored
+  @bench = bench_for(layout)
+  @history.clear()
+}
+
+fn save() {
+  (saved, stars) = (SavedGame(@game, @bench.layout), @game.inquiry.stars())
+  @saves.change(it => {
+    it.keep(saved, stars)
+    it.current = saved.case
+  })
+}
+
+// Two tabs that show the same tray show the same game, so neither can spend the other's hours.
+fn follow_other_tab() {
+  saved = @saves.value.game(@case) else return
+  if saved != SavedGame(@game, @bench.layout) { load(saved) }
+}
+
+pub fn open(chosen: Case) {
+  if chosen == @case { return }
+  load(saved_or_new(chosen))
+  save()
+}
+
+pub fn deal_again() {
+  load(new_deal(@case))
+  save()
+}
 
 fn is_narrow_window() -> Bool { Window.matches_media("(max-width: 640px)") }
 
@@ -35,7 +84,7 @@ task follow_window {
     await Window.wait_for(["resize"])
     if is_narrow_window() == @is_narrow { continue }
     @is_narrow = not @is_narrow
-    @bench = @felt.restore(@bench.layout, @game.order, @game.seed)
+    @bench = bench_for(@bench.layout)
     @history.clear()
   }
 }
@@ -46,11 +95,7 @@ pub fn drop(grip: Grip, shift: Point) { change(grip.drop(@felt, @bench, shift)) 
 pub fn turn(shard: Shard) { change(@felt.turn(@bench, shard)) }
 pub fn lift(shard: Shard) { change(@felt.lift(@bench, shard)) }
 pub fn part(edge: Edge) { change(@felt.part(@bench, edge)) }
-
-pub fn scatter() {
-  change(@felt.scatter(@case.courses(), @game.order, @game.seed))
-}
-
+pub fn scatter() { change(bench_for(none)) }
 pub fn lay_out(layout: Layout) { change(@felt.arrange(layout)) }
 pub fn ask_colleague() { lay_out(@game.suggestion() else return) }
 
@@ -62,20 +107,26 @@ pub fn join(moving: Edge, fixed: Edge) {
   }
 }
 
-// The page offers only tests and reports that will be accepted, so a refusal needs no message.
-pub fn run(test: Test) {
-  _ = @game.inquiry.run(test) catch _ { return }
-}
-
-pub fn submit(cited: [Test]) {
-  _ = @game.inquiry.submit(@bench.layout, cited) catch _ { return }
-}
-
-pub fn undo() { @history.undo(edit @bench) }
-
 fn change(take next: Bench) {
   if next == @bench { return }
   @history.record(@bench)
   @game.note(next.layout)
   @bench = next
+  save()
+}
+
+// Undo takes back moves on the tray. A test can't be taken back.
+pub fn undo() {
+  if @history.undo(edit @bench) { save() }
+}
+
+// The page offers only tests and reports that will be accepted, so a refusal needs no message.
+pub fn run(test: Test) {
+  _ = @game.inquiry.run(test) catch _ { return }
+  save()
+}
+
+pub fn submit(cited: [Test]) {
+  _ = @game.inquiry.submit(@bench.layout, cited) catch _ { return }
+  save()
 }

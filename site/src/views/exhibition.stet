@@ -1,6 +1,7 @@
 // The end of a tray: the originals on display, and the curator's verdict.
 import ../play/session
 import ../play/words
+import ../rules/catalog { Case }
 import ../rules/inquiry { Report, Verdict }
 import ../rules/lab { hours_for, predict }
 import ../rules/layout { Layout }
@@ -35,6 +36,13 @@ pub view Exhibition(report: Report, originals: Layout) {
           originals={originals}
         />
       }
+      <footer class="row">
+        if Case.all.get(Int(session.case) + 1) is some(next) {
+          <button class="primary" on.click={session.open(next)}>"On to {next.title}"</button>
+        }
+        <button on.click={session.deal_again()}>"Deal this tray again"</button>
+      </footer>
+      <small class="muted">"Each deal has new letters, and may have different originals."</small>
     </section>
   </div>
 }

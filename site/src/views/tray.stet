@@ -181,12 +181,14 @@ view Scissors() {
     )
     <g
       class="scissors"
+      tabindex="0"
       role="button"
       aria-label="Part {session.game.letter(edge.shard)} from {session.game.letter(other.shard)}"
       transform="translate({x} {at.y})"
       on.pointerdown={}
       on.pointermove={}
       on.click={session.part(edge)}
+      on.keydown.enter={session.part(edge)}
     >
       <circle r="16"/>
       <g transform="translate(-9 -9)"><Icon name={icons.scissors}/></g>

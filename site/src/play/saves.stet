@@ -1,0 +1,73 @@
+// What's kept in the browser. A game is saved as its seed and what the player did, and is restored
+// by doing that again, so nothing that's saved can get round the rules.
+import json { Json }
+import ../rules/catalog { Case }
+import ../rules/inquiry { Stars }
+import ../rules/lab { Test }
+import ../rules/layout { Layout, Place }
+import ../rules/moves
+import ./game { Game }
+
+pub data SavedGame {
+  case: Case,
+  seed: Int,
+  tests: List<Test> = [],
+  found: List<Size> = [],
+  places: List<Place> = [],
+  // This is none until the report is in.
+  cited: List<Test>? = none,
+}
+
+pub data Score { case: Case, stars: Stars }
+
+pub data Saves { current: Case = :well, games: List<SavedGame> = [], scores: List<Score> = [] }
+
+Saves is Json
+
+pub fn SavedGame.new(game: Game, layout: Layout) -> SavedGame {
+  SavedGame {
+    case: game.case,
+    seed: game.seed,
+    tests: game.inquiry.findings.map(finding => finding.test),
+    found: game.found,
+    places: layout.places,
+    cited: game.inquiry.report.map(report => report.cited.map(finding => finding.test)),
+  }
+}
+
+// Whatever the rules refuse is left out. The layout is none if no shard has been moved.
+pub fn SavedGame.restore(self) -> (Game, Layout?) {
+  var game = Game(@case, @seed)
+  for test in @tests {
+    if test.shard < game.order.size {
+      _ = game.inquiry.run(test) catch _ { continue }
+    }
+  }
+
+  for assembly in @found {
+    if assembly < game.assemblies().size { game.note(copy game.assemblies()[assembly]) }
+  }
+
+  layout = moves.regrouped(game.assemblies()[0], @places) else return (game, none)
+  game.note(layout)
+  if @cited is some(cited) {
+    _ = game.inquiry.submit(layout, cited) catch _ { return (game, layout) }
+  }
+
+  (game, layout)
+}
+
+pub fn Saves.game(self, case: Case) -> SavedGame? { @games.first_where(game => game.case == case) }
+
+pub fn Saves.best(self, case: Case) -> Stars {
+  @scores.first_where(score => score.case == case)?.stars else 0
+}
+
+pub fn Saves.keep(edit self, game: SavedGame, stars: Stars) {
+  @games.retain(other => other.case != game.case)
+  @games.push(game)
+  if stars > @best(game.case) {
+    @scores.retain(score => score.case != game.case)
+    @scores.push(Score { case: game.case, stars })
+  }
+}
