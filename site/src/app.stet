@@ -1,9 +1,11 @@
 import widgets/tabs
 import widgets/toasts
+import ./play/commands
 import ./play/guidance { guidance }
 import ./play/session
 import ./rules/catalog { Case }
 import ./views/exhibition { Exhibition }
+import ./views/help { Help, Steps }
 import ./views/laboratory { Laboratory, Results }
 import ./views/neighbors { Neighbors }
 import ./views/report { Submission }
@@ -14,7 +16,7 @@ import ./views/toolbar { Toolbar }
 import ./views/tray { Tray }
 
 view Page() {
-  <div class="page">
+  <div class="page" on.keydown={commands.press(event)}>
     <ShardDefinitions shapes={session.felt.shapes}/>
     <header class="masthead">
       <h1>"One Pot or Two"</h1>
@@ -30,6 +32,7 @@ view Page() {
           <StarRow stars={session.saves.value.best(case)}/>
         }
       </tabs.Tabs>
+      <Help/>
     </header>
     <main>
       <tabs.Panel id="trays"><Room key={"{session.case.name} {session.game.seed}"}/></tabs.Panel>
@@ -62,7 +65,11 @@ view Workroom() {
     <aside class="desk">
       <Laboratory/>
       <Results><Submission/></Results>
-      if session.selected is some(shard) { <Neighbors shard={shard}/> }
+      if session.selected is some(shard) {
+        <Neighbors shard={shard}/>
+      } else {
+        <section class="sheet"><h2>"Which pots really existed?"</h2><Steps/></section>
+      }
     </aside>
   </div>
 }

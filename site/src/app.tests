@@ -99,3 +99,16 @@ test "no series of clicks makes the page panic" {
   set_time_limit(120s)
   open_deal(each(Case.well, Case.wreck), 1).run_random_steps(80)
 }
+
+test "the keys do nothing behind the instructions, or once the report is in" {
+  tab = open_both()
+  tab.press_in(shard(4), "enter")
+  tab.click("How to play")
+  tab.press("t")
+  tab.click("Back to the tray")
+  submit(tab)
+  tab.press("t")
+  tab.press("ctrl+z")
+  tab.reload()
+  expect tab.is_visible("Those pots never existed")
+}

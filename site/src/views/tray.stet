@@ -25,6 +25,12 @@ task let_go_when_the_bench_changes {
   let_go()
 }
 
+task let_go_when_deselected {
+  run while session.selected is none
+
+  let_go()
+}
+
 fn take_hold(shard: Shard, event: PointerEvent) {
   if event.button != 0 or @grip is not none { return }
   session.select(shard)

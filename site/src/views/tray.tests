@@ -1,5 +1,5 @@
 import test_tabs { BrowserTab, css, open_blank_tab }
-import ../helpers { carry, is_turned, shard, spot }
+import ../helpers { carry, guidance, is_turned, shard, spot }
 
 with test_tabs
 
@@ -47,4 +47,38 @@ test "scissors part a break" {
   expect tab.is_enabled("Lift out")
   tab.click(css(".scissors"))
   expect tab.is_disabled("Lift out") and tab.count(css(".scissors")) == 0
+}
+
+test "the keys turn a shard, lift it out and undo that" {
+  tab = open_well()
+  carry(tab, 1, 0, 85.0, 5.0)
+  tab.pointer_up()
+  tab.press("t")
+  expect is_turned(tab, 0) and is_turned(tab, 1)
+  tab.press("l")
+  expect tab.is_disabled("Lift out")
+  tab.press("ctrl+z")
+  expect tab.is_enabled("Lift out")
+}
+
+test "a drag that's interrupted by a key makes no join" {
+  tab = open_well()
+  before = spot(tab, 1)
+  carry(tab, 1, 0, 85.0, 5.0)
+  tab.press(each("escape", "t"))
+  tab.pointer_up()
+  expect tab.count(css(".overlay")) == 0 and guidance(tab).starts_with("Drag a shard")
+  expect (spot(tab, 1).0 - before.0).abs() < 60.0 and (spot(tab, 1).1 - before.1).abs() < 60.0
+}
+
+test "a second finger doesn't take the shard, and a canceled touch puts it back" {
+  tab = open_well()
+  (held, other, mate) = (spot(tab, 1), spot(tab, 5), spot(tab, 0))
+  tab.finger_down(css("#tray"), held.0, held.1)
+  tab.finger_down(css("#tray"), other.0, other.1, finger: 2)
+  tab.finger_move(css("#tray"), mate.0 + 85.0, mate.1)
+  tab.finger_up(finger: 2)
+  expect tab.count(css(".landing")) == 1
+  tab.cancel_touch()
+  expect tab.count(css(".overlay")) == 0 and tab.is_disabled("Undo")
 }
