@@ -18,7 +18,7 @@ import ./views/tray { Tray }
 view Page() {
   <div class="page" on.keydown={commands.press(event)}>
     <ShardDefinitions shapes={session.felt.shapes}/>
-    <header class="masthead">
+    <header id="top" class="masthead">
       <h1>"One Pot or Two"</h1>
       <tabs.Tabs
         id="trays"
@@ -28,7 +28,7 @@ view Page() {
         on.select={session.open(value)}
       >
         view label(case) {
-          <span class="tray-name">{case.title}</span>
+          <span class="tray-name"><span class="article">"The "</span>{case.place}</span>
           <StarRow stars={session.saves.value.best(case)}/>
         }
       </tabs.Tabs>
@@ -43,6 +43,14 @@ view Page() {
 
 view Room() {
   live inquiry = session.game.inquiry
+
+  // On a phone, the buttons that submit a tray or leave it are a long way down.
+  task return_to_top {
+    restart on @inquiry.report
+
+    await next_draw()
+    Window.scroll_into_view("top")
+  }
 
   if @inquiry.report is some(report) and @inquiry.originals() is some(originals) {
     <Exhibition report={report} originals={originals}/>

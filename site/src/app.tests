@@ -66,7 +66,7 @@ test "a larger tray can be played from start to finish" {
   for _ in 0..6 { tab.click("Ask a colleague for one") }
   tab.press_in(shard(6), "enter")
   expect tab.texts(css("[data-method=wall] .forecast"))
-    == ["9 mm if 1 or 4", "6 mm if 2 or 5", "7 mm if 3 or 6"]
+    == ["9 mm if no. 1 or 4", "6 mm if no. 2 or 5", "7 mm if no. 3 or 6"]
   run_test(tab, 6, "wall")
   expect tab.texts(css(".rival:not(.struck) .numeral")) == ["2", "5"]
   run_test(tab, 4, "wall")
@@ -79,7 +79,7 @@ test "a larger tray can be played from start to finish" {
   members = pots.map(pot => "Shards " + pot.map(number => letter(tab, number)).sorted().join(" "))
   submit(tab)
   expect stars(tab) == 3 and tab.texts(css(".members")) == members
-  tab.click("On to The Wreck")
+  tab.click("On to the Wreck")
   expect scores(tab)[3] == "★★★" and tab.texts(css(".tally")) == ["0 of 10 found"]
 }
 
@@ -111,4 +111,18 @@ test "the keys do nothing behind the instructions, or once the report is in" {
   tab.press("ctrl+z")
   tab.reload()
   expect tab.is_visible("Those pots never existed")
+}
+
+test "the largest tray fits a phone, and keeps its joins when the window changes" {
+  tab = open_deal(:kiln, 0)
+  tab.click("Ask a colleague for one")
+  tab.resize(360, 740)
+  run_test(tab, 10, "marks")
+  expect tab.attribute(css("#tray"), "viewBox") == "0 0 600 800"
+  expect not tab.overflows_horizontally(css("html"))
+  expect helpers.guidance(tab).starts_with("Reconstruction 1 makes three pots.")
+  submit(tab)
+  expect not tab.overflows_horizontally(css("html"))
+  wait(1s)
+  expect tab.bounding_box(css(".gallery")).y > 0.0
 }

@@ -51,7 +51,7 @@ fn half_turned(line: [Point]) -> List<Point> { line.reversed().map(at => at.turn
 fn crack_line(crack: Crack) -> List<Point> {
   var rng = random.new(crack.pattern)
   radius = F64(crack.contour.radius)
-  depth = if crack.is_smooth { 3.0 } else { 15.0 }
+  depth = if crack.is_smooth { 3.0 } else { min(15.0, 0.17 * radius) }
   meeting = radius * between(-0.2, 0.2, rng.float())
   phase = 6.0 * rng.float()
 
@@ -79,7 +79,12 @@ pub fn inner_line(course: Course) -> List<Point> {
   for at in 1..steps {
     share = F64(at) / F64(steps)
     sway = bow * (5.0 * share).sin() + between(-5.0, 5.0, rng.float())
-    line.push(point(between(top.x, bottom.x, share) + sway, between(top.y, bottom.y, share)))
+
+    // It leaves each end squarely, or it would make a thin spike with that end's crack.
+    freedom = min(4.5 * share * (1.0 - share), 1.0).powi(2)
+    line.push(
+      point(between(top.x, bottom.x, share) + sway * freedom, between(top.y, bottom.y, share))
+    )
   }
 
   line + [bottom]

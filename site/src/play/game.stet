@@ -8,6 +8,9 @@ import ../rules/layout { Layout }
 import ../rules/moves
 import ../rules/shards { Edge, Shard }
 
+// I and O are left out, since they read as a word or as digits.
+const letters = "ABCDEFGHJKLMNPQRSTUVWXYZ"
+
 pub data Game {
   case: Case,
   seed: Int,
@@ -32,7 +35,7 @@ pub fn Game.assemblies(self) -> [Layout] { @inquiry.tray.assemblies }
 
 pub fn Game.letter(self, shard: Shard) -> Text {
   at = @order.find(shard) else panic("every shard has a letter")
-  "ABCDEFGHIJKLMNOPQRSTUVWXYZ"[at..at + 1]
+  letters[at..at + 1]
 }
 
 // The number of the reconstruction that has this layout, if it has been found.

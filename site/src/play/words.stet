@@ -30,7 +30,7 @@ pub fn reading(game: Game, value: Reading) -> Text {
     :wall(mm) => "{mm} mm"
     :clay(none) => "like no base"
     :clay(some(course)) =>
-      "like base {[2 * course, 2 * course + 1].map(half => game.letter(half)).sorted().join("")}"
+      "like base {[2 * course, 2 * course + 1].map(half => game.letter(half)).sorted().join("+")}"
   }
 }
 

@@ -3,13 +3,13 @@
 import ./shards { Contour, Course, Crack, End, Motif }
 import ./tray { Tray }
 
-pub table Case | title: Str    | spare_hours: Size {
-  well         | "The Well"    | 2
-  cellar       | "The Cellar"  | 2
-  shrine       | "The Shrine"  | 1
-  kitchen      | "The Kitchen" | 1
-  wreck        | "The Wreck"   | 1
-  kiln         | "The Kiln"    | 0
+pub table Case | place: Str | spare_hours: Size {
+  well         | "Well"     | 2
+  cellar       | "Cellar"   | 2
+  shrine       | "Shrine"   | 1
+  kitchen      | "Kitchen"  | 1
+  wreck        | "Wreck"    | 1
+  kiln         | "Kiln"     | 0
 }
 
 pub table story(case: Case) -> Str {

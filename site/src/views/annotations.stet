@@ -47,7 +47,7 @@ pub view Tags(shard: Shard) {
   for at, finding in @findings key at {
     reading = words.reading(session.game, finding.reading)
     width = 7 * reading.size + 10
-    <g class="tag" transform="translate(0 {36 + 20 * at})">
+    <g class="tag" data-shard={shard} transform="translate(0 {36 + 20 * at})">
       <rect x={-width / 2} y="-10" width={width} height="18" rx="3"/>
       <text y="3.5">{reading}</text>
     </g>

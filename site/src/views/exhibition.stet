@@ -38,7 +38,7 @@ pub view Exhibition(report: Report, originals: Layout) {
       }
       <footer class="row">
         if Case.all.get(Int(session.case) + 1) is some(next) {
-          <button class="primary" on.click={session.open(next)}>"On to {next.title}"</button>
+          <button class="primary" on.click={session.open(next)}>"On to the {next.place}"</button>
         }
         <button on.click={session.deal_again()}>"Deal this tray again"</button>
       </footer>

@@ -14,7 +14,7 @@ pub fn purpose(method: Method) -> Text {
   match method {
     :marks => "Which way up it stood. The marks run from foot to rim."
     :wall => "How high it stood. A foot is {foot_mm} mm, and each course above is 1 mm thinner."
-    :clay => "Whose it is. Each pot has its own clay, and every dark base has been sampled."
+    :clay => "Which pot it's from. Each pot has its own clay, and every dark base has been sampled."
   }
 }
 
@@ -90,7 +90,7 @@ view Outlook(test: Test) {
       for reading, numbers in @forecast key words.reading(session.game, reading) {
         <span class="forecast">
           <b>{words.reading(session.game, reading)}</b>
-          " if {words.listed(numbers.map(number => "{number}"), "or")}"
+          " if no. {words.listed(numbers.map(number => "{number}"), "or")}"
         </span>
       }
       if @forecast.size < 2 {

@@ -6,11 +6,11 @@ with test_tabs
 test "each test says what each reconstruction predicts" {
   tab = open_both()
   tab.press_in(shard(6), "enter")
-  base = [letter(tab, 0), letter(tab, 1)].sorted().join("")
-  expect tab.texts(css("[data-method=marks] .forecast")) == ["dot down if 1", "dot up if 2"]
-  expect tab.texts(css("[data-method=wall] .forecast")) == ["6 mm if 1", "9 mm if 2"]
+  base = [letter(tab, 0), letter(tab, 1)].sorted().join("+")
+  expect tab.texts(css("[data-method=marks] .forecast")) == ["dot down if no. 1", "dot up if no. 2"]
+  expect tab.texts(css("[data-method=wall] .forecast")) == ["6 mm if no. 1", "9 mm if no. 2"]
   expect tab.texts(css("[data-method=clay] .forecast"))
-    == ["like base {base} if 1", "like no base if 2"]
+    == ["like base {base} if no. 1", "like no base if no. 2"]
 }
 
 test "a result costs its hours, and is named wherever it rules something out" {
@@ -22,7 +22,7 @@ test "a result costs its hours, and is named wherever it rules something out" {
 
   expect tab.texts(css(".hours")) == ["1 of 3 hours left"] and tab.count(css(".pips .spent")) == 2
   expect tab.texts(css(".results li")) == ["Wall thickness of {name}: 7 mm"]
-  expect tab.texts(css("#shard-4 .tag")) == ["7 mm"]
+  expect tab.texts(css(".tag[data-shard='4']")) == ["7 mm"]
   expect tab.texts(css(".rival .caption")) == ["one pot", "Ruled out by wall thickness of {name}"]
   expect guidance(tab) == "Reconstruction 2 is ruled out by the wall thickness of {name} (7 mm)."
   expect tab.texts(css(".candidate small")) == [

@@ -10,5 +10,6 @@ button:hover, button.joined { border-color: var(--foreground); }
 .candidate > :first-child { flex: none; }
 small { font-size: 0.78rem; line-height: 1.25; }
 .ruled-out small { color: var(--refuted); }
-.ruled-out > :first-child { text-decoration: line-through; }
+.ruled-out .ending { text-decoration: line-through; }
+.ruled-out button { border-color: var(--refuted); border-style: dashed; color: var(--refuted); }
 .strengthened small { color: var(--supported); }

@@ -48,7 +48,7 @@ view Candidate(edge: Edge, neighbor: Neighbor) {
       </button>
     } else {
       <span class="ending">
-        if neighbor == :rim { "Left as a rim" } else { "Left as a foot" }
+        if neighbor == :rim { "Open, as a rim" } else { "Open, as a foot" }
       </span>
     }
     match @status {

@@ -48,3 +48,10 @@ li { display: grid; min-height: 6.5rem; margin: 0; }
 
 @keyframes arrive { from { opacity: 0; scale: 0.8; } }
 @media (prefers-reduced-motion: reduce) { .rival { animation: none; } }
+
+@media (max-width: 640px) {
+  ol { grid-template-columns: repeat(3, 1fr); }
+  li { min-height: 4rem; }
+  header button { margin-inline: -0.6rem 0; flex-basis: 100%; justify-content: start; }
+  .rival { --sketch-height: 4rem; }
+}

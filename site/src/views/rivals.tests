@@ -45,7 +45,8 @@ test "a colleague supplies each missing reconstruction once, and any can be laid
 test "a shard's neighbors are listed by the way that it lies" {
   tab = open_tab("/")
   stand_up(tab, 2, false)
-  expect tab.texts(css("[data-facing=up] .candidate")) == ["Join {letter(tab, 4)}", "Left as a rim"]
+  expect tab.texts(css("[data-facing=up] .candidate"))
+    == ["Join {letter(tab, 4)}", "Open, as a rim"]
   expect tab.texts(css("[data-facing=across] .candidate")) == ["Join {letter(tab, 3)}"]
   expect tab.texts(css("[data-facing=down] .candidate")) == ["Join {letter(tab, 0)}"]
   tab.click("Turn over")

@@ -1,8 +1,8 @@
 .gallery {
   position: relative;
   display: grid;
-  align-content: end;
-  min-height: min(36rem, 70dvh);
+  align-content: center;
+  min-height: min(44rem, 100dvh - 6rem, 100vw);
   padding: 2.5rem 1rem 1.25rem;
   border-radius: 14px;
   background: radial-gradient(ellipse 60% 70% at 50% 45%, #4a4038, #1a1613 90%);

@@ -35,9 +35,13 @@ text { fill: #2b1a10; font: 700 15px var(--font-sans); text-anchor: middle; }
 .overlay { pointer-events: none; }
 .landing { fill: #fff4dd30; stroke: #fff4dd; stroke-width: 2; stroke-dasharray: 6 5; }
 
-.scissors { color: #2b1a10; cursor: pointer; font-size: 18px; }
+.scissors { color: #2b1a10; cursor: pointer; font-size: 16px; }
 .scissors circle { fill: #fbf3e0; }
 .scissors:hover circle { fill: #ffd98a; }
+
+@media (max-width: 640px) {
+  .face > circle, .face > text, .chalk, .scissors > circle { scale: 1.3; }
+}
 
 @media (prefers-reduced-motion: reduce) {
   .placed, .turning { transition: none; }

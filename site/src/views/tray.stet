@@ -78,6 +78,7 @@ pub view Tray() {
         <Placed shard={shard}><Shadow shard={shard}/></Placed>
       }
       for shard in session.game.order { <Handle shard={shard}/> }
+      for shard in session.game.order { <Placed shard={shard}><Tags shard={shard}/></Placed> }
       if @shift is none { <Scissors/> } else { <Carried/> }
     </svg>
   </div>
@@ -143,7 +144,6 @@ view Face(shard: Shard) {
     </g>
     <circle class="label" r="12"/>
     <text y="5.5">{session.game.letter(shard)}</text>
-    <Tags shard={shard}/>
   </g>
 }
 
