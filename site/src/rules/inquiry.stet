@@ -40,6 +40,13 @@ pub fn Inquiry.standing(self, findings: [Finding]) -> List<Layout> {
 
 // The laboratory won't take money for a reading that's already certain.
 pub fn Inquiry.refusal(self, test: Test) -> Refusal? {
+  // An affordable test is never refused while it could tell two standing assemblies apart.
+  claim if result is not none and @report is none and test.method.hours <= @hours_left() {
+    every one in @standing(@findings) {
+      every other in @standing(@findings) { not test.tells_apart(one, other) }
+    }
+  }
+
   if @report is not none { return :closed }
   standing = @standing(@findings)
   if not standing.any(layout => test.tells_apart(layout, standing[0])) { return :nothing_to_learn }
@@ -48,11 +55,17 @@ pub fn Inquiry.refusal(self, test: Test) -> Refusal? {
 }
 
 pub fn Inquiry.run(edit self, test: Test) -> Finding {
+  claim @truth == old @truth and @tray == old @tray
   claim fails == (old @refusal(test) is not none)
   claim if fails {
     identical(self, old self)
   } else {
     @findings == old @findings + [result] and result.test == test
+  }
+
+  // No result is wasted, since each contradicts an assembly that was still standing.
+  claim if succeeds {
+    any rival in @tray.assemblies { survives(old @findings, rival) and result.contradicts(rival) }
   }
 
   if @refusal(test) is some(refusal) { fail refusal }
@@ -63,7 +76,12 @@ pub fn Inquiry.run(edit self, test: Test) -> Finding {
 
 // Ends the inquiry. A citation of a test that wasn't run is left out.
 pub fn Inquiry.submit(edit self, layout: Layout, cited_tests: [Test]) -> Verdict {
-  claim if fails { identical(self, old self) }
+  claim succeeds
+    == (old @report is none
+      and @tray.assemblies.has(layout)
+      and evidence.objection(@findings, layout) is none)
+  claim if fails { identical(self, old self) } else { @report?.verdict == result }
+  claim @truth == old @truth and @tray == old @tray and @findings == old @findings
 
   // Only the pots that really existed are accepted, and they're never called a mistake.
   claim if succeeds {
@@ -83,9 +101,8 @@ pub fn Inquiry.submit(edit self, layout: Layout, cited_tests: [Test]) -> Verdict
   if evidence.objection(@findings, layout) is some(finding) { fail Refusal.contradicted(finding) }
 
   cited = @findings.filter(finding => cited_tests.has(finding.test))
-  verdict: Verdict = if @tray.assemblies.all(
-    rival => rival == layout or not survives(cited, rival)
-  ) {
+  is_proved = @tray.assemblies.all(rival => rival == layout or not survives(cited, rival))
+  verdict: Verdict = if is_proved {
     :established
   } else if layout == @tray.assemblies[@truth] {
     :unproved
@@ -107,14 +124,11 @@ pub type Stars = Int where 0 <= it <= 3
 // There's one for being right, one for proving it, and one for a proof no longer than the plan.
 pub fn Inquiry.stars(self) -> Stars {
   report = @report else return 0
+  is_lean = hours_for(report.cited.map(finding => finding.test)) <= @tray.par()
   match report.verdict {
     :mistaken => 0
     :unproved => 1
-    :established => if hours_for(report.cited.map(finding => finding.test)) <= @tray.par() {
-      3
-    } else {
-      2
-    }
+    :established => if is_lean { 3 } else { 2 }
   }
 }
 

@@ -84,12 +84,30 @@ pub fn Layout.are_together(self, a: Shard, b: Shard) -> Bool {
 
 // The shards that hold together with this one, including itself.
 pub fn Layout.piece_of(self, shard: Shard) -> List<Shard> {
+  require shard < @places.size
+  claim every other in 0..@places.size { result.has(other) == @are_together(shard, other) }
+
   @shards().filter(other => @are_together(shard, other))
 }
 
+// The pieces, in the order of their first shards.
 pub fn Layout.pieces(self) -> List<List<Shard>> {
-  firsts = @shards().filter(shard => @piece_of(shard).first() == shard)
-  firsts.map(shard => @piece_of(shard))
+  // Every shard belongs to exactly one.
+  claim every shard in 0..@places.size { result.count(piece => piece.has(shard)) == 1 }
+
+  var pieces = List<List<Shard>>()
+  for first in 0..@places.size {
+    invariant every shard in 0..@places.size {
+      pieces.count(piece => piece.has(shard))
+        == (if @places[..first].any(place => place.piece == @places[shard].piece) { 1 } else { 0 })
+    }
+
+    if not @places[..first].any(place => place.piece == @places[first].piece) {
+      pieces.push(@piece_of(first))
+    }
+  }
+
+  pieces
 }
 
 pub fn Layout.are_joined(self, a: Edge, b: Edge) -> Bool {
