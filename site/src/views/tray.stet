@@ -2,65 +2,11 @@
 import icons { Icon }
 import ../art/geometry { Point, point }
 import ../art/shapes
-import ../play/grip { Grip }
+import ../play/dragging
 import ../play/session
 import ../rules/shards { Edge, Shard }
 import ./annotations { EdgeMarks, Tags }
 import ./shard { Pottery }
-
-// A press has to move this far before it counts as a drag.
-const slack = 5.0
-
-var grip: Grip? = none
-var pointer = 0
-var pressed_at = Point {}
-var shift: Point? = none
-
-live aim = @grip?.aim(@shift else Point { x: F64.infinity() })
-
-// The joins that a grip could make were worked out for the bench as it was.
-task let_go_when_the_bench_changes {
-  restart on session.bench
-
-  let_go()
-}
-
-task let_go_when_deselected {
-  run while session.selected is none
-
-  let_go()
-}
-
-fn take_hold(shard: Shard, event: PointerEvent) {
-  if event.button != 0 or @grip is not none { return }
-  session.select(shard)
-  @grip = Grip(session.felt, session.bench, shard)
-  @pointer = event.id
-  @pressed_at = point(event.client_x, event.client_y)
-}
-
-fn drag(event: PointerEvent) {
-  held = @grip else return
-  if event.id != @pointer { return }
-  moved = point(event.client_x, event.client_y)
-    .minus(@pressed_at)
-    .times(session.felt.size.x / event.width)
-  if @shift is none and moved.length() < slack { return }
-
-  // Near a join, the piece may hang over the tray's side.
-  inside = session.felt.kept_inside(session.felt.bounds(session.bench, held.piece), moved)
-  @shift = if held.aim(moved) is none { inside } else { moved }
-}
-
-fn put_down(event: PointerEvent) {
-  if event.id != @pointer { return }
-  if @grip is some(held) and @shift is some(by) { session.drop(held, by) }
-  let_go()
-}
-
-fn let_go() { (@grip, @shift) = (none, none) }
-
-fn is_carried(shard: Shard) -> Bool { @shift is not none and @grip?.piece.has(shard) == true }
 
 pub view Tray() {
   <div class="frame">
@@ -69,29 +15,28 @@ pub view Tray() {
       role="group"
       aria-label="Tray of shards"
       viewBox="0 0 {session.felt.size.x} {session.felt.size.y}"
-      on.pointerdown={if event.target_is_self and @grip is none { session.select(none) }}
-      on.pointermove={drag(event)}
-      on.pointerup={put_down(event)}
-      on.pointercancel={let_go()}
+      on.pointerdown={if event.target_is_self and dragging.grip is none { session.select(none) }}
+      on.pointermove={dragging.drag(event)}
+      on.pointerup={dragging.put_down(event)}
+      on.pointercancel={dragging.let_go()}
     >
       for shard in session.game.order {
         <Placed shard={shard}><Shadow shard={shard}/></Placed>
       }
       for shard in session.game.order { <Handle shard={shard}/> }
       for shard in session.game.order { <Placed shard={shard}><Tags shard={shard}/></Placed> }
-      if @shift is none { <Scissors/> } else { <Carried/> }
+      if dragging.shift is none { <Scissors/> } else { <Carried/> }
     </svg>
   </div>
 }
 
 // Moves and turns its children as the shard is.
 view Placed(shard: Shard, children: view()) {
-  live spot =
-    session.bench.spots[shard].plus((if is_carried(shard) { @shift } else { none }) else Point {})
+  live spot = dragging.spot_of(shard)
 
   <g
     class="placed"
-    class.carried={is_carried(shard)}
+    class.carried={dragging.is_carried(shard)}
     style.transform="translate({@spot.x}px, {@spot.y}px)"
   >
     children()
@@ -124,8 +69,9 @@ view Handle(shard: Shard) {
       tabindex="0"
       aria-label="Shard {session.game.letter(shard)}"
       aria-pressed={session.selected == shard}
-      on.pointerdown={take_hold(shard, event)}
+      on.pointerdown={dragging.take_hold(shard, event)}
       on.pointermove={}
+      on.click={session.select(shard)}
       on.dblclick={session.turn(shard)}
       on.keydown.enter={session.select(shard)}
       on.keydown.space.prevent={session.select(shard)}
@@ -150,10 +96,10 @@ view Face(shard: Shard) {
 // A second copy of the held piece, above the others, and the outline of where it would land.
 // Moving the first copy to the front would take the pointer and the focus away from it.
 view Carried() {
-  held = @grip else return
+  held = dragging.grip else return
 
   <g class="overlay" aria-hidden="true">
-    if @aim is some(at) {
+    if dragging.aim is some(at) {
       after = held.landings[at].after
       for shard in held.piece {
         (shape, spot) = (session.felt.shapes[shard], after.spots[shard])
@@ -178,19 +124,13 @@ view Scissors() {
 
   for edge in layout.breaks_across(shard) key edge.shard {
     other = layout.partner(edge) else continue
-    place = layout.places[edge.shard]
-    corner = shapes.edge_line(layout, session.felt.shapes, edge).last() else continue
-    at = session.bench.spots[edge.shard].plus(corner)
-    x = (at.x + (if place.is_left(edge.shard) { -24.0 } else { 24.0 })).clamp(
-      18.0,
-      session.felt.size.x - 18.0,
-    )
+    at = beside(edge)
     <g
       class="scissors"
       tabindex="0"
       role="button"
       aria-label="Part {session.game.letter(edge.shard)} from {session.game.letter(other.shard)}"
-      transform="translate({x} {at.y})"
+      transform="translate({at.x} {at.y})"
       on.pointerdown={}
       on.pointermove={}
       on.click={session.part(edge)}
@@ -200,4 +140,13 @@ view Scissors() {
       <g transform="translate(-9 -9)"><Icon name={icons.scissors}/></g>
     </g>
   }
+}
+
+// A point just outside the pot's outline, where the edge meets it.
+fn beside(edge: Edge) -> Point {
+  layout = session.bench.layout
+  line = shapes.edge_line(layout, session.felt.shapes, edge)
+  corner = session.bench.spots[edge.shard].plus(line[line.size - 1])
+  outward = if layout.places[edge.shard].is_left(edge.shard) { -24.0 } else { 24.0 }
+  point((corner.x + outward).clamp(18.0, session.felt.size.x - 18.0), corner.y)
 }
