@@ -1,5 +1,5 @@
 import test_tabs { BrowserTab, css, open_tab }
-import ../helpers { guidance, is_turned, join, letter, shard }
+import ../helpers { guidance, is_turned, join, letter, open_both, open_deal, run_test, shard }
 
 with test_tabs
 
@@ -51,4 +51,25 @@ test "a shard's neighbors are listed by the way that it lies" {
   expect tab.texts(css("[data-facing=down] .candidate")) == ["Join {letter(tab, 0)}"]
   tab.click("Turn over")
   expect tab.texts(css("[data-facing=up] .candidate")) == ["Join {letter(tab, 0)}"]
+}
+
+test "each sketch marks the selected shard where that reconstruction puts it" {
+  tab = open_both()
+  tab.press_in(shard(6), "enter")
+  (in_jar, in_bowl) = (marked(tab, 1), marked(tab, 2))
+  expect in_jar.ends_with(" -306) rotate(180)") and in_bowl.ends_with(" -48) rotate(0)")
+}
+
+fn marked(tab: BrowserTab, number: Int) -> Text {
+  target = css(".rivals li:nth-child({number}) .marked")
+  tab.attribute(target, "transform") else panic("a shard in a sketch has a place")
+}
+
+test "a join that's been ruled out can still be tried, and the page names the result" {
+  tab = open_deal(:well, 1)
+  run_test(tab, 7, "marks")
+  join(tab, 2, 4)
+  expect guidance(tab)
+    == "The join of {letter(tab, 2)} and {letter(tab, 4)} is ruled out by the finger marks of {letter(tab, 7)} (dot up)."
+  expect tab.count(css("[data-mark=ruled_out]")) == 2
 }

@@ -82,3 +82,12 @@ test "a second finger doesn't take the shard, and a canceled touch puts it back"
   tab.cancel_touch()
   expect tab.count(css(".overlay")) == 0 and tab.is_disabled("Undo")
 }
+
+test "the jar is drawn with its courses in order, and its neck turned over" {
+  tab = open_well()
+  tab.click("Ask a colleague for one")
+  heights = [0, 2, 4, 7].map(number => spot(tab, 0).1 - spot(tab, number).1)
+  expect heights.map(height => height.round()) == [0.0, 90.0, 171.0, 258.0]
+  expect spot(tab, 4).0 < spot(tab, 5).0 and spot(tab, 7).0 < spot(tab, 6).0
+  expect [0, 2, 4, 7].map(number => is_turned(tab, number)) == [false, false, false, true]
+}
