@@ -1,5 +1,4 @@
 import widgets/tabs
-import widgets/toasts
 import ./play/commands
 import ./play/guidance { guidance }
 import ./play/session
@@ -37,7 +36,6 @@ view Page() {
     <main>
       <tabs.Panel id="trays"><Room key={"{session.case.name} {session.game.seed}"}/></tabs.Panel>
     </main>
-    <toasts.ToastList/>
   </div>
 }
 

@@ -92,11 +92,13 @@ pub fn Felt.closed(self, bench: Bench, moving: Edge, fixed: Edge) -> Bench? {
   Bench { layout, spots }
 }
 
-// Brings one edge to another, after undoing whatever joins they're in.
-pub fn Felt.rejoin(self, bench: Bench, moving: Edge, fixed: Edge) -> Bench? {
-  parted = Bench { ..bench, layout: moves.parted(moves.parted(bench.layout, moving), fixed) }
-  closed = @closed(bench, moving, fixed) else try @closed(parted, moving, fixed)
-  @settled(closed, fixed.shard)
+// Brings one edge to another that it fits, after undoing any joins that are in the way.
+pub fn Felt.rejoin(self, bench: Bench, moving: Edge, fixed: Edge) -> Bench {
+  require moves.fit(bench.layout, moving, fixed)
+
+  if @closed(bench, moving, fixed) is some(closed) { return @settled(closed, fixed.shard) }
+  cleared = Bench { ..bench, layout: moves.cleared(bench.layout, moving, fixed) }
+  @settled(@closed(cleared, moving, fixed) else panic("nothing is in the way now"), fixed.shard)
 }
 
 // Pulls everything onto the felt, and moves the other pieces out of the way of the anchor's.

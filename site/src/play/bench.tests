@@ -54,7 +54,19 @@ test "joining an edge that's taken undoes its join first" {
   bench = felt.arrange(Case.cellar.tray().assemblies[0])
   expect bench.layout.pieces() == [[0, 1, 2, 3], [4, 5, 6, 7, 8, 9]]
   after = felt.rejoin(bench, Edge { shard: 8, side: :plain }, Edge { shard: 3, side: :plain })
-  expect after?.layout.pieces() == [[0, 1], [2, 3, 8, 9], [4, 5, 6, 7]]
+  expect after.layout.pieces() == [[0, 1], [2, 3, 8, 9], [4, 5, 6, 7]]
+}
+
+test "any edges that fit can be joined, from any reconstruction" {
+  case = each(Case.all)
+  felt = felt_for(case)
+  for layout in case.tray().assemblies {
+    for moving in layout.edges() {
+      for fixed in moves.fitting(layout, moving) {
+        expect felt.rejoin(felt.arrange(layout), moving, fixed).layout.are_joined(moving, fixed)
+      }
+    }
+  }
 }
 
 type Pick = Int where 0 <= it < 1000

@@ -1,7 +1,6 @@
 // The page's state, and everything that changes it.
 import storage
 import extra/undo
-import widgets/toasts
 import ../art/geometry { Point, point }
 import ../art/shapes { shapes_of }
 import ../rules/catalog { Case }
@@ -98,14 +97,7 @@ pub fn part(edge: Edge) { change(@felt.part(@bench, edge)) }
 pub fn scatter() { change(bench_for(none)) }
 pub fn lay_out(layout: Layout) { change(@felt.arrange(layout)) }
 pub fn ask_colleague() { lay_out(@game.suggestion() else return) }
-
-pub fn join(moving: Edge, fixed: Edge) {
-  if @felt.rejoin(@bench, moving, fixed) is some(next) {
-    change(next)
-  } else {
-    toasts.show("Those edges fit, but other shards are in the way. Part them first.")
-  }
-}
+pub fn join(moving: Edge, fixed: Edge) { change(@felt.rejoin(@bench, moving, fixed)) }
 
 fn change(take next: Bench) {
   if next == @bench { return }

@@ -80,6 +80,15 @@ pub fn parted(layout: Layout, edge: Edge) -> Layout {
   }
 }
 
+// Undoes the joins that could keep these two edges from meeting.
+pub fn cleared(layout: Layout, moving: Edge, fixed: Edge) -> Layout {
+  opened = parted(parted(layout, moving), fixed)
+  if not opened.are_together(moving.shard, fixed.shard) { return opened }
+
+  // They're the two ends of one piece, which can't bend round to meet itself.
+  parted(opened, Edge { ..moving, side: if moving.side == :dotted { :plain } else { :dotted } })
+}
+
 fn separated(layout: Layout, leaving: [Shard]) -> Layout {
   var places = copy layout.places
   for shard in leaving { places[shard].piece = -1 }

@@ -53,6 +53,7 @@ test "each move changes only the joins that it should" (moves: List<Move>) {
         fits = fitting(layout, moving)
         if fits.is_empty() { continue }
         fixed = fits[second % fits.size]
+        expect joined(cleared(layout, moving, fixed), moving, fixed) is not none
         if joined(layout, moving, fixed) is some(after) {
           expect before.partner(moving) is none and before.partner(fixed) is none
           expect edges.all(e => before.partner(e) is none or after.partner(e) == before.partner(e))

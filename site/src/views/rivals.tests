@@ -73,3 +73,13 @@ test "a join that's been ruled out can still be tried, and the page names the re
     == "The join of {letter(tab, 2)} and {letter(tab, 4)} is ruled out by the finger marks of {letter(tab, 7)} (dot up)."
   expect tab.count(css("[data-mark=ruled_out]")) == 2
 }
+
+test "two bulbs of the flask can change places in one step" {
+  tab = open_deal(:shrine, 0)
+  stand_up(tab, 4, false)
+  stand_up(tab, 2, false)
+  tab.click(css("[data-facing=up] button", text: "Join {letter(tab, 4)}"))
+  tab.click(css("[data-facing=down] button", text: "Join {letter(tab, 4)}"))
+  expect tab.texts(css("[data-facing=down] .joined")) == ["Part from {letter(tab, 4)}"]
+  expect tab.count(css(".joined")) == 1
+}
