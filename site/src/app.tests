@@ -19,6 +19,14 @@ test "a game outlasts a reload, and a visit to another tray" {
   expect tab.texts(css(".results li")) == results and helpers.guidance(tab) == advice
 }
 
+test "a move that's undone stays undone after a reload" {
+  tab = open_both()
+  expect helpers.guidance(tab).ends_with("Test a shard that the reconstructions disagree about.")
+  tab.click("Undo")
+  tab.reload()
+  expect helpers.guidance(tab).starts_with("Reconstruction 1 makes one pot.")
+}
+
 test "leaving a large tray with its last shard selected, or held, is harmless" {
   tab = open_deal(:kiln, 0)
   tab.hover(css("#shard-15 > .face > text"))
@@ -69,6 +77,8 @@ test "a larger tray can be played from start to finish" {
     == ["9 mm if no. 1 or 4", "6 mm if no. 2 or 5", "7 mm if no. 3 or 6"]
   run_test(tab, 6, "wall")
   expect tab.texts(css(".rival:not(.struck) .numeral")) == ["2", "5"]
+  tab.press_in(shard(4), "enter")
+  expect tab.texts(css("[data-method=wall] .forecast")) == ["7 mm if no. 2", "8 mm if no. 5"]
   run_test(tab, 4, "wall")
   expect tab.texts(css(".rival:not(.struck) .numeral")) == ["5"]
 

@@ -38,6 +38,17 @@ test "a result that isn't cited proves nothing" {
   expect tab.texts(css(".strength")) == ["This leaves 1 rival standing, so it's a guess."]
   tab.click("Submit")
   expect tab.is_visible("Right, but not proved") and stars(tab) == 1
+  expect tab.texts(css(".lesson b")) == ["dot up", "dot down"]
+}
+
+test "a dear proof is told what the third star takes" {
+  tab = open_both()
+  run_test(tab, 4, "wall")
+  tab.click("Lay out reconstruction 1")
+  tab.click("Submit these pots…")
+  expect tab.texts(css(".strength")) == [
+    "This rules out every rival, with 2 hours of tests. For the third star, cite no more than 1 hour.",
+  ]
 }
 
 test "a report that's put aside submits nothing, and starts afresh" {
