@@ -96,7 +96,6 @@ pub fn Felt.closed(self, bench: Bench, moving: Edge, fixed: Edge) -> Bench? {
 pub fn Felt.rejoin(self, bench: Bench, moving: Edge, fixed: Edge) -> Bench {
   require moves.fit(bench.layout, moving, fixed)
 
-  if @closed(bench, moving, fixed) is some(closed) { return @settled(closed, fixed.shard) }
   cleared = Bench { ..bench, layout: moves.cleared(bench.layout, moving, fixed) }
   @settled(@closed(cleared, moving, fixed) else panic("nothing is in the way now"), fixed.shard)
 }

@@ -101,3 +101,7 @@ fn play(case: Case, moves: [Move]) {
 test "turning an L-shaped piece moves its neighbors out of the way" {
   play(:kiln, [:drag(0, 0, 0), :join(998, 998), :drag(41, 0, 0), :join(998, 998), :turn(998)])
 }
+
+test "the flask's halves can't be staggered into a tower that's taller than the felt" {
+  play(:shrine, [:join(3, 1), :join(2, 1), :join(3, 0), :join(2, 1), :join(2, 1), :join(2, 1)])
+}

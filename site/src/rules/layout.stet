@@ -39,6 +39,9 @@ pub fn Layout.loose(courses: [Course]) -> Layout {
 fn can_coexist(courses: [Course], places: [Place], a: Shard, b: Shard) -> Bool {
   (one, other) = (places[a], places[b])
   if one.piece != other.piece { return true }
+
+  // A course is a ring, so one pot can't have its halves at two heights.
+  if course_of(a) == course_of(b) and one.row != other.row { return false }
   if one.is_left(a) != other.is_left(b) {
     return one.row != other.row or course_of(a) == course_of(b)
   }

@@ -80,13 +80,17 @@ pub fn parted(layout: Layout, edge: Edge) -> Layout {
   }
 }
 
-// Undoes the joins that could keep these two edges from meeting.
+// Undoes the joins that keep these two edges from meeting, and as few others as it can.
 pub fn cleared(layout: Layout, moving: Edge, fixed: Edge) -> Layout {
   opened = parted(parted(layout, moving), fixed)
-  if not opened.are_together(moving.shard, fixed.shard) { return opened }
 
-  // They're the two ends of one piece, which can't bend round to meet itself.
-  parted(opened, Edge { ..moving, side: if moving.side == :dotted { :plain } else { :dotted } })
+  // The edges may be the two ends of one piece, which can't bend round to meet itself.
+  behind = Edge { ..moving, side: if moving.side == :dotted { :plain } else { :dotted } }
+  for attempt in [layout, opened, parted(opened, behind)] {
+    if joined(attempt, moving, fixed) is not none { return attempt }
+  }
+
+  lifted(lifted(layout, moving.shard), fixed.shard)
 }
 
 fn separated(layout: Layout, leaving: [Shard]) -> Layout {
