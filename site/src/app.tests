@@ -1,5 +1,7 @@
 import test_tabs { BrowserTab, css, open_tab, wait }
-import ./helpers { letter, open_both, open_deal, run_test, shard, stars, submit }
+import ./helpers {
+  is_turned, letter, open_both, open_deal, open_saved, run_test, shard, stars, submit,
+}
 
 with test_tabs
 
@@ -17,6 +19,47 @@ test "a game outlasts a reload, and a visit to another tray" {
   visit(tab, "The Well")
   expect tab.texts(css(".hours")) == ["1 of 3 hours left"] and tab.is_disabled("Undo")
   expect tab.texts(css(".results li")) == results and helpers.guidance(tab) == advice
+}
+
+// Each shard's letter, and whether it's upside down.
+fn faces(tab: BrowserTab) -> List<(Text, Bool)> {
+  List.filled_by(tab.count(css(".handle")), number => (letter(tab, number), is_turned(tab, number)))
+}
+
+test "a new deal looks the same after a visit to another tray" {
+  tab = open_tab("/")
+  visit(tab, "The Cellar")
+  before = faces(tab)
+  visit(tab, "The Well")
+  visit(tab, "The Cellar")
+  expect faces(tab) == before and before.size == 10
+}
+
+// What the first release saved after one test of shard 4, with the loose shards as it dealt them.
+fn first_release_save(seed: Int, method: Str, turned: [Int]) -> Text {
+  places = List.filled_by(8, at => "\{\"piece\":{at},\"row\":0,\"is_turned\":{turned.has(at)}\}")
+  `{"current":"well","games":[{"case":"well","seed":SEED,"tests":[{"shard":4,"method":"METHOD"}],"found":[],"places":[PLACES]}],"scores":[]}`
+    .replace("SEED", "{seed}")
+    .replace("METHOD", method)
+    .replace("PLACES", places.join(","))
+}
+
+test "a jar that the first release saved goes on to three stars" {
+  tab = open_saved(first_release_save(2, "marks", [2, 4, 5, 6]))
+  expect tab.texts(css(".results li")) == ["Finger marks of F: dot up"]
+  expect tab.texts(css(".hours")) == ["2 of 3 hours left"]
+  tab.click("Ask a colleague for one")
+  submit(tab)
+  expect stars(tab) == 3 and tab.texts(css(".members")) == ["Shards A B C D E F G H"]
+}
+
+test "two bowls that the first release saved go on to two stars" {
+  tab = open_saved(first_release_save(3, "wall", [0, 1]))
+  expect tab.texts(css(".results li")) == ["Wall thickness of A: 8 mm"]
+  expect tab.texts(css(".hours")) == ["1 of 3 hours left"]
+  tab.click("Ask a colleague for one")
+  submit(tab)
+  expect stars(tab) == 2 and tab.texts(css(".members")) == ["Shards C E F G", "Shards A B D H"]
 }
 
 test "a move that's undone stays undone after a reload" {

@@ -42,24 +42,30 @@ pub fn guidance(tab: BrowserTab) -> Text { tab.texts(css(".guidance"))[0] }
 
 // Opens a deal of the tray whose truth is the given one of its assemblies.
 pub fn open_deal(case: Case, truth: Int) -> BrowserTab {
-  tab = open_tab("/")
   saves = Saves { current: case, games: [SavedGame { case, seed: seed_for(case, truth) }] }
-  tab.store(:local, "one-pot-or-two", json.encode(saves))
+  open_saved(json.encode(saves))
+}
+
+pub fn open_saved(saves: Str) -> BrowserTab {
+  tab = open_tab("/")
+  tab.store(:local, "one-pot-or-two", saves)
   tab.reload()
   tab
 }
 
 fn seed_for(case: Case, truth: Int) -> Int {
   for seed in 0..200 {
-    var game = Game(case, seed)
-    _ = game.inquiry.submit(copy game.assemblies()[0], []) catch _ {
-      panic("nothing contradicts it")
-    }
-
-    if game.inquiry.originals() == game.assemblies()[truth] { return seed }
+    if truth_of(Game(case, seed)) == truth { return seed }
   }
 
   panic("no seed deals that truth")
+}
+
+// The position of the originals among the tray's assemblies, for a game with no results yet.
+pub fn truth_of(take game: Game) -> Size {
+  _ = game.inquiry.submit(copy game.assemblies()[0], []) catch _ { panic("nothing contradicts it") }
+  originals = game.inquiry.originals() else panic("the report is in")
+  game.assemblies().find(originals) else panic("the originals are an assembly")
 }
 
 // The jar is reconstruction 1, and the truth. The bowls are 2, and are on the tray.

@@ -1,3 +1,21 @@
+import ../helpers { truth_of }
+
+// A saved game has only its seed to say what these are, so they can never change.
+test "a seed always deals the same originals and letters" {
+  (case, seed, truth, names) = each(
+    (Case.well, 999_999_999, 1, "BGDAHCEF"),
+    (Case.cellar, 3, 2, "BJGCHDKAEF"),
+    (Case.shrine, 999_999_999, 5, "CJEBFKHDGA"),
+    (Case.kitchen, 3, 4, "DGLJFKBMHECA"),
+    (Case.wreck, 2, 1, "AHNEGJFLMCPBKD"),
+    (Case.kiln, 3, 8, "BHLQMNGPJARFDKEC"),
+  )
+
+  game = Game(case, seed)
+  expect truth_of(game) == truth
+  expect game.assemblies()[0].shards().map(shard => game.letter(shard)).join("") == names
+}
+
 test "any assembly can be dealt as the truth" {
   case = each(Case.well, Case.shrine)
   var truths = List<Layout>()
