@@ -1,15 +1,26 @@
 // Before the report is in, only the results may say anything about the originals.
-import ../art/geometry { point }
+import json
+import test_tabs { BrowserTab }
+import ../art/geometry { Point, point }
 import ../art/shapes { shapes_of }
-import ../helpers { truth_of }
+import ../helpers { is_turned, open_saved, spot, truth_of }
 import ../rules/catalog { Case }
+import ../rules/inquiry { Inquiry }
+import ../rules/lab { Method, Test }
 import ./bench { Bench, Felt }
 import ./game { Game }
+import ./guidance { guidance }
+import ./saves { SavedGame, Saves }
+
+const wide = point(960.0, 520.0)
+const tall = point(600.0, 800.0)
 
 data Deal { game: Game, bench: Bench, truth: Size }
 
-fn deals(case: Case) -> List<Deal> {
-  felt = Felt { size: point(960.0, 520.0), shapes: shapes_of(case.courses()) }
+fn felt_for(case: Case, size: Point) -> Felt { Felt { size, shapes: shapes_of(case.courses()) } }
+
+fn deals(case: Case, size: Point = wide) -> List<Deal> {
+  felt = felt_for(case, size)
   List.filled_by(1000, seed => {
     game = Game(case, seed)
     Deal { bench: felt.scatter(case.courses(), game.order, game.seed), truth: truth_of(game), game }
@@ -36,5 +47,115 @@ test "any of the Kiln's twelve can be the originals, whichever way up A starts" 
   for is_down in [true, false] {
     alike = all.filter(deal => deal.is_dot_down(0) == is_down)
     expect Set.of(alike.map(deal => deal.truth)).size == 12
+  }
+}
+
+// The assemblies that the colleague has left to offer, in order.
+fn suggestions(take game: Game) -> List<Size> {
+  while game.suggestion() is some(layout) { game.note(layout) }
+  game.found
+}
+
+// What a player could notice about a deal without paying for a test. `usual` has the average place
+// of each letter.
+fn Deal.clues(self, usual: [Point]) -> List<Text> {
+  var clues: List<Text> = [
+    "the tray was dealt",
+    "the colleague offers {suggestions(@game).map(assembly => "{assembly}").join(" ")}",
+    "{@bench.layout.places.count(place => place.is_turned)} shards are upside down",
+  ]
+
+  for at, shard in @game.order {
+    letter = @game.letter(shard)
+    drift = @bench.spots[shard].minus(usual[at])
+    clues.push("shard {shard} is {letter}")
+    for name in [letter, "shard {shard}"] {
+      clues.push("{name} is dot {if @is_dot_down(at) { "down" } else { "up" }}")
+      clues.push("{name} lies to the {if drift.x < 0.0 { "left" } else { "right" }}")
+      clues.push("{name} lies {if drift.y < 0.0 { "high" } else { "low" }}")
+    }
+  }
+
+  clues
+}
+
+// The clues among whose deals some assembly is the truth more than six standard deviations too
+// often or too seldom. Chance alone does that to about one clue in a million.
+fn giveaways(all: [Deal]) -> List<Text> {
+  usual = List.filled_by(all[0].game.order.size, at => {
+    spots = all.map(deal => deal.bench.spots[deal.game.order[at]])
+    point(spots.sum(one => one.x), spots.sum(one => one.y)).times(1.0 / F64(all.size))
+  })
+
+  rivals = all[0].game.assemblies().size
+  var tallies = Map<Text, List<Int>>()
+  for deal in all {
+    for clue in deal.clues(usual) {
+      tallies.get_or_insert(clue, List.filled(rivals, 0))[deal.truth] += 1
+    }
+  }
+
+  tallies.keys().filter(clue => {
+    fair = F64(tallies[clue].sum()) / F64(rivals)
+    deviation = (fair * (1.0 - 1.0 / F64(rivals))).sqrt()
+    tallies[clue].any(count => (F64(count) - fair).abs() > 6.0 * deviation)
+  })
+}
+
+test "every assembly is equally likely, whatever can be seen of a new deal" {
+  set_time_limit(120s)
+  expect giveaways(deals(each(Case.all), each(wide, tall))) == []
+}
+
+// The tests above read the bench, and this one shows that the page draws that same bench.
+test "a deal is drawn as it was scattered, after Scatter, a reload and on a phone" with test_tabs {
+  game = Game(:well, each(2, 3))
+  tab = open_saved(json.encode(Saves { games: [SavedGame { case: :well, seed: game.seed }] }))
+  tab.set_reduced_motion(true)
+  expect_scattered(tab, game, wide)
+  tab.click("Ask a colleague for one")
+  tab.click("Scatter")
+  expect_scattered(tab, game, wide)
+  tab.reload()
+  expect_scattered(tab, game, wide)
+  tab.resize(360, 740)
+  expect_scattered(tab, game, tall)
+  tab.click("Ask a colleague for one")
+  tab.click("Scatter")
+  expect_scattered(tab, game, tall)
+}
+
+fn expect_scattered(tab: BrowserTab, game: Game, size: Point) {
+  bench = felt_for(game.case, size).scatter(game.case.courses(), game.order, game.seed)
+  for shard in game.order {
+    (x, y) = spot(tab, shard)
+    expect point(x, y).times(size.x / wide.x).minus(bench.spots[shard]).length() < 1.0
+    expect is_turned(tab, shard) == bench.layout.places[shard].is_turned
+  }
+}
+
+test "originals that give the same results get the same suggestions, refusals and guidance" {
+  dealt = Game(each(Case.all), 1)
+  tray = dealt.inquiry.tray
+  tests = dealt.order.flat_map(shard => Method.all.map(method => Test { shard, method }))
+  var games =
+    List.filled_by(tray.assemblies.size, truth => Game { ..dealt, inquiry: Inquiry(tray, truth) })
+  for next in tray.plan {
+    said = games.map(
+      game => (
+        suggestions(game),
+        tests.map(test => game.inquiry.refusal(test)),
+        tray.assemblies.map(layout => guidance(Game { ..game, found: suggestions(game) }, layout)),
+      )
+    )
+
+    for at, game in games {
+      twin = games.find_where(other => other.inquiry.findings == game.inquiry.findings)
+      expect said[at] == said[twin else panic("a game has its own results")]
+    }
+
+    for edit game in games {
+      if game.inquiry.refusal(next) is none { _ = game.inquiry.run(next) }
+    }
   }
 }

@@ -116,6 +116,8 @@ pub fn Inquiry.submit(edit self, layout: Layout, cited_tests: [Test]) -> Verdict
 
 // The truth stays hidden until the report is in.
 pub fn Inquiry.originals(self) -> Layout? {
+  claim (result is none) == (@report is none)
+
   if @report is none { none } else { @tray.assemblies[@truth] }
 }
 
