@@ -1,11 +1,11 @@
 // Where each shard lies on the felt. Every move keeps the pieces on it, and out of each other's
 // way.
-import random
 import ../art/geometry { Bounds, Point, point }
 import ../art/shapes { Shape, bounds_of, lined_up, offset }
 import ../rules/layout { Layout }
 import ../rules/moves
 import ../rules/shards { Course, Edge, Shard }
+import ./draws { Draw }
 
 // What stays the same from one move to the next.
 pub data Felt { size: Point, shapes: List<Shape> }
@@ -15,14 +15,20 @@ pub data Bench { layout: Layout, spots: List<Point> }
 
 const margin = 18.0
 
-// Lays the shards out loose, in reading order, each a random way up.
-pub fn Felt.scatter(self, courses: [Course], order: [Shard], seed: Int) -> Bench {
-  var rng = random.new(seed)
+// The shards as they're dealt: loose, and each a random way up.
+fn dealt_layout(courses: [Course], order: [Shard], seed: Int) -> Layout {
+  var rng = Draw.ways_up.generator(seed)
   var layout = Layout.loose(courses)
   for shard in order {
     if rng.chance(0.3) { layout = moves.turned(layout, shard) }
   }
 
+  layout
+}
+
+// Lays the shards out as they're dealt, in reading order.
+pub fn Felt.scatter(self, courses: [Course], order: [Shard], seed: Int) -> Bench {
+  var rng = Draw.spots.generator(seed)
   rows = (F64(order.size) * @size.y / @size.x).sqrt().round().to_int_clamped(1, order.size)
   columns = order.size.ceil_div(rows)
   cell = point((@size.x - 2.0 * margin) / F64(columns), (@size.y - 2.0 * margin) / F64(rows))
@@ -33,7 +39,7 @@ pub fn Felt.scatter(self, courses: [Course], order: [Shard], seed: Int) -> Bench
     spots[shard] = point(margin + x * cell.x, margin + y * cell.y)
   }
 
-  @settled(Bench { layout, spots }, order[0])
+  @settled(Bench { layout: dealt_layout(courses, order, seed), spots }, order[0])
 }
 
 // Stands the pieces in a row across the middle, as far as there's room.

@@ -1,5 +1,4 @@
 // One deal of a tray, and the reconstructions that the player has found so far.
-import random
 import ../rules/catalog { Case }
 import ../rules/evidence { Neighbor, Status }
 import ../rules/inquiry { Inquiry }
@@ -7,6 +6,7 @@ import ../rules/lab { Finding, Reading, Test, predict }
 import ../rules/layout { Layout }
 import ../rules/moves
 import ../rules/shards { Edge, Shard }
+import ./draws { Draw }
 
 // I and O are left out, since they read as a word or as digits.
 const letters = "ABCDEFGHJKLMNPQRSTUVWXYZ"
@@ -23,7 +23,7 @@ pub data Game {
 
 // The seed chooses the truth and the letters, so the same seed always gives the same game.
 pub fn Game.new(case: Case, seed: Int) -> Game {
-  var rng = random.new(seed)
+  var rng = Draw.truth_and_letters.generator(seed)
   tray = case.tray()
   truth = rng.below(tray.assemblies.size)
   var order = tray.assemblies[0].shards()
