@@ -62,6 +62,14 @@ test "two bowls that the first release saved go on to two stars" {
   expect stars(tab) == 2 and tab.texts(css(".members")) == ["Shards C E F G", "Shards A B D H"]
 }
 
+// Shard 2 is A, which that release only dealt dot down if the originals were the jar.
+test "loose shards that the first release saved lie as they would be dealt now" {
+  tab = open_saved(first_release_save(2, "marks", [2, 4, 5, 6]))
+  opened = faces(tab)
+  tab.click("Scatter")
+  expect faces(tab) == opened
+}
+
 test "a move that's undone stays undone after a reload" {
   tab = open_both()
   expect helpers.guidance(tab).ends_with("Test a shard that the reconstructions disagree about.")
