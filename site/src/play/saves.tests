@@ -11,6 +11,46 @@ test "a finished game comes back as it was" {
   expect SavedGame(game, layout).restore() == (game, some(layout))
 }
 
+type Pick = Int where 0 <= it < 1000
+
+// An assembly with some shards lifted out, and then some pieces turned over.
+fn half_mended(game: Game, lifts: [Pick], turns: [Pick]) -> Layout {
+  var layout = game.assemblies()[0]
+  for pick in lifts { layout = moves.lifted(layout, pick % game.order.size) }
+  for pick in turns { layout = moves.turned(layout, pick % game.order.size) }
+  layout
+}
+
+test "the shards come back as the player left them" (
+  case: Case,
+  seed: Int,
+  lifts: List<Pick>,
+  turns: List<Pick>,
+) {
+  game = Game(case, seed)
+  layout = half_mended(game, lifts, turns)
+  expect SavedGame(game, layout).restore().1 == layout
+}
+
+test "a save of the first release keeps its pieces, and nothing of how its loose shards lay" (
+  case: Case,
+  seed: Int,
+  lifts: List<Pick>,
+  turns: List<Pick>,
+) {
+  game = Game(case, seed)
+  layout = half_mended(game, lifts, turns)
+  restored = SavedGame { case, seed, places: layout.places }.restore().1 else panic("it's valid")
+  for piece in layout.pieces() {
+    if piece.size > 1 {
+      expect piece.all(shard => restored.places[shard] == layout.places[shard])
+    } else {
+      places = moves.turned(layout, piece[0]).places
+      expect SavedGame { case, seed, places }.restore().1 == restored
+    }
+  }
+}
+
 test "nothing that's saved breaks the rules" (saved: SavedGame) {
   (game, _) = saved.restore()
   expect game.inquiry.hours_left() >= 0
