@@ -16,7 +16,7 @@ pub data Bench { layout: Layout, spots: List<Point> }
 const margin = 18.0
 
 // The shards as they're dealt: loose, and each a random way up.
-fn dealt_layout(courses: [Course], order: [Shard], seed: Int) -> Layout {
+pub fn dealt_layout(courses: [Course], order: [Shard], seed: Int) -> Layout {
   var rng = Draw.ways_up.generator(seed)
   var layout = Layout.loose(courses)
   for shard in order {

@@ -6,6 +6,7 @@ import ../rules/inquiry { Stars }
 import ../rules/lab { Test }
 import ../rules/layout { Layout, Place }
 import ../rules/moves
+import ./bench { dealt_layout }
 import ./game { Game }
 
 pub data SavedGame {
@@ -14,6 +15,8 @@ pub data SavedGame {
   tests: List<Test> = [],
   found: List<Size> = [],
   places: List<Place> = [],
+  // This is false in older saves, whose loose shards lie in a way that can give the originals away.
+  is_dealt_fairly: Bool = false,
   // This is none until the report is in.
   cited: List<Test>? = none,
 }
@@ -31,6 +34,7 @@ pub fn SavedGame.new(game: Game, layout: Layout) -> SavedGame {
     tests: game.inquiry.findings.map(finding => finding.test),
     found: game.found,
     places: layout.places,
+    is_dealt_fairly: true,
     cited: game.inquiry.report.map(report => report.cited.map(finding => finding.test)),
   }
 }
@@ -48,13 +52,26 @@ pub fn SavedGame.restore(self) -> (Game, Layout?) {
     if assembly < game.assemblies().size { game.note(copy game.assemblies()[assembly]) }
   }
 
-  layout = moves.regrouped(game.assemblies()[0], @places) else return (game, none)
+  kept = moves.regrouped(game.assemblies()[0], @places) else return (game, none)
+  layout = if @is_dealt_fairly { kept } else { with_loose_shards_as_dealt(game, kept) }
   game.note(layout)
   if @cited is some(cited) {
     _ = game.inquiry.submit(layout, cited) catch _ { return (game, layout) }
   }
 
   (game, layout)
+}
+
+fn with_loose_shards_as_dealt(game: Game, take layout: Layout) -> Layout {
+  dealt = dealt_layout(layout.courses, game.order, game.seed)
+  for shard in game.order {
+    is_loose = layout.piece_of(shard).size == 1
+    if is_loose and layout.places[shard].is_turned != dealt.places[shard].is_turned {
+      layout = moves.turned(layout, shard)
+    }
+  }
+
+  layout
 }
 
 pub fn Saves.game(self, case: Case) -> SavedGame? { @games.first_where(game => game.case == case) }
