@@ -35,6 +35,14 @@ test "a new deal looks the same after a visit to another tray" {
   expect faces(tab) == before and before.size == 10
 }
 
+test "the very first deal looks the same after a visit to another tray" {
+  tab = open_tab("/")
+  before = faces(tab)
+  visit(tab, "The Cellar")
+  visit(tab, "The Well")
+  expect faces(tab) == before and before.size == 8
+}
+
 // What the first release saved after one test of shard 4, with the loose shards as it dealt them.
 fn first_release_save(seed: Int, method: Str, turned: [Int]) -> Text {
   places = List.filled_by(8, at => "\{\"piece\":{at},\"row\":0,\"is_turned\":{turned.has(at)}\}")
