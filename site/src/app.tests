@@ -43,6 +43,28 @@ test "the very first deal looks the same after a visit to another tray" {
   expect faces(tab) == before and before.size == 8
 }
 
+type Opening = reload | new_tab | tray(Case)
+type Openings = List<Opening> where it.size <= 4
+
+test "a deal looks the same however it's opened again" (openings: Openings) {
+  set_time_limit(120s)
+  var tab = open_tab("/"), case = Case.well, seen = Map<Case, List<(Text, Bool)>>()
+  seen[case] = faces(tab)
+  for opening in openings {
+    match opening {
+      :reload => tab.reload()
+      :new_tab => tab = open_tab("/")
+      :tray(chosen) => {
+        visit(tab, "The {chosen.place}")
+        case = chosen
+      }
+    }
+
+    shown = faces(tab)
+    expect seen.get_or_insert(case, shown) == shown
+  }
+}
+
 // What the first release saved after one test of shard 4, with the loose shards as it dealt them.
 fn first_release_save(seed: Int, method: Str, turned: [Int]) -> Text {
   places = List.filled_by(8, at => "\{\"piece\":{at},\"row\":0,\"is_turned\":{turned.has(at)}\}")
