@@ -58,6 +58,11 @@ fn save() {
   })
 }
 
+// A deal has to look the same when it's next opened, even if nothing has been moved.
+task keep_the_first_deal {
+  if @saves.value.game(@case) is none { save() }
+}
+
 // Two tabs that show the same tray show the same game, so neither can spend the other's hours.
 fn follow_other_tab() {
   saved = @saves.value.game(@case) else return
