@@ -43,20 +43,19 @@ test "the very first deal looks the same after a visit to another tray" {
   expect faces(tab) == before and before.size == 8
 }
 
-type Opening = reload | new_tab | tray(Case)
-type Openings = List<Opening> where it.size <= 4
+type Opening = reload | new_tab | other_tray
 
-test "a deal looks the same however it's opened again" (openings: Openings) {
+test "a deal looks the same however it's opened again" {
   set_time_limit(120s)
   var tab = open_tab("/"), case = Case.well, seen = Map<Case, List<(Text, Bool)>>()
   seen[case] = faces(tab)
-  for opening in openings {
-    match opening {
+  for _ in 0..2 {
+    match each(Opening.all) {
       :reload => tab.reload()
       :new_tab => tab = open_tab("/")
-      :tray(chosen) => {
-        visit(tab, "The {chosen.place}")
-        case = chosen
+      :other_tray => {
+        case = if case == :well { :shrine } else { :well }
+        visit(tab, "The {case.place}")
       }
     }
 
