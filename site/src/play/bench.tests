@@ -40,6 +40,15 @@ test "every tray and every assembly fits on a wide felt and on a tall one" {
   for layout in case.tray().assemblies { expect_tidy(felt, felt.arrange(layout)) }
 }
 
+test "every deal starts loose, with some shard upside down" {
+  courses = each(Case.all).courses()
+  for seed in 0..500 {
+    layout = dealt_layout(courses, Layout.loose(courses).shards(), seed)
+    expect layout.pieces().size == layout.places.size
+    expect layout.places.any(place => place.is_turned)
+  }
+}
+
 test "a shard that's dropped near its mate joins it, and one that's dropped farther off doesn't" {
   felt = felt_for(:well)
   bench = scattered(felt, :well, each(1, 2, 3))
