@@ -15,7 +15,7 @@ pub data Bench { layout: Layout, spots: List<Point> }
 
 const margin = 18.0
 
-// The shards as they're dealt: loose, and each a random way up.
+// The shards as they're dealt: loose, each a random way up, and at least one upside down.
 pub fn dealt_layout(courses: [Course], order: [Shard], seed: Int) -> Layout {
   var rng = Draw.ways_up.generator(seed)
   var layout = Layout.loose(courses)
@@ -23,7 +23,8 @@ pub fn dealt_layout(courses: [Course], order: [Shard], seed: Int) -> Layout {
     if rng.chance(0.3) { layout = moves.turned(layout, shard) }
   }
 
-  layout
+  if layout.places.any(place => place.is_turned) { return layout }
+  moves.turned(layout, order[rng.below(order.size)])
 }
 
 // Lays the shards out as they're dealt, in reading order.
