@@ -1,6 +1,6 @@
 // One deal of a tray, and the reconstructions that the player has found so far.
 import ../rules/catalog { Case }
-import ../rules/evidence { Neighbor, Status }
+import ../rules/evidence { Neighbor, Status, has_neighbor, is_possible, narrows, tells_against }
 import ../rules/inquiry { Inquiry }
 import ../rules/lab { Finding, Reading, Test, predict }
 import ../rules/layout { Layout }
@@ -67,10 +67,37 @@ pub fn Game.candidates(self, edge: Edge) -> List<Neighbor> {
 
 // What the results say about a neighbor. A join that's strengthened from either side counts.
 pub fn Game.status(self, edge: Edge, neighbor: Neighbor) -> Status {
+  spec findings = @inquiry.findings
+  spec assemblies = @inquiry.tray.assemblies
+
+  // It's ruled out just when a result that the player has contradicts it, and names that result.
+  claim (result is :ruled_out(_))
+    == (any finding in findings { tells_against(finding, assemblies, edge, neighbor) })
+  claim if result is :ruled_out(finding) {
+    findings.has(finding) and tells_against(finding, assemblies, edge, neighbor)
+  }
+
+  // A join that really existed is never ruled out.
+  claim if has_neighbor(@inquiry.real_pots(), edge, neighbor) { result is not :ruled_out(_) }
+
+  // It's strengthened just when it's still possible, and a result contradicts a rival for either
+  // of its edges.
+  claim (result is :strengthened(_))
+    == (is_possible(findings, assemblies, edge, neighbor)
+      and any finding in findings { supports(finding, assemblies, edge, neighbor) })
+  claim if result is :strengthened(finding) {
+    findings.has(finding) and supports(finding, assemblies, edge, neighbor)
+  }
+
   ours = evidence.status(@inquiry.findings, @assemblies(), edge, neighbor)
   :edge(other) = neighbor else return ours
   if ours != :open { return ours }
   evidence.status(@inquiry.findings, @assemblies(), other, :edge(edge))
+}
+
+spec fn supports(finding: Finding, assemblies: [Layout], edge: Edge, neighbor: Neighbor) -> Bool {
+  narrows(finding, assemblies, edge)
+    or (neighbor is :edge(other) and narrows(finding, assemblies, other))
 }
 
 pub fn Game.objection(self, layout: Layout) -> Finding? {

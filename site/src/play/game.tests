@@ -37,3 +37,15 @@ test "reconstructions are numbered as they're found, and only once" {
 
   expect assemblies.map(layout => game.number_of(layout) else 0) == [2, 0, 1, 0]
 }
+
+// The bowl with the collar is upside down, so its break isn't a rim. That favors both of the pots
+// that it could stand on, though either of their breaks could still be a rim.
+test "a join that only its other edge has a result for is strengthened too" {
+  var game = Game(:kitchen, 3)
+  finding = game.inquiry.run(Test { shard: 6, method: :marks })
+  (below, above) = (Edge { shard: 4, side: :dotted }, Edge { shard: 7, side: :dotted })
+  expect evidence.status([finding], game.assemblies(), below, :edge(above)) == :open
+  expect game.status(below, :edge(above)) == :strengthened(finding)
+  expect game.status(above, :edge(below)) == :strengthened(finding)
+  expect game.status(below, :rim) == :open and game.status(above, :rim) == :ruled_out(finding)
+}

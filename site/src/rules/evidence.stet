@@ -8,26 +8,70 @@ pub type Neighbor = edge(Edge) | rim | foot
 
 pub type Status = open | strengthened(Finding) | ruled_out(Finding)
 
+// An edge's neighbor is the edge that it's joined to. If there's none, it's a rim or a foot.
+pub spec fn has_neighbor(layout: Layout, edge: Edge, neighbor: Neighbor) -> Bool {
+  match neighbor {
+    :edge(other) => layout.has_join(edge, other)
+    :rim => layout.is_open(edge) and layout.facing(edge) == :up
+    :foot => layout.is_open(edge) and layout.facing(edge) != :up
+  }
+}
+
+// A result contradicts a join if every assembly that has the join predicts another reading. A join
+// that's in no assembly is a dead end, but no result is blamed for that.
+pub spec fn tells_against(
+  finding: Finding,
+  assemblies: [Layout],
+  edge: Edge,
+  neighbor: Neighbor,
+) -> Bool {
+  (any layout in assemblies { has_neighbor(layout, edge, neighbor) })
+    and every layout in assemblies {
+      if has_neighbor(layout, edge, neighbor) { not finding.suits(layout) }
+    }
+}
+
+// Some assembly has the join, and predicts every one of the results.
+pub spec fn is_possible(
+  findings: [Finding],
+  assemblies: [Layout],
+  edge: Edge,
+  neighbor: Neighbor,
+) -> Bool {
+  any layout in assemblies {
+    has_neighbor(layout, edge, neighbor) and every finding in findings { finding.suits(layout) }
+  }
+}
+
+// The result contradicts some neighbor that the edge could have had.
+pub spec fn narrows(finding: Finding, assemblies: [Layout], edge: Edge) -> Bool {
+  any rival: Neighbor { tells_against(finding, assemblies, edge, rival) }
+}
+
 pub fn neighbor_in(layout: Layout, edge: Edge) -> Neighbor {
+  claim every neighbor: Neighbor { (neighbor == result) == has_neighbor(layout, edge, neighbor) }
+
   if layout.partner(edge) is some(other) { return :edge(other) }
   if layout.facing(edge) == :up { :rim } else { :foot }
 }
 
 // The first result that contradicts the assembly.
 pub fn objection(findings: [Finding], layout: Layout) -> Finding? {
-  claim (result is none) == (every finding in findings { not finding.contradicts(layout) })
-  claim if result is some(finding) { findings.has(finding) and finding.contradicts(layout) }
+  claim (result is none) == (every finding in findings { finding.suits(layout) })
+  claim if result is some(finding) { findings.has(finding) and not finding.suits(layout) }
 
   findings.first_where(finding => finding.contradicts(layout))
 }
 
 pub fn survives(findings: [Finding], layout: Layout) -> Bool {
+  claim result == (every finding in findings { finding.suits(layout) })
+
   not findings.any(finding => finding.contradicts(layout))
 }
 
-// A result contradicts a join if it contradicts every assembly that has the join. A join that's in
-// no assembly is a dead end, but no result is blamed for that.
 pub fn rules_out(finding: Finding, assemblies: [Layout], edge: Edge, neighbor: Neighbor) -> Bool {
+  claim result == tells_against(finding, assemblies, edge, neighbor)
+
   assemblies.any(layout => neighbor_in(layout, edge) == neighbor)
     and assemblies.all(
       layout => neighbor_in(layout, edge) != neighbor or finding.contradicts(layout)
@@ -37,13 +81,20 @@ pub fn rules_out(finding: Finding, assemblies: [Layout], edge: Edge, neighbor: N
 pub fn status(findings: [Finding], assemblies: [Layout], edge: Edge, neighbor: Neighbor) -> Status {
   // A join is ruled out only with a result that was really obtained, and that contradicts it.
   claim if result is :ruled_out(finding) {
-    findings.has(finding) and every layout in assemblies {
-      if neighbor_in(layout, edge) == neighbor { finding.contradicts(layout) }
-    }
+    findings.has(finding) and tells_against(finding, assemblies, edge, neighbor)
   }
 
   claim (result is :ruled_out(_))
-    == (any finding in findings { rules_out(finding, assemblies, edge, neighbor) })
+    == (any finding in findings { tells_against(finding, assemblies, edge, neighbor) })
+
+  // It's strengthened just when it's still possible, and a result contradicts one of its rivals.
+  claim if result is :strengthened(finding) {
+    findings.has(finding) and narrows(finding, assemblies, edge)
+  }
+
+  claim (result is :strengthened(_))
+    == (is_possible(findings, assemblies, edge, neighbor)
+      and any finding in findings { narrows(finding, assemblies, edge) })
 
   for finding in findings {
     if rules_out(finding, assemblies, edge, neighbor) { return :ruled_out(finding) }
@@ -60,15 +111,19 @@ fn supporter(
   edge: Edge,
   neighbor: Neighbor,
 ) -> Finding? {
-  is_possible =
+  is_standing =
     assemblies.any(layout => neighbor_in(layout, edge) == neighbor and survives(findings, layout))
-  if not is_possible { return none }
+  if not is_standing { return none }
   rivals = neighbors_across(assemblies, edge)
   findings.first_where(finding => rivals.any(rival => rules_out(finding, assemblies, edge, rival)))
 }
 
 // Each neighbor that the edge has in some assembly, once.
 pub fn neighbors_across(assemblies: [Layout], edge: Edge) -> List<Neighbor> {
+  claim every neighbor: Neighbor {
+    result.has(neighbor) == (any layout in assemblies { has_neighbor(layout, edge, neighbor) })
+  }
+
   var neighbors = List<Neighbor>()
   for layout in assemblies {
     neighbor = neighbor_in(layout, edge)

@@ -20,8 +20,11 @@ pub type Inquiry {
 }
   claim @truth < @tray.assemblies.size
   // The laboratory never lies, and the budget is never overspent.
-  claim every finding in @findings { not finding.contradicts(@tray.assemblies[@truth]) }
+  claim every finding in @findings { finding.suits(@tray.assemblies[@truth]) }
   claim @findings.sum(finding => Int(finding.test.method.hours)) <= @tray.budget
+
+// The originals, for claims. It isn't compiled, so the page can't call it.
+pub spec fn Inquiry.real_pots(self) -> Layout { @tray.assemblies[@truth] }
 
 pub fn Inquiry.new(tray: Tray, truth: Size) -> Inquiry {
   require truth < tray.assemblies.size

@@ -124,6 +124,15 @@ pub fn Layout.are_joined(self, a: Edge, b: Edge) -> Bool {
   }
 }
 
+// This is `are_joined` for claims, which may ask about a shard that isn't on the tray.
+pub spec fn Layout.has_join(self, a: Edge, b: Edge) -> Bool {
+  a.shard < @places.size and b.shard < @places.size and @are_joined(a, b)
+}
+
+pub spec fn Layout.is_open(self, edge: Edge) -> Bool {
+  edge.shard < @places.size and every other: Edge { not @has_join(edge, other) }
+}
+
 // The edge that this one is joined to, if any.
 pub fn Layout.partner(self, edge: Edge) -> Edge? {
   require edge.shard < @places.size

@@ -1,5 +1,5 @@
 // A tray is a fair puzzle: it has rival assemblies, and a budget that's enough to tell them apart.
-import ./lab { Method, Test, hours_for }
+import ./lab { Method, Test, hours_for, reading_in }
 import ./layout { Layout }
 import ./search
 import ./shards { Course }
@@ -17,11 +17,18 @@ pub type Tray {
   }
   // The plan is affordable, and any two assemblies give different readings for one of its tests.
   claim hours_for(@plan) <= @budget
-  claim every i in 0..@assemblies.size {
+  claim separates(@plan, @assemblies)
+
+// Any two of the assemblies give different readings for one of the tests.
+pub spec fn separates(tests: [Test], assemblies: [Layout]) -> Bool {
+  every i in 0..assemblies.size {
     every j in 0..i {
-      any test in @plan { test.tells_apart(@assemblies[i], @assemblies[j]) }
+      any test in tests {
+        reading_in(assemblies[i], test) != reading_in(assemblies[j], test)
+      }
     }
   }
+}
 
 // This is none if the courses wouldn't make a fair puzzle.
 pub fn Tray.checked(courses: [Course], spare_hours: Size) -> Tray? {
@@ -42,13 +49,7 @@ pub fn Tray.par(self) -> Int { hours_for(@plan) }
 
 // The first two assemblies that none of these tests tells apart.
 fn first_confusion(assemblies: [Layout], tests: [Test]) -> (Size, Size)? {
-  claim if result is none {
-    every i in 0..assemblies.size {
-      every j in 0..i {
-        any test in tests { test.tells_apart(assemblies[i], assemblies[j]) }
-      }
-    }
-  }
+  claim (result is none) == separates(tests, assemblies)
 
   for i in 0..assemblies.size {
     for j in 0..i {
