@@ -1,6 +1,6 @@
 // One attempt at a tray: the hidden truth, the tests that have been paid for, and the verdict.
 import ./evidence { Neighbor, neighbor_in, survives }
-import ./lab { Finding, Test, hours_for, predict }
+import ./lab { Finding, Test, cost, hours_for, predict, reading_in }
 import ./layout { Layout }
 import ./shards { Edge }
 import ./tray { Tray }
@@ -21,7 +21,33 @@ pub type Inquiry {
   claim @truth < @tray.assemblies.size
   // The laboratory never lies, and the budget is never overspent.
   claim every finding in @findings { finding.suits(@tray.assemblies[@truth]) }
-  claim @findings.sum(finding => Int(finding.test.method.hours)) <= @tray.budget
+  claim hours_spent(@findings) <= @tray.budget
+  // A report cites only results that were obtained, and has the verdict that it deserves.
+  claim if @report is some(report) {
+    report.assembly < @tray.assemblies.size
+      and (every finding in report.cited { @findings.has(finding) })
+      and (report.verdict != :mistaken) == (report.assembly == @truth)
+      and (report.verdict == :established)
+        == settles(report.cited, @tray.assemblies, report.assembly)
+  }
+  // Nothing changes the tray or the originals, takes back a result, or alters a report.
+  claim every method {
+    @truth == old @truth
+      and @tray == old @tray
+      and @findings.starts_with(old @findings)
+      and (old @report is none or identical(self, old self))
+  }
+
+spec fn hours_spent(findings: [Finding]) -> Int {
+  findings.sum(finding => Int(finding.test.method.hours))
+}
+
+// The results contradict every assembly but this one.
+spec fn settles(findings: [Finding], assemblies: [Layout], chosen: Size) -> Bool {
+  every rival in 0..assemblies.size {
+    rival == chosen or any finding in findings { not finding.suits(assemblies[rival]) }
+  }
+}
 
 // The originals, for claims. It isn't compiled, so the page can't call it.
 pub spec fn Inquiry.real_pots(self) -> Layout { @tray.assemblies[@truth] }
@@ -33,6 +59,8 @@ pub fn Inquiry.new(tray: Tray, truth: Size) -> Inquiry {
 }
 
 pub fn Inquiry.hours_left(self) -> Int {
+  claim result == @tray.budget - hours_spent(@findings) and result >= 0
+
   @tray.budget - @findings.sum(finding => Int(finding.test.method.hours))
 }
 
@@ -86,6 +114,13 @@ pub fn Inquiry.submit(edit self, layout: Layout, cited_tests: [Test]) -> Verdict
   claim if fails { identical(self, old self) } else { @report?.verdict == result }
   claim @truth == old @truth and @tray == old @tray and @findings == old @findings
 
+  // The report has these pots, and the results of just these tests.
+  claim if succeeds {
+    @report is some(report)
+      and @tray.assemblies[report.assembly] == layout
+      and report.cited == @findings.filter(finding => cited_tests.has(finding.test))
+  }
+
   // Only the pots that really existed are accepted, and they're never called a mistake.
   claim if succeeds {
     (result != :mistaken) == (layout == @tray.assemblies[@truth])
@@ -120,6 +155,7 @@ pub fn Inquiry.submit(edit self, layout: Layout, cited_tests: [Test]) -> Verdict
 // The truth stays hidden until the report is in.
 pub fn Inquiry.originals(self) -> Layout? {
   claim (result is none) == (@report is none)
+  claim result is none or result == @real_pots()
 
   if @report is none { none } else { @tray.assemblies[@truth] }
 }
@@ -128,6 +164,14 @@ pub type Stars = Int where 0 <= it <= 3
 
 // There's one for being right, one for proving it, and one for a proof no longer than the plan.
 pub fn Inquiry.stars(self) -> Stars {
+  claim if @report is some(report) {
+    (result >= 1) == (@tray.assemblies[report.assembly] == @real_pots())
+      and (result >= 2) == settles(report.cited, @tray.assemblies, report.assembly)
+      and (result == 3) == (result >= 2 and hours_spent(report.cited) <= cost(@tray.plan))
+  } else {
+    result == 0
+  }
+
   report = @report else return 0
   is_lean = hours_for(report.cited.map(finding => finding.test)) <= @tray.par()
   match report.verdict {

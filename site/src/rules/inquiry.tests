@@ -1,3 +1,4 @@
+import ./catalog { Case }
 import ./samples { bowls, jar, two_bowls }
 
 const marks = Test { shard: 2, method: :marks }
@@ -52,4 +53,14 @@ test "loose shards, and pots that a result contradicts, can't be submitted" {
   finding = inquiry.run(marks)
   expect inquiry.submit(Layout.loose(two_bowls()), [marks]) fails Refusal.not_whole
   expect inquiry.submit(bowls(), []) fails Refusal.contradicted(finding)
+}
+
+test "a test that isn't cited doesn't cost the third star" {
+  var inquiry = Inquiry(Case.kitchen.tray(), 1)
+  (idle, needed) = (Test { shard: 6, method: :marks }, Test { shard: 6, method: :wall })
+  last = Test { shard: 4, method: :wall }
+  for test in [idle, needed, last] { _ = inquiry.run(test) }
+  (cited, stars) = each(([needed, last][..], 3), ([idle, needed, last][..], 2), ([needed][..], 1))
+  _ = inquiry.submit(copy inquiry.tray.assemblies[1], cited)
+  expect inquiry.stars() == stars
 }

@@ -72,4 +72,10 @@ pub fn Test.tells_apart(self, one: Layout, other: Layout) -> Bool {
   predict(one, self) != predict(other, self)
 }
 
-pub fn hours_for(tests: [Test]) -> Int { tests.sum(test => Int(test.method.hours)) }
+pub spec fn cost(tests: [Test]) -> Int { tests.sum(test => Int(test.method.hours)) }
+
+pub fn hours_for(tests: [Test]) -> Int {
+  claim result == cost(tests)
+
+  tests.sum(test => Int(test.method.hours))
+}

@@ -1,5 +1,5 @@
 // A tray is a fair puzzle: it has rival assemblies, and a budget that's enough to tell them apart.
-import ./lab { Method, Test, hours_for, reading_in }
+import ./lab { Method, Test, cost, hours_for, reading_in }
 import ./layout { Layout }
 import ./search
 import ./shards { Course }
@@ -16,7 +16,7 @@ pub type Tray {
     layout.is_whole() and layout.courses == @assemblies[0].courses
   }
   // The plan is affordable, and any two assemblies give different readings for one of its tests.
-  claim hours_for(@plan) <= @budget
+  claim cost(@plan) <= @budget
   claim separates(@plan, @assemblies)
 
 // Any two of the assemblies give different readings for one of the tests.
@@ -45,7 +45,11 @@ pub fn Tray.courses(self) -> [Course] { @assemblies[0].courses }
 pub fn Tray.shard_count(self) -> Size { @assemblies[0].places.size }
 
 // The hours that the plan takes.
-pub fn Tray.par(self) -> Int { hours_for(@plan) }
+pub fn Tray.par(self) -> Int {
+  claim result == cost(@plan)
+
+  hours_for(@plan)
+}
 
 // The first two assemblies that none of these tests tells apart.
 fn first_confusion(assemblies: [Layout], tests: [Test]) -> (Size, Size)? {
