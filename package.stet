@@ -5,5 +5,7 @@ limits site
   may connect to self
   // A deal's generators are all made in one place, so that none repeats the one that chose the truth.
   only site/src/play/draws, site/src/art/ may use random.new, random.stream
+  // A test or a report that was tried on a copy of the game would give the originals away for free.
+  only site/src/play/session, site/src/play/saves may use site/src/rules/inquiry.Inquiry.run, site/src/rules/inquiry.Inquiry.submit
 
 ui site/

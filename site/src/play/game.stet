@@ -8,6 +8,8 @@ import ../rules/moves
 import ../rules/shards { Edge, Shard }
 import ./draws { Draw }
 
+part proofs/secrecy
+
 // I and O are left out, since they read as a word or as digits.
 const letters = "ABCDEFGHJKLMNPQRSTUVWXYZ"
 

@@ -58,3 +58,8 @@ fn can_test(game: Game) -> Bool {
     shard => Method.all.any(method => game.inquiry.refusal(Test { shard, method }) is none)
   )
 }
+
+pub proof fn guidance_ignores_the_originals(one: Game, other: Game, layout: Layout) {
+  require one.looks_like(other)
+  claim guidance(one, layout) == guidance(other, layout)
+}

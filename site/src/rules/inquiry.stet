@@ -5,6 +5,8 @@ import ./layout { Layout }
 import ./shards { Edge }
 import ./tray { Tray }
 
+part proofs/secrecy
+
 pub type Refusal = closed | nothing_to_learn | over_budget | not_whole | contradicted(Finding)
 
 pub type Verdict = established | unproved | mistaken
