@@ -2,6 +2,8 @@
 // original pots are all Layouts.
 import ./shards { Course, Edge, End, Shard, Side, course_of, is_left_half }
 
+part proofs/whole
+
 // A piece is a set of shards that hold together. It has two columns, and its rows count upward.
 // A shard that's turned is upside down, which also puts it in the other column.
 pub data Place { piece: Int, row: Size, is_turned: Bool }
@@ -74,6 +76,8 @@ pub fn Place.side_facing(self, facing: Facing) -> Side {
 pub fn Layout.shards(self) -> List<Shard> { List.filled_by(@places.size, shard => shard) }
 
 pub fn Layout.edges(self) -> List<Edge> {
+  claim every edge: Edge { result.has(edge) == (edge.shard < @places.size) }
+
   @shards().flat_map(shard => Side.all.map(side => Edge { shard, side }))
 }
 
@@ -137,6 +141,7 @@ pub spec fn Layout.is_open(self, edge: Edge) -> Bool {
 pub fn Layout.partner(self, edge: Edge) -> Edge? {
   require edge.shard < @places.size
   claim if result is some(other) { other.shard < @places.size and @are_joined(edge, other) }
+  claim (result is none) == @is_open(edge)
   claim every other: Edge {
     if other.shard < @places.size and @are_joined(edge, other) { result == other }
   }
@@ -162,8 +167,40 @@ pub fn Layout.breaks_across(self, shard: Shard) -> List<Edge> {
   })
 }
 
+// Each piece is a stack of complete rings, with no gaps, from a foot up to a rim.
+pub spec fn Layout.makes_whole_pots(self) -> Bool {
+  opaque
+
+  every course in 0..@courses.size { @is_in_a_pot(course) }
+}
+
+pub spec fn Layout.is_in_a_pot(self, course: Int) -> Bool {
+  require 0 <= course < @courses.size
+
+  place = @ring(course)
+  is_rim = top_end(@courses[course], place.is_turned).can_be_rim()
+  is_foot = bottom_end(@courses[course], place.is_turned).can_be_foot()
+  @places[2 * course + 1] == place
+    and (is_rim or @has_ring(place.piece, place.row + 1))
+    and (if place.row == 0 { is_foot } else { @has_ring(place.piece, place.row - 1) })
+}
+
+// The place of the course's first half.
+pub spec fn Layout.ring(self, course: Int) -> Place {
+  require 0 <= course < @courses.size
+
+  @places[2 * course]
+}
+
+pub spec fn Layout.has_ring(self, piece: Int, row: Int) -> Bool {
+  any course in 0..@courses.size { @ring(course).piece == piece and @ring(course).row == row }
+}
+
 // Whether every piece is a finished pot, standing on its foot.
 pub fn Layout.is_whole(self) -> Bool {
+  claim result == @makes_whole_pots()
+
+  proof whole_means_finished(self)
   @edges().all(edge => @partner(edge) is not none or @can_stay_open(edge))
 }
 

@@ -13,7 +13,7 @@ pub type Tray {
   // There are at least two assemblies, and each makes whole pots from all of the same shards.
   claim @assemblies.size >= 2
   claim every layout in @assemblies {
-    layout.is_whole() and layout.courses == @assemblies[0].courses
+    layout.makes_whole_pots() and layout.courses == @assemblies[0].courses
   }
   // The plan is affordable, and any two assemblies give different readings for one of its tests.
   claim cost(@plan) <= @budget
