@@ -73,7 +73,11 @@ pub fn Place.side_facing(self, facing: Facing) -> Side {
   if (facing == :up) != @is_turned { :dotted } else { :plain }
 }
 
-pub fn Layout.shards(self) -> List<Shard> { List.filled_by(@places.size, shard => shard) }
+pub fn Layout.shards(self) -> List<Shard> {
+  claim result.size == @places.size and every shard in 0..result.size { result[shard] == shard }
+
+  List.filled_by(@places.size, shard => shard)
+}
 
 pub fn Layout.edges(self) -> List<Edge> {
   claim every edge: Edge { result.has(edge) == (edge.shard < @places.size) }
