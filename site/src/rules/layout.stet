@@ -1,5 +1,6 @@
 // How the shards of a tray are joined. The work in progress, each rival reconstruction and the
 // original pots are all Layouts.
+import ./pieces { has_chain, is_tidy }
 import ./shards { Course, Edge, End, Shard, Side, course_of, is_left_half }
 
 part proofs/whole
@@ -14,13 +15,18 @@ pub type Layout { pub readonly courses: List<Course>, pub readonly places: List<
   // Every shard has exactly one place, and so is in exactly one piece.
   claim @places.size == 2 * @courses.size
   // No two shards overlap, and wherever two touch, their edges fit.
-  claim every a in 0..@places.size {
-    every b in 0..@places.size { a == b or can_coexist(@courses, @places, a, b) }
+  claim is_sound(@courses, @places)
+
+pub spec fn is_sound(courses: [Course], places: [Place]) -> Bool {
+  places.size == 2 * courses.size and every a in 0..places.size {
+    every b in 0..places.size { a == b or can_coexist(courses, places, a, b) }
   }
+}
 
 // This is the only way to make a Layout, so every move is checked here.
 pub fn Layout.checked(courses: [Course], places: [Place]) -> Layout? {
   claim if result is some(layout) { layout.courses == courses and layout.places == places }
+  claim (result is not none) == is_sound(courses, places)
 
   if places.size != 2 * courses.size { return none }
   for a in 0..places.size {
@@ -33,9 +39,16 @@ pub fn Layout.checked(courses: [Course], places: [Place]) -> Layout? {
 }
 
 pub fn Layout.loose(courses: [Course]) -> Layout {
+  claim result.courses == courses and is_tidy(result)
+  claim every shard, place in result.places {
+    place == Place { piece: shard, row: 0, is_turned: false }
+  }
+
   places =
     List.filled_by(2 * courses.size, shard => Place { piece: shard, row: 0, is_turned: false })
-  Layout.checked(courses, places) else panic("loose shards can't be in each other's way")
+  loose = Layout.checked(courses, places) else panic("loose shards can't be in each other's way")
+  prove every shard in 0..places.size { has_chain(loose, shard, shard, 0) }
+  loose
 }
 
 fn can_coexist(courses: [Course], places: [Place], a: Shard, b: Shard) -> Bool {

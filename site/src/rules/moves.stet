@@ -1,6 +1,12 @@
 // What the player can do with the shards. Each move proposes new places, and Layout checks them.
-import ./layout { Layout, Place }
-import ./shards { Edge, Shard, course_of }
+import ./layout { Layout, Place, is_sound }
+import ./pieces {
+  are_linked, has_chain, have_same_joins, is_tidy, keeps_joins, links_are_rigid, rise, touch,
+  turns_nothing,
+}
+import ./shards { Edge, Shard, Side, course_of }
+
+part proofs/regrouping
 
 // Whether the two edges have the same shape, wherever their shards are now.
 pub fn fit(layout: Layout, a: Edge, b: Edge) -> Bool {
@@ -102,27 +108,72 @@ fn separated(layout: Layout, leaving: [Shard]) -> Layout {
 // Makes a piece of each set of shards that touch, names it for its first shard, and starts its rows
 // at 0. Two layouts with the same joins and the same way up are then equal.
 pub fn regrouped(like: Layout, places: [Place]) -> Layout? {
-  layout = try Layout.checked(like.courses, places)
-  var tidied = copy layout.places, done = Set<Shard>()
-  for first in layout.shards() {
+  claim (result is not none) == is_sound(like.courses, places)
+  claim if result is some(after) { after.courses == like.courses and is_tidy(after) }
+
+  tidied(try Layout.checked(like.courses, places))
+}
+
+fn tidied(layout: Layout) -> Layout? {
+  claim result is some(after)
+    and is_tidy(after)
+    and have_same_joins(layout, after)
+    and turns_nothing(layout, after)
+
+  places = tidy_places(layout)
+  proof regrouping_makes_no_clash(layout, places)
+  after = try Layout.checked(layout.courses, places)
+  proof regrouping_keeps_joins(layout, after)
+  after
+}
+
+fn tidy_places(layout: Layout) -> List<Place> {
+  claim is_regrouping(layout, result)
+
+  var places = copy layout.places, done = Set<Shard>()
+  for first in 0..places.size {
+    invariant is_regrouped_so_far(layout, places, done)
+    invariant every shard in 0..first { done.has(shard) }
+
     if done.has(first) { continue }
     piece = connected(layout, first)
-    bottom = piece.map(shard => places[shard].row).min() else 0
-    for shard in piece {
+    bottom = piece.map(shard => layout.places[shard].row).min() else 0
+    spec before = Progress { places, done }
+    for at, shard in piece {
+      invariant has_renamed(layout, before, Progress { places, done }, piece[..at], first, bottom)
+
       done.add(shard)
-      tidied[shard].piece = first
-      tidied[shard].row -= bottom
+      place = layout.places[shard]
+      places[shard] = Place { ..place, piece: first, row: place.row - bottom }
     }
+
+    proof one_more_piece_is_done(layout, before, Progress { places, done }, piece, first, bottom)
   }
 
-  Layout.checked(like.courses, tidied)
+  places
 }
 
 fn connected(layout: Layout, first: Shard) -> List<Shard> {
+  require first < layout.places.size
+  claim is_piece(layout, first, result)
+
   var reached: List<Shard> = [first], at = 0
+  prove has_chain(layout, first, first, 0)
   while at < reached.size {
-    for side in shards.Side.all {
+    invariant 0 <= at <= reached.size
+      and reached.has(first)
+      and are_in_reach(layout, first, reached)
+    invariant every shard in reached[..at] { has_all_that_touch(layout, reached, shard) }
+
+    spec before = reached
+    for tried, side in Side.all {
+      invariant reached.starts_with(before) and are_in_reach(layout, first, reached)
+      invariant every earlier in Side.all[..tried] {
+        has_partner(layout, reached, Edge { shard: before[at], side: earlier })
+      }
+
       other = layout.partner(Edge { shard: reached[at], side }) else continue
+      proof a_neighbor_is_in_reach(layout, first, reached, reached[at], other.shard)
       if not reached.has(other.shard) { reached.push(other.shard) }
     }
 
