@@ -110,6 +110,7 @@ pub fn Layout.are_together(self, a: Shard, b: Shard) -> Bool {
 pub fn Layout.piece_of(self, shard: Shard) -> List<Shard> {
   require shard < @places.size
   claim every other in 0..@places.size { result.has(other) == @are_together(shard, other) }
+  claim every member in result { member < @places.size }
 
   @shards().filter(other => @are_together(shard, other))
 }

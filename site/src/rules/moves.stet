@@ -1,12 +1,12 @@
 // What the player can do with the shards. Each move proposes new places, and Layout checks them.
 import ./layout { Layout, Place, is_sound }
 import ./pieces {
-  are_linked, has_chain, have_same_joins, is_tidy, keeps_joins, links_are_rigid, rise, touch,
-  turns_nothing,
+  are_linked, has_chain, has_turned, have_same_joins, is_tidy, keeps_joins, links_are_rigid, rise,
+  touch, turns_nothing,
 }
 import ./shards { Edge, Shard, Side, course_of }
 
-part proofs/regrouping
+part proofs/carrying, proofs/regrouping
 
 // Whether the two edges have the same shape, wherever their shards are now.
 pub fn fit(layout: Layout, a: Edge, b: Edge) -> Bool {
@@ -61,6 +61,11 @@ fn must_turn(layout: Layout, moving: Edge, fixed: Edge) -> Bool {
 
 // Turns the shard's whole piece upside down.
 pub fn turned(layout: Layout, shard: Shard) -> Layout {
+  claim is_tidy(result) and have_same_joins(layout, result)
+  claim shard < layout.places.size and every other in 0..layout.places.size {
+    has_turned(layout, result, other) == layout.are_together(shard, other)
+  }
+
   piece = layout.piece_of(shard)
   top = piece.map(member => layout.places[member].row).max() else 0
   var places = copy layout.places
@@ -69,14 +74,56 @@ pub fn turned(layout: Layout, shard: Shard) -> Layout {
     places[member] = Place { ..place, row: top - place.row, is_turned: not place.is_turned }
   }
 
-  regrouped(layout, places) else panic("turning a piece keeps its joins")
+  proof turning_makes_no_clash(layout, places, shard, top)  // So the next line never panics.
+  flipped = Layout.checked(layout.courses, places) else panic("turning a piece keeps its joins")
+  proof turning_keeps_joins(layout, flipped, shard, top)
+  tidied(flipped)
 }
 
 // Takes one shard out of its piece.
-pub fn lifted(layout: Layout, shard: Shard) -> Layout { separated(layout, [shard]) }
+pub fn lifted(layout: Layout, shard: Shard) -> Layout {
+  require shard < layout.places.size
+  claim is_tidy(result) and turns_nothing(layout, result)
+
+  // It loses its own joins, and no other join changes.
+  claim if is_tidy(layout) {
+    every a: Edge {
+      every b: Edge {
+        result.has_join(a, b) == (layout.has_join(a, b) and a.shard != shard and b.shard != shard)
+      }
+    }
+  }
+
+  separated(layout, [shard])
+}
+
+// Whether the join of `a` and `b` is on the same break as the edge. To part a shard from its mate
+// is to lift it out, so an inner edge stands for all of its shard's joins.
+spec fn is_on_break(layout: Layout, edge: Edge, a: Shard, b: Shard) -> Bool {
+  require edge.shard < layout.places.size and a < layout.places.size and b < layout.places.size
+
+  if edge.side == :inner { return a == edge.shard or b == edge.shard }
+  beyond = if layout.facing(edge) == :up { 1 } else { -1 }
+  layout.are_together(edge.shard, a)
+    and (rise(layout, edge.shard, a) == beyond) != (rise(layout, edge.shard, b) == beyond)
+    and (rise(layout, edge.shard, a) == 0 or rise(layout, edge.shard, b) == 0)
+}
 
 // Parts the shard's piece along the whole break that this edge is on.
 pub fn parted(layout: Layout, edge: Edge) -> Layout {
+  claim is_tidy(result) and turns_nothing(layout, result)
+  claim if is_tidy(layout) { result.is_open(edge) }
+
+  // The joins on that break are undone, and no other join changes.
+  claim if is_tidy(layout) {
+    every a: Edge {
+      every b: Edge {
+        result.has_join(a, b)
+          == (layout.has_join(a, b) and not is_on_break(layout, edge, a.shard, b.shard))
+      }
+    }
+  }
+
   row = layout.places[edge.shard].row
   piece = layout.piece_of(edge.shard)
   match layout.facing(edge) {
@@ -100,9 +147,21 @@ pub fn cleared(layout: Layout, moving: Edge, fixed: Edge) -> Layout {
 }
 
 fn separated(layout: Layout, leaving: [Shard]) -> Layout {
+  proved require are_in_one_piece(layout, leaving)
+  claim is_tidy(result) and turns_nothing(layout, result)
+  claim if is_tidy(layout) { cuts_around(layout, result, leaving) }
+
   var places = copy layout.places
-  for shard in leaving { places[shard].piece = -1 }
-  regrouped(layout, places) else panic("parting a piece makes no new joins")
+  for at, shard in leaving {
+    invariant is_split(layout, places, leaving[..at])
+
+    places[shard].piece = -1
+  }
+
+  proof splitting_makes_no_clash(layout, places, leaving)  // So the next line never panics.
+  split = Layout.checked(layout.courses, places) else panic("parting a piece makes no new joins")
+  proof splitting_cuts_joins(layout, split, leaving)
+  tidied(split)
 }
 
 // Makes a piece of each set of shards that touch, names it for its first shard, and starts its rows
@@ -114,15 +173,12 @@ pub fn regrouped(like: Layout, places: [Place]) -> Layout? {
   tidied(try Layout.checked(like.courses, places))
 }
 
-fn tidied(layout: Layout) -> Layout? {
-  claim result is some(after)
-    and is_tidy(after)
-    and have_same_joins(layout, after)
-    and turns_nothing(layout, after)
+fn tidied(layout: Layout) -> Layout {
+  claim is_tidy(result) and have_same_joins(layout, result) and turns_nothing(layout, result)
 
   places = tidy_places(layout)
-  proof regrouping_makes_no_clash(layout, places)
-  after = try Layout.checked(layout.courses, places)
+  proof regrouping_makes_no_clash(layout, places)  // So the next line never panics.
+  after = Layout.checked(layout.courses, places) else panic("renaming pieces makes no clash")
   proof regrouping_keeps_joins(layout, after)
   after
 }
