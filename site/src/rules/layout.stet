@@ -51,7 +51,7 @@ pub fn Layout.loose(courses: [Course]) -> Layout {
   loose
 }
 
-fn can_coexist(courses: [Course], places: [Place], a: Shard, b: Shard) -> Bool {
+pub fn can_coexist(courses: [Course], places: [Place], a: Shard, b: Shard) -> Bool {
   (one, other) = (places[a], places[b])
   if one.piece != other.piece { return true }
 

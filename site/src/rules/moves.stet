@@ -1,12 +1,12 @@
 // What the player can do with the shards. Each move proposes new places, and Layout checks them.
-import ./layout { Layout, Place, is_sound }
+import ./layout { Layout, Place, bottom_end, can_coexist, is_sound, top_end }
 import ./pieces {
-  are_linked, has_chain, has_turned, have_same_joins, is_tidy, keeps_joins, links_are_rigid, rise,
-  touch, turns_nothing,
+  are_linked, has_chain, has_turned, have_same_joins, is_tidy, keeps_joins, links_are_rigid,
+  move_as_one, pieces_are_rigid, rise, touch, the_same_joins_make_the_same_pieces, turns_nothing,
 }
 import ./shards { Edge, Shard, Side, course_of }
 
-part proofs/carrying, proofs/regrouping
+part proofs/carrying, proofs/joining, proofs/regrouping
 
 // Whether the two edges have the same shape, wherever their shards are now.
 pub fn fit(layout: Layout, a: Edge, b: Edge) -> Bool {
@@ -18,22 +18,100 @@ pub fn fit(layout: Layout, a: Edge, b: Edge) -> Bool {
   }
 }
 
+pub proof fn only_edges_that_fit_are_joined(layout: Layout, a: Edge, b: Edge) {
+  require layout.has_join(a, b)
+  claim fit(layout, a, b)
+}
+
 fn is_left_when_up(edge: Edge) -> Bool { shards.is_left_half(edge.shard) == (edge.side == :dotted) }
 
 pub fn fitting(layout: Layout, edge: Edge) -> List<Edge> {
+  claim every other: Edge {
+    result.has(other) == (other.shard < layout.places.size and fit(layout, edge, other))
+  }
+
   layout.edges().filter(other => fit(layout, edge, other))
+}
+
+// The edges fit and are on two pieces, and no shard of one would be in the way of the other.
+pub spec fn can_join(layout: Layout, moving: Edge, fixed: Edge) -> Bool {
+  moving.shard < layout.places.size
+    and fixed.shard < layout.places.size
+    and not layout.are_together(moving.shard, fixed.shard)
+    and fit(layout, moving, fixed)
+    and every a in 0..layout.places.size {
+      every b in 0..layout.places.size {
+        if layout.are_together(moving.shard, a) and layout.are_together(fixed.shard, b) {
+          not would_clash(layout, moving, fixed, a, b)
+        }
+      }
+    }
+}
+
+// Only the moving shard's piece may have turned, and each new join is between the two pieces.
+spec fn joins_only(before: Layout, after: Layout, moving: Shard, fixed: Shard) -> Bool {
+  require after.courses == before.courses
+  require moving < before.places.size and fixed < before.places.size
+
+  (every shard in 0..before.places.size {
+    before.are_together(moving, shard) or not has_turned(before, after, shard)
+  })
+    and every a: Edge {
+      every b: Edge {
+        if after.has_join(a, b) and not before.has_join(a, b) {
+          (before.are_together(moving, a.shard) and before.are_together(fixed, b.shard))
+            or (before.are_together(fixed, a.shard) and before.are_together(moving, b.shard))
+        }
+      }
+    }
 }
 
 // Brings the piece that has `moving` up against `fixed`, turning it over if it has to be.
 // It's none if the edges don't fit, or if any other part of the two pieces would clash.
 pub fn joined(layout: Layout, moving: Edge, fixed: Edge) -> Layout? {
-  claim if result is some(after) { after.are_joined(moving, fixed) }
+  claim if result is some(after) {
+    after.has_join(moving, fixed) and after.courses == layout.courses and is_tidy(after)
+  }
 
+  claim if is_tidy(layout) and result is some(after) {
+    keeps_joins(layout, after) and joins_only(layout, after, moving.shard, fixed.shard)
+  }
+
+  claim if is_tidy(layout) { (result is not none) == can_join(layout, moving, fixed) }
+
+  // Two pieces are never refused if any layout at all has their joins, and this one as well.
+  claim if is_tidy(layout) and result is none {
+    layout.are_together(moving.shard, fixed.shard) or not any target: Layout {
+      keeps_joins(layout, target) and target.has_join(moving, fixed)
+    }
+  }
+
+  proof no_possible_join_is_refused(layout, moving, fixed)
   if layout.are_together(moving.shard, fixed.shard) or not fit(layout, moving, fixed) {
     return none
   }
 
   aligned = if must_turn(layout, moving, fixed) { turned(layout, moving.shard) } else { layout }
+  places = brought_together(aligned, moving, fixed)
+  proof if is_tidy(layout) {
+    aligning_is_enough(layout, aligned, moving, fixed, places)
+    if can_join(layout, moving, fixed) { bringing_makes_no_clash(layout, moving, fixed, places) }
+  }
+
+  brought = try Layout.checked(layout.courses, places)
+  proof if is_tidy(layout) { bringing_makes_the_join(layout, moving, fixed, brought) }
+  after = tidied(brought)
+  if after.are_joined(moving, fixed) { after } else { none }
+}
+
+// Moves one piece up or down to meet the other. They're already the right way up for that.
+fn brought_together(aligned: Layout, moving: Edge, fixed: Edge) -> List<Place> {
+  claim moving.shard < aligned.places.size and fixed.shard < aligned.places.size
+  claim if not aligned.are_together(moving.shard, fixed.shard)
+      and not is_inverted(aligned, moving, fixed) {
+    is_brought(aligned, moving, fixed, result)
+  }
+
   target = aligned.places[fixed.shard]
   step = match aligned.facing(fixed) {
     :up => 1
@@ -43,18 +121,23 @@ pub fn joined(layout: Layout, moving: Edge, fixed: Edge) -> Layout? {
 
   // Whichever piece starts higher is raised, so that no row is negative.
   gap = target.row + step - aligned.places[moving.shard].row
-  var places = copy aligned.places
-  for shard in aligned.piece_of(fixed.shard) { places[shard].row += max(-gap, 0) }
-  for shard in aligned.piece_of(moving.shard) {
-    places[shard].row += max(gap, 0)
-    places[shard].piece = target.piece
-  }
-
-  after = try regrouped(layout, places)
-  if after.are_joined(moving, fixed) { after } else { none }
+  List.filled_by(aligned.places.size, shard => {
+    place = aligned.places[shard]
+    if aligned.are_together(moving.shard, shard) {
+      Place { ..place, piece: target.piece, row: place.row + max(gap, 0) }
+    } else if aligned.are_together(fixed.shard, shard) {
+      Place { ..place, row: place.row + max(-gap, 0) }
+    } else {
+      place
+    }
+  })
 }
 
 fn must_turn(layout: Layout, moving: Edge, fixed: Edge) -> Bool {
+  claim if (moving.side == :inner) == (fixed.side == :inner) {
+    result == is_inverted(layout, moving, fixed)
+  }
+
   if moving.side != :inner { return layout.facing(moving) == layout.facing(fixed) }
   layout.places[moving.shard].is_turned != layout.places[fixed.shard].is_turned
 }

@@ -130,15 +130,36 @@ pub proof fn pieces_are_rigid(before: Layout, after: Layout) {
   }
 }
 
+pub proof fn the_same_joins_make_the_same_pieces(one: Layout, other: Layout) {
+  require is_tidy(one) and is_tidy(other) and have_same_joins(one, other)
+  claim every shard in 0..one.places.size {
+    one.places[shard].piece == other.places[shard].piece
+      and (has_turned(one, other, shard) or one.places[shard] == other.places[shard])
+  }
+
+  claim every a in 0..one.places.size {
+    every b in 0..one.places.size {
+      if one.are_together(a, b) { move_as_one(one, other, a, b) }
+    }
+  }
+
+  pieces_are_rigid(one, other)
+  pieces_are_rigid(other, one)
+  prove every shard in 0..one.places.size { one.places[shard].piece == other.places[shard].piece }
+  prove every shard in 0..one.places.size {
+    has_turned(one, other, shard) or one.places[shard].row <= other.places[shard].row
+  }
+
+  prove every shard in 0..one.places.size {
+    has_turned(one, other, shard) or one.places[shard].row >= other.places[shard].row
+  }
+}
+
 // The page compares layouts with `==`, so it matters that the same pots are never written two ways.
 pub proof fn tidy_layouts_are_unique(one: Layout, other: Layout) {
   require is_tidy(one) and is_tidy(other)
   require have_same_joins(one, other) and turns_nothing(one, other)
   claim one == other
 
-  pieces_are_rigid(one, other)
-  pieces_are_rigid(other, one)
-  prove every shard in 0..one.places.size { one.places[shard].piece == other.places[shard].piece }
-  prove every shard in 0..one.places.size { one.places[shard].row <= other.places[shard].row }
-  prove every shard in 0..one.places.size { one.places[shard] == other.places[shard] }
+  the_same_joins_make_the_same_pieces(one, other)
 }
