@@ -4,6 +4,7 @@ import ../art/geometry { Bounds, Point, point }
 import ../art/shapes { Shape, bounds_of, lined_up, offset }
 import ../rules/layout { Layout }
 import ../rules/moves
+import ../rules/pieces { is_tidy }
 import ../rules/shards { Course, Edge, Shard }
 import ./draws { Draw }
 
@@ -93,6 +94,10 @@ pub fn Felt.part(self, bench: Bench, edge: Edge) -> Bench {
 
 // The bench just as the join closes, before anything has been moved out of its way.
 pub fn Felt.closed(self, bench: Bench, moving: Edge, fixed: Edge) -> Bench? {
+  claim if is_tidy(bench.layout) {
+    (result is not none) == moves.can_join(bench.layout, moving, fixed)
+  }
+
   layout = try moves.joined(bench.layout, moving, fixed)
   var spots = bench.spots
   @align(layout, edit spots, fixed.shard)
@@ -102,13 +107,19 @@ pub fn Felt.closed(self, bench: Bench, moving: Edge, fixed: Edge) -> Bench? {
 // Brings one edge to another that it fits, after undoing any joins that are in the way.
 pub fn Felt.rejoin(self, bench: Bench, moving: Edge, fixed: Edge) -> Bench {
   require moves.fit(bench.layout, moving, fixed)
+  claim result.layout.has_join(moving, fixed) and result.layout.courses == bench.layout.courses
 
   cleared = Bench { ..bench, layout: moves.cleared(bench.layout, moving, fixed) }
+
+  // So the next line never panics.
+  prove if is_tidy(bench.layout) { moves.can_join(cleared.layout, moving, fixed) }
   @settled(@closed(cleared, moving, fixed) else panic("nothing is in the way now"), fixed.shard)
 }
 
 // Pulls everything onto the felt, and moves the other pieces out of the way of the anchor's.
 pub fn Felt.settled(self, take bench: Bench, anchor: Shard) -> Bench {
+  claim result.layout == old bench.layout
+
   pieces = bench.layout.pieces()
   for piece in pieces {
     bench.shift(piece, @kept_inside(@bounds(bench, piece), Point {}))

@@ -2,7 +2,8 @@
 import ./layout { Layout, Place, bottom_end, can_coexist, is_sound, top_end }
 import ./pieces {
   are_linked, has_chain, has_turned, have_same_joins, is_tidy, keeps_joins, links_are_rigid,
-  move_as_one, pieces_are_rigid, rise, touch, the_same_joins_make_the_same_pieces, turns_nothing,
+  move_as_one, pieces_are_rigid, rise, touch, a_shard_with_no_joins_is_alone,
+  the_same_joins_make_the_same_pieces, touching_is_mutual, turns_nothing,
 }
 import ./shards { Edge, Shard, Side, course_of }
 
@@ -218,6 +219,14 @@ pub fn parted(layout: Layout, edge: Edge) -> Layout {
 
 // Undoes the joins that keep these two edges from meeting, and as few others as it can.
 pub fn cleared(layout: Layout, moving: Edge, fixed: Edge) -> Layout {
+  claim if is_tidy(layout) {
+    is_tidy(result) and keeps_joins(result, layout) and turns_nothing(layout, result)
+  }
+
+  // Edges that fit can always be joined afterward, and nothing is undone if they already could be.
+  claim if is_tidy(layout) and fit(layout, moving, fixed) { can_join(result, moving, fixed) }
+  claim if is_tidy(layout) and can_join(layout, moving, fixed) { result == layout }
+
   opened = parted(parted(layout, moving), fixed)
 
   // The edges may be the two ends of one piece, which can't bend round to meet itself.
@@ -226,7 +235,12 @@ pub fn cleared(layout: Layout, moving: Edge, fixed: Edge) -> Layout {
     if joined(attempt, moving, fixed) is not none { return attempt }
   }
 
-  lifted(lifted(layout, moving.shard), fixed.shard)
+  apart = lifted(lifted(layout, moving.shard), fixed.shard)
+  proof if is_tidy(layout) and fit(layout, moving, fixed) {
+    loose_shards_can_be_joined(apart, moving, fixed)
+  }
+
+  apart
 }
 
 fn separated(layout: Layout, leaving: [Shard]) -> Layout {

@@ -163,3 +163,47 @@ pub proof fn tidy_layouts_are_unique(one: Layout, other: Layout) {
 
   the_same_joins_make_the_same_pieces(one, other)
 }
+
+pub proof fn touching_is_mutual(layout: Layout) {
+  claim every a in 0..layout.places.size {
+    every b in 0..layout.places.size { touch(layout, a, b) == touch(layout, b, a) }
+  }
+}
+
+proof fn a_chain_begins_with_a_join(layout: Layout, from: Shard, to: Shard, joins: Size) {
+  require has_chain(layout, from, to, joins) and from != to
+  claim (any next in 0..layout.places.size { touch(layout, from, next) })
+    and any last in 0..layout.places.size { touch(layout, last, to) }
+  decreases joins
+
+  prove every last in 0..layout.places.size {
+    if joins > 0 and last != from and has_chain(layout, from, last, joins - 1) {
+      any next in 0..layout.places.size { touch(layout, from, next) }
+    }
+  } by {
+    a_chain_begins_with_a_join(layout, from, last, joins - 1)
+  }
+}
+
+pub proof fn a_shard_with_no_joins_is_alone(layout: Layout, shard: Shard) {
+  require is_tidy(layout) and shard < layout.places.size
+  require every other in 0..layout.places.size { not touch(layout, shard, other) }
+  claim every other in 0..layout.places.size {
+    layout.are_together(shard, other) == (other == shard)
+  }
+
+  touching_is_mutual(layout)
+  prove every other in 0..layout.places.size {
+    every joins: Size {
+      if other != shard {
+        not has_chain(layout, shard, other, joins) and not has_chain(layout, other, shard, joins)
+      }
+    }
+  } by {
+    if has_chain(layout, shard, other, joins) {
+      a_chain_begins_with_a_join(layout, shard, other, joins)
+    }
+  }
+
+  prove layout.places[shard].piece == shard
+}

@@ -192,3 +192,17 @@ proof fn aligning_is_enough(
     }
   }
 }
+
+proof fn loose_shards_can_be_joined(layout: Layout, moving: Edge, fixed: Edge) {
+  require is_tidy(layout) and moving.shard < layout.places.size and fixed.shard < layout.places.size
+  require fit(layout, moving, fixed)
+  require every other in 0..layout.places.size {
+    not touch(layout, moving.shard, other) and not touch(layout, fixed.shard, other)
+  }
+
+  claim can_join(layout, moving, fixed)
+
+  a_shard_with_no_joins_is_alone(layout, moving.shard)
+  a_shard_with_no_joins_is_alone(layout, fixed.shard)
+  prove not would_clash(layout, moving, fixed, moving.shard, fixed.shard)
+}

@@ -82,12 +82,6 @@ proof fn a_new_piece_is_apart(layout: Layout, done: Set<Shard>, first: Shard, pi
   }
 }
 
-proof fn touching_is_mutual(layout: Layout) {
-  claim every a in 0..layout.places.size {
-    every b in 0..layout.places.size { touch(layout, a, b) == touch(layout, b, a) }
-  }
-}
-
 // The shard has been given the name of its piece's first shard, and has been lowered with it.
 spec fn is_renamed(layout: Layout, tidied: [Place], shard: Shard) -> Bool {
   require tidied.size == layout.places.size and shard < tidied.size
