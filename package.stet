@@ -7,5 +7,7 @@ limits site
   only site/src/play/draws, site/src/art/ may use random.new, random.stream
   // A test or a report that was tried on a copy of the game would give the originals away for free.
   only site/src/play/session, site/src/play/saves may use site/src/rules/inquiry.Inquiry.run, site/src/rules/inquiry.Inquiry.submit
+  // The page gets its layouts from the moves and the search, which are proved to leave them tidy.
+  only site/src/rules/moves, site/src/rules/search may use site/src/rules/layout.Layout.checked
 
 ui site/

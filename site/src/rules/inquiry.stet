@@ -1,9 +1,10 @@
 // One attempt at a tray: the hidden truth, the tests that have been paid for, and the verdict.
-import ./evidence { Neighbor, neighbor_in, survives }
+import ./evidence { Neighbor, has_neighbor, neighbor_in, survives, tells_against }
 import ./lab { Finding, Test, cost, hours_for, predict, reading_in }
 import ./layout { Layout }
+import ./search { is_assembly }
 import ./shards { Edge }
-import ./tray { Tray }
+import ./tray { Tray, whole_pots_are_listed }
 
 part proofs/secrecy
 
@@ -197,4 +198,27 @@ pub proof fn the_plan_leaves_only_the_truth(inquiry: Inquiry, rival: Size) {
   }
 
   claim not survives(inquiry.findings, inquiry.tray.assemblies[rival])
+}
+
+// The rulings are worked out from the tray's list, but they hold for any pots that could be built.
+pub proof fn no_pots_escape_a_ruling(
+  tray: Tray,
+  finding: Finding,
+  edge: Edge,
+  neighbor: Neighbor,
+  pots: Layout,
+) {
+  require is_assembly(tray.assemblies[0].courses, pots) and has_neighbor(pots, edge, neighbor)
+  require tells_against(finding, tray.assemblies, edge, neighbor)
+  claim not finding.suits(pots)
+
+  whole_pots_are_listed(tray, pots)
+}
+
+pub proof fn established_pots_have_no_rival(inquiry: Inquiry, report: Report, pots: Layout) {
+  require inquiry.report == report and report.verdict == :established
+  require is_assembly(inquiry.real_pots().courses, pots)
+  claim (every finding in report.cited { finding.suits(pots) }) == (pots == inquiry.real_pots())
+
+  whole_pots_are_listed(inquiry.tray, pots)
 }

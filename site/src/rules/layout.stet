@@ -1,6 +1,6 @@
 // How the shards of a tray are joined. The work in progress, each rival reconstruction and the
 // original pots are all Layouts.
-import ./pieces { has_chain, is_tidy }
+import ./pieces { are_same_pots, has_chain, is_tidy, pieces_are_rigid }
 import ./shards { Course, Edge, End, Shard, Side, course_of, is_left_half }
 
 part proofs/whole

@@ -1,8 +1,8 @@
 // What the player can do with the shards. Each move proposes new places, and Layout checks them.
 import ./layout { Layout, Place, bottom_end, can_coexist, is_sound, top_end }
 import ./pieces {
-  are_linked, has_chain, has_turned, have_same_joins, is_tidy, keeps_joins, links_are_rigid,
-  move_as_one, pieces_are_rigid, rise, touch, a_shard_with_no_joins_is_alone,
+  are_linked, are_same_pots, has_chain, has_turned, have_same_joins, is_tidy, keeps_joins,
+  links_are_rigid, move_as_one, pieces_are_rigid, rise, touch, a_shard_with_no_joins_is_alone,
   the_same_joins_make_the_same_pieces, touching_is_mutual, turns_nothing,
 }
 import ./shards { Edge, Shard, Side, course_of }
@@ -270,8 +270,8 @@ pub fn regrouped(like: Layout, places: [Place]) -> Layout? {
   tidied(try Layout.checked(like.courses, places))
 }
 
-fn tidied(layout: Layout) -> Layout {
-  claim is_tidy(result) and have_same_joins(layout, result) and turns_nothing(layout, result)
+pub fn tidied(layout: Layout) -> Layout {
+  claim is_tidy(result) and are_same_pots(layout, result)
 
   places = tidy_places(layout)
   proof regrouping_makes_no_clash(layout, places)  // So the next line never panics.

@@ -60,6 +60,11 @@ pub spec fn turns_nothing(before: Layout, after: Layout) -> Bool {
     and every shard in 0..before.places.size { not has_turned(before, after, shard) }
 }
 
+// They differ at most in the names of their pieces, and in which row each piece starts from.
+pub spec fn are_same_pots(one: Layout, other: Layout) -> Bool {
+  have_same_joins(one, other) and turns_nothing(one, other)
+}
+
 // How many rows the second shard is above the first.
 pub spec fn rise(layout: Layout, from: Int, to: Int) -> Int {
   require 0 <= from < layout.places.size and 0 <= to < layout.places.size
@@ -157,8 +162,7 @@ pub proof fn the_same_joins_make_the_same_pieces(one: Layout, other: Layout) {
 
 // The page compares layouts with `==`, so it matters that the same pots are never written two ways.
 pub proof fn tidy_layouts_are_unique(one: Layout, other: Layout) {
-  require is_tidy(one) and is_tidy(other)
-  require have_same_joins(one, other) and turns_nothing(one, other)
+  require is_tidy(one) and is_tidy(other) and are_same_pots(one, other)
   claim one == other
 
   the_same_joins_make_the_same_pieces(one, other)

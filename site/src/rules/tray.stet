@@ -1,7 +1,8 @@
 // A tray is a fair puzzle: it has rival assemblies, and a budget that's enough to tell them apart.
 import ./lab { Method, Test, cost, hours_for, reading_in }
 import ./layout { Layout, halves_lie_together }
-import ./search
+import ./pieces { are_same_pots, tidy_layouts_are_unique }
+import ./search { is_assembly, lists_all_pots }
 import ./shards { Course }
 
 part proofs/plan
@@ -14,9 +15,9 @@ pub type Tray {
 }
   // There are at least two assemblies, and each makes whole pots from all of the same shards.
   claim @assemblies.size >= 2
-  claim every layout in @assemblies {
-    layout.makes_whole_pots() and layout.courses == @assemblies[0].courses
-  }
+  claim every layout in @assemblies { is_assembly(@assemblies[0].courses, layout) }
+  // There's no other way to make whole pots of them.
+  claim lists_all_pots(@assemblies, @assemblies[0].courses)
   // The plan is affordable, and any two assemblies give different readings for one of its tests.
   claim cost(@plan) <= @budget
   claim separates(@plan, @assemblies)
@@ -52,7 +53,6 @@ pub fn Tray.checked(courses: [Course], spare_hours: Size) -> Tray? {
 
   assemblies = search.assemblies(courses)
   if assemblies.size < 2 { return none }
-  if not assemblies.all(layout => layout.is_whole() and layout.courses == courses) { return none }
   plan = try cheapest_plan(assemblies)
   if first_confusion(assemblies, plan) is not none { return none }
   Tray { assemblies, budget: hours_for(plan) + spare_hours, plan }
@@ -67,6 +67,18 @@ pub fn Tray.par(self) -> Int {
   claim result == cost(@plan)
 
   hours_for(@plan)
+}
+
+// Every move leaves a tidy layout, so whatever whole pots the player builds are in the list.
+pub proof fn whole_pots_are_listed(tray: Tray, layout: Layout) {
+  require is_assembly(tray.assemblies[0].courses, layout)
+  claim tray.assemblies.has(layout)
+
+  prove every listed in tray.assemblies {
+    if are_same_pots(layout, listed) { layout == listed }
+  } by {
+    tidy_layouts_are_unique(layout, listed)
+  }
 }
 
 // The first two assemblies that none of these tests tells apart.

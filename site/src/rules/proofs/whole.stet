@@ -89,3 +89,18 @@ proof fn whole_means_finished(layout: Layout) {
     }
   }
 }
+
+pub proof fn tidying_keeps_pots_whole(whole: Layout, tidy: Layout) {
+  require whole.makes_whole_pots() and is_tidy(tidy) and are_same_pots(whole, tidy)
+  claim tidy.makes_whole_pots()
+
+  whole_means_finished(whole)
+  whole_means_finished(tidy)
+  pieces_are_rigid(tidy, whole)
+  prove every shard in 0..tidy.places.size { tidy.places[shard].row <= whole.places[shard].row }
+  prove every edge: Edge {
+    if edge.shard < tidy.places.size { tidy.is_finished(edge) }
+  } by {
+    prove whole.is_finished(edge) and whole.is_open(edge) == tidy.is_open(edge)
+  }
+}
