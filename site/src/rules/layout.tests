@@ -24,3 +24,12 @@ test "a pot isn't whole in halves, upside down, on a break or with a sharp break
   expect stacked(two_bowls(), [(0, 0, false), (2, 0, false)])?.is_whole() == false
   expect stacked([course(:base(contour), :tongue(crack(1)))], [(0, 0, false)])?.is_whole() == false
 }
+
+// Turning a shard puts it in the other column, so a left half then meets a right one.
+test "a shard that's upside down is joined by its other end, and in the other column" {
+  courses = [course(:base(contour), :tongue(crack(1))), course(:lip(contour), :groove(crack(1)))]
+  pot = stacked(courses, [(0, 0, false), (0, 1, true)]) else panic("the groove faces down")
+  expect pot.is_whole() and pot.facing(Edge { shard: 2, side: :plain }) == :up
+  expect pot.partner(Edge { shard: 0, side: :dotted }) == Edge { shard: 3, side: :dotted }
+  expect pot.partner(Edge { shard: 2, side: :dotted }) == Edge { shard: 1, side: :dotted }
+}
