@@ -5,7 +5,9 @@ import ../rules/inquiry { Inquiry }
 import ../rules/lab { Finding, Reading, Test, predict }
 import ../rules/layout { Layout }
 import ../rules/moves
+import ../rules/search { is_assembly }
 import ../rules/shards { Edge, Shard }
+import ../rules/tray { whole_pots_are_listed }
 import ./draws { Draw }
 
 part proofs/secrecy
@@ -47,6 +49,17 @@ pub fn Game.number_of(self, layout: Layout) -> Int? {
 
 // Adds the layout to those found, if it's whole and new.
 pub fn Game.note(edit self, layout: Layout) {
+  // Any whole pots that the player builds are kept, and those already found keep their numbers.
+  claim if is_assembly(@inquiry.tray.assemblies[0].courses, layout) {
+    any at in @found { @inquiry.tray.assemblies.get(at) == layout }
+  }
+
+  claim @found.starts_with(old @found) and identical(self, Game { ..old self, found: @found })
+
+  proof if is_assembly(@inquiry.tray.assemblies[0].courses, layout) {
+    whole_pots_are_listed(@inquiry.tray, layout)
+  }
+
   assembly = @assemblies().find(layout) else return
   if not @found.has(assembly) { @found.push(assembly) }
 }

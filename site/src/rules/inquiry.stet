@@ -69,11 +69,16 @@ pub fn Inquiry.hours_left(self) -> Int {
 
 // The assemblies that none of these results contradicts.
 pub fn Inquiry.standing(self, findings: [Finding]) -> List<Layout> {
+  claim result == @tray.assemblies.filter(layout => findings.all(finding => finding.suits(layout)))
+
   @tray.assemblies.filter(layout => survives(findings, layout))
 }
 
 // The laboratory won't take money for a reading that's already certain.
 pub fn Inquiry.refusal(self, test: Test) -> Refusal? {
+  claim (result == :closed) == (@report is not none)
+  claim if result == :over_budget { test.method.hours > @tray.budget - hours_spent(@findings) }
+
   // An affordable test is never refused while it could tell two standing assemblies apart.
   claim if result is not none and @report is none and test.method.hours <= @hours_left() {
     every one in @standing(@findings) {
