@@ -140,6 +140,24 @@ test "two tabs share one tray's hours, and leave each other's other trays alone"
   expect third.texts(css(".tally")) == ["1 of 4 found"] and third.is_enabled("Undo")
 }
 
+test "tabs that take turns without a pause lose no result, and overspend no hours" {
+  first = open_deal(:kitchen, 4)
+  (second, third) = (open_tab("/"), open_tab("/"))
+  run_test(first, 6, "wall")
+  second.click("Ask a colleague for one")
+  run_test(third, 4, "wall")
+  first.click("Ask a colleague for one")
+  wait(1s)
+  for tab in [first, second, third] {
+    for _ in 0..2 {
+      expect tab.texts(css(".results b")) == ["6 mm", "8 mm"]
+      expect tab.texts(css(".hours")) == ["1 of 5 hours left"]
+      expect tab.texts(css(".tally")) == ["2 of 6 found"]
+      tab.reload()
+    }
+  }
+}
+
 test "saved text that can't be read gives a fresh first tray" {
   tab = open_tab("/")
   tab.store(:local, "one-pot-or-two", "\{\"current\": 7")

@@ -81,6 +81,12 @@ pub fn Saves.best(self, case: Case) -> Stars {
 }
 
 pub fn Saves.keep(edit self, game: SavedGame, stars: Stars) {
+  // A tray keeps its best stars and its latest game, and the other trays keep theirs.
+  claim @best(game.case) == max(old @best(game.case), stars) and @game(game.case) == game
+  claim every other: Case {
+    other == game.case or (@best(other) == old @best(other) and @game(other) == old @game(other))
+  }
+
   @games.retain(other => other.case != game.case)
   @games.push(game)
   if stars > @best(game.case) {

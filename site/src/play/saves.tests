@@ -1,3 +1,5 @@
+import ../rules/lab { Method }
+
 test "a finished game comes back as it was" {
   var game = Game(:kitchen, 5)
   for test in copy game.inquiry.tray.plan {
@@ -30,6 +32,40 @@ test "the shards come back as the player left them" (
   game = Game(case, seed)
   layout = half_mended(game, lifts, turns)
   expect SavedGame(game, layout).restore().1 == layout
+}
+
+type Act = test(Pick, Method) | lay_out(Pick) | lift(Pick) | submit(omitted: List<Pick>)
+
+test "a game comes back from its text as it was, after anything that a player does" (
+  case: Case,
+  seed: Int,
+  acts: List<Act>,
+) {
+  var game = Game(case, seed)
+  var layout = dealt_layout(case.courses(), game.order, seed)
+  for act in acts {
+    if game.inquiry.report is not none { break }
+    match act {
+      :test(pick, method) => _ = game.inquiry.run(Test {
+        shard: pick % game.order.size,
+        method,
+      }) catch _ {
+        continue
+      }
+      :lay_out(pick) => layout = game.assemblies()[pick % game.assemblies().size]
+      :lift(pick) => layout = moves.lifted(layout, pick % game.order.size)
+      :submit(omitted) => {
+        tests = game.inquiry.findings.map(finding => finding.test)
+        cited = tests.filter(test => not omitted.any(pick => tests[pick % tests.size] == test))
+        _ = game.inquiry.submit(layout, cited) catch _ { continue }
+      }
+    }
+
+    game.note(layout)
+  }
+
+  text = json.encode(Saves { games: [SavedGame(game, layout)] })
+  expect json.decode<Saves>(text).game(case)?.restore() == (game, some(layout))
 }
 
 test "a save of the first release keeps its pieces, and nothing of how its loose shards lay" (
