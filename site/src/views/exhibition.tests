@@ -1,5 +1,5 @@
 import test_tabs { css, open_tab, wait }
-import ../helpers { letter, open_both, run_test, stars, submit }
+import ../helpers { letter, open_both, open_kitchen_with_two_results, run_test, stars, submit }
 
 with test_tabs
 
@@ -71,6 +71,32 @@ test "a wrong guess shows the originals, and the test that would have told" {
     and tab.count(css("figure")) == 1
   expect tab.texts(css(".lesson"))
     == ["A test of the finger marks of {name} gives dot up, where this needs dot down."]
+}
+
+test "the verdict counts and lists only the results that were cited" {
+  tab = open_kitchen_with_two_results()
+  run_test(tab, 6, "wall")
+  walls = ["Wall thickness of {letter(tab, 4)}: 8 mm", "Wall thickness of {letter(tab, 6)}: 6 mm"]
+  tab.click("Lay out reconstruction 5")
+  tab.click("Submit these pots…")
+  tab.click(css("dialog label:nth-of-type(1) input"))
+  expect tab.texts(css(".strength")) == ["This rules out every rival, with 4 hours of tests."]
+  tab.click("Submit")
+  expect stars(tab) == 3 and tab.texts(css(".verdict li")) == walls
+  expect tab.texts(css(".account"))
+    == ["Your evidence rules out 5 rivals in 4 hours. The curator couldn't ask for better."]
+}
+
+// The fifth and the sixth are left. They differ only in which pot shard 6 is the top of.
+test "a guess is shown the rival that was still standing, or the pots that were wrongly submitted" {
+  (number, earned) = each((5, 1), (6, 0))
+  tab = open_kitchen_with_two_results()
+  name = letter(tab, 6)
+  tab.click("Lay out reconstruction {number}")
+  submit(tab)
+  expect stars(tab) == earned
+  expect tab.texts(css(".lesson"))
+    == ["A test of the wall thickness of {name} gives 6 mm, where this needs 7 mm."]
 }
 
 test "the originals turn until they're stopped" {

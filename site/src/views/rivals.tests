@@ -83,3 +83,10 @@ test "two bulbs of the flask can change places in one step" {
   expect tab.texts(css("[data-facing=down] .joined")) == ["Part from {letter(tab, 4)}"]
   expect tab.count(css(".joined")) == 1
 }
+
+test "a colleague offers the reconstructions that are still standing first" {
+  tab = open_deal(:kitchen, 4)
+  run_test(tab, 4, "wall")
+  for _ in 0..4 { tab.click("Ask a colleague for one") }
+  expect tab.texts(css(".struck .numeral")) == ["4"]
+}
