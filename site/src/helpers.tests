@@ -81,8 +81,8 @@ pub fn run_test(tab: BrowserTab, number: Int, method: Str) {
   tab.click(css("[data-method={method}] button"))
 }
 
-// The Kitchen with all six reconstructions found, of which the fifth is the truth. The marks of shard
-// 6 rule out the first and the fourth, and the wall of shard 4 rules out the first three.
+// The Kitchen with all six reconstructions found, of which the fifth is the truth. The marks of
+// shard 6 rule out the first and the fourth, and the wall of shard 4 rules out the first three.
 pub fn open_kitchen_with_two_results() -> BrowserTab {
   tab = open_deal(:kitchen, 4)
   for _ in 0..6 { tab.click("Ask a colleague for one") }

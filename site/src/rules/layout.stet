@@ -1,6 +1,6 @@
 // How the shards of a tray are joined. The work in progress, each rival reconstruction and the
 // original pots are all Layouts.
-import ./pieces { are_same_pots, has_chain, is_tidy, pieces_are_rigid }
+import ./pieces { are_same_pots, is_tidy, pieces_are_rigid }
 import ./shards { Course, Edge, End, Shard, Side, course_of, is_left_half }
 
 part proofs/whole
@@ -46,12 +46,10 @@ pub fn Layout.loose(courses: [Course]) -> Layout {
 
   places =
     List.filled_by(2 * courses.size, shard => Place { piece: shard, row: 0, is_turned: false })
-  loose = Layout.checked(courses, places) else panic("loose shards can't be in each other's way")
-  prove every shard in 0..places.size { has_chain(loose, shard, shard, 0) }
-  loose
+  Layout.checked(courses, places) else panic("loose shards can't be in each other's way")
 }
 
-pub fn can_coexist(courses: [Course], places: [Place], a: Shard, b: Shard) -> Bool {
+fn can_coexist(courses: [Course], places: [Place], a: Shard, b: Shard) -> Bool {
   (one, other) = (places[a], places[b])
   if one.piece != other.piece { return true }
 

@@ -1,5 +1,5 @@
 // What the player can do with the shards. Each move proposes new places, and Layout checks them.
-import ./layout { Layout, Place, bottom_end, can_coexist, is_sound, top_end }
+import ./layout { Layout, Place, bottom_end, is_sound, top_end }
 import ./pieces {
   are_linked, are_same_pots, has_chain, has_turned, have_same_joins, is_tidy, keeps_joins,
   links_are_rigid, move_as_one, pieces_are_rigid, rise, touch, a_shard_with_no_joins_is_alone,
@@ -257,12 +257,10 @@ fn separated(layout: Layout, leaving: [Shard]) -> Layout {
 
   proof splitting_makes_no_clash(layout, places, leaving)  // So the next line never panics.
   split = Layout.checked(layout.courses, places) else panic("parting a piece makes no new joins")
-  proof splitting_cuts_joins(layout, split, leaving)
   tidied(split)
 }
 
-// Makes a piece of each set of shards that touch, names it for its first shard, and starts its rows
-// at 0. Two layouts with the same joins and the same way up are then equal.
+// The same shards in these places, tidied. It's none if they'd be in each other's way.
 pub fn regrouped(like: Layout, places: [Place]) -> Layout? {
   claim (result is not none) == is_sound(like.courses, places)
   claim if result is some(after) { after.courses == like.courses and is_tidy(after) }
@@ -270,6 +268,8 @@ pub fn regrouped(like: Layout, places: [Place]) -> Layout? {
   tidied(try Layout.checked(like.courses, places))
 }
 
+// Makes a piece of each set of shards that touch, names it for its first shard, and starts its rows
+// at 0. Two layouts with the same joins and the same way up are then equal.
 pub fn tidied(layout: Layout) -> Layout {
   claim is_tidy(result) and are_same_pots(layout, result)
 
@@ -311,16 +311,11 @@ fn connected(layout: Layout, first: Shard) -> List<Shard> {
   claim is_piece(layout, first, result)
 
   var reached: List<Shard> = [first], at = 0
-  prove has_chain(layout, first, first, 0)
   while at < reached.size {
-    invariant 0 <= at <= reached.size
-      and reached.has(first)
-      and are_in_reach(layout, first, reached)
     invariant every shard in reached[..at] { has_all_that_touch(layout, reached, shard) }
 
     spec before = reached
     for tried, side in Side.all {
-      invariant reached.starts_with(before) and are_in_reach(layout, first, reached)
       invariant every earlier in Side.all[..tried] {
         has_partner(layout, reached, Edge { shard: before[at], side: earlier })
       }

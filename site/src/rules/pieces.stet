@@ -151,13 +151,6 @@ pub proof fn the_same_joins_make_the_same_pieces(one: Layout, other: Layout) {
   pieces_are_rigid(one, other)
   pieces_are_rigid(other, one)
   prove every shard in 0..one.places.size { one.places[shard].piece == other.places[shard].piece }
-  prove every shard in 0..one.places.size {
-    has_turned(one, other, shard) or one.places[shard].row <= other.places[shard].row
-  }
-
-  prove every shard in 0..one.places.size {
-    has_turned(one, other, shard) or one.places[shard].row >= other.places[shard].row
-  }
 }
 
 // The page compares layouts with `==`, so it matters that the same pots are never written two ways.

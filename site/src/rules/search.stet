@@ -1,7 +1,5 @@
 // Finds every way in which some courses can be made into whole pots.
-import ./layout {
-  Layout, Place, bottom_end, can_coexist, halves_lie_together, tidying_keeps_pots_whole, top_end,
-}
+import ./layout { Layout, Place, bottom_end, tidying_keeps_pots_whole, top_end }
 import ./moves
 import ./pieces { are_same_pots, is_tidy }
 import ./shards { Course }
@@ -26,7 +24,6 @@ pub fn assemblies(courses: [Course]) -> List<Layout> {
   claim lists_all_pots(result, courses)
   claim every layout in result { is_assembly(courses, layout) }
 
-  prove every target: Layout { leads_to([], target) }
   var found = List<Layout>()
   extend(courses, [], edit found)
   found
@@ -49,6 +46,8 @@ fn extend(courses: [Course], steps: [Step], edit found: List<Layout>) {
   options = next_steps(courses, steps)
   for at, step in options {
     invariant only_adds_assemblies(courses, old found, found)
+
+    // Whatever pots the earlier options lead to have been found.
     invariant every tried in options[..at] { covers(found, courses, steps + [tried]) }
 
     extend(courses, steps + [step], edit found)

@@ -1,6 +1,6 @@
 // A tray is a fair puzzle: it has rival assemblies, and a budget that's enough to tell them apart.
 import ./lab { Method, Test, cost, hours_for, reading_in }
-import ./layout { Layout, halves_lie_together }
+import ./layout { Layout }
 import ./pieces { are_same_pots, tidy_layouts_are_unique }
 import ./search { is_assembly, lists_all_pots }
 import ./shards { Course }
@@ -112,7 +112,6 @@ fn cheapest_plan(assemblies: [Layout]) -> List<Test>? {
   for hours in 0..=hours_for(tests) {
     invariant needs_more_than(hours - 1, [], assemblies)
 
-    prove every rival: List<Test> { cost_beyond(rival, []) == cost(rival) }
     if completed_plan(assemblies, tests, [], hours) is some(plan) { return plan }
   }
 
@@ -140,6 +139,7 @@ fn completed_plan(assemblies: [Layout], tests: [Test], chosen: [Test], hours: In
 
   (i, j) = first_confusion(assemblies, chosen) else return chosen
   for at, test in tests {
+    // None of the earlier tests that tell this pair apart leaves enough hours for the rest.
     invariant every tried in tests[..at] {
       if differ(assemblies[i], assemblies[j], tried) {
         needs_more_than(hours - tried.method.hours, chosen + [tried], assemblies)

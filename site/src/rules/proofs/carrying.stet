@@ -50,18 +50,4 @@ spec fn cuts_around(before: Layout, after: Layout, leaving: [Shard]) -> Bool {
 proof fn splitting_makes_no_clash(layout: Layout, places: [Place], leaving: [Shard]) {
   require is_split(layout, places, leaving) and are_in_one_piece(layout, leaving)
   claim if is_tidy(layout) { is_sound(layout.courses, places) }
-
-  prove if is_tidy(layout) {
-    every place in layout.places { place.piece >= 0 }
-  }
-}
-
-proof fn splitting_cuts_joins(layout: Layout, after: Layout, leaving: [Shard]) {
-  require after.courses == layout.courses and is_split(layout, after.places, leaving)
-  require are_in_one_piece(layout, leaving)
-  claim if is_tidy(layout) { cuts_around(layout, after, leaving) }
-
-  prove if is_tidy(layout) {
-    every place in layout.places { place.piece >= 0 }
-  }
 }

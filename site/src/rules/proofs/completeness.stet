@@ -76,8 +76,6 @@ proof fn rings_never_overlap(target: Layout) {
         or target.ring(a).piece != target.ring(b).piece
         or target.ring(a).row != target.ring(b).row
     }
-  } by {
-    prove a == b or can_coexist(target.courses, target.places, 2 * a, 2 * b)
   }
 }
 
@@ -87,10 +85,6 @@ proof fn rings_meet_where_they_fit(target: Layout, low: Size, high: Size) {
   require target.ring(low).row + 1 == target.ring(high).row
   claim top_end(target.courses[low], target.ring(low).is_turned)
     .fits(bottom_end(target.courses[high], target.ring(high).is_turned))
-
-  prove target.is_in_a_pot(high)
-  prove can_coexist(target.courses, target.places, 2 * low, 2 * high)
-  prove can_coexist(target.courses, target.places, 2 * low, 2 * high + 1)
 }
 
 proof fn pots_have_no_gaps(target: Layout, course: Size, row: Size) {
@@ -99,10 +93,7 @@ proof fn pots_have_no_gaps(target: Layout, course: Size, row: Size) {
   claim target.has_ring(target.ring(course).piece, row)
   decreases target.ring(course).row - row
 
-  if row < target.ring(course).row {
-    pots_have_no_gaps(target, course, row + 1)
-    prove every above in 0..target.courses.size { target.is_in_a_pot(above) }
-  }
+  if row < target.ring(course).row { pots_have_no_gaps(target, course, row + 1) }
 }
 
 proof fn the_pot_can_go_on(steps: [Step], target: Layout, course: Size) {
@@ -112,15 +103,7 @@ proof fn the_pot_can_go_on(steps: [Step], target: Layout, course: Size) {
   require target.ring(course).row == steps[steps.size - 1].row + 1
   claim is_way_on(steps, target, step_for(target, course))
 
-  rings_never_overlap(target)
   rings_meet_where_they_fit(target, steps[steps.size - 1].course, course)
-  prove not is_placed(steps, course)
-  spec longer = steps + [step_for(target, course)]
-  prove every other in 0..target.courses.size {
-    is_placed(longer, other) == (is_placed(steps, other) or other == course)
-  }
-
-  prove agrees(longer, target)
 }
 
 spec fn is_unused_foot(steps: [Step], target: Layout, course: Size) -> Bool {
@@ -155,17 +138,10 @@ proof fn a_new_pot_can_begin(steps: [Step], target: Layout, foot: Size) {
       a_new_pot_can_begin(steps, target, earlier)
     }
   } else {
-    rings_never_overlap(target)
-    prove target.is_in_a_pot(foot)
     spec longer = steps + [step_for(target, foot)]
     prove every other in 0..target.courses.size {
       is_placed(longer, other) == (is_placed(steps, other) or other == foot)
     }
-
-    prove every other in 0..foot { not is_unused_foot(steps, target, other) }
-    prove agrees(longer, target)
-    prove is_allowed(target.courses, steps, step_for(target, foot))
-    prove is_way_on(steps, target, step_for(target, foot))
   }
 }
 
@@ -191,8 +167,6 @@ proof fn there_is_a_way_on(steps: [Step], target: Layout) {
     and steps.size != target.courses.size
   claim any next: Step { is_way_on(steps, target, next) }
 
-  prove agrees(steps, target)
-
   if steps.last() is some(last) and target.has_ring(target.ring(last.course).piece, last.row + 1) {
     prove every course in 0..target.courses.size {
       if target.ring(course).piece == target.ring(last.course).piece
@@ -204,7 +178,6 @@ proof fn there_is_a_way_on(steps: [Step], target: Layout) {
     }
   } else {
     if steps.last() is some(last) {
-      prove target.is_in_a_pot(last.course)
       prove every course in 0..target.courses.size {
         if target.ring(course).piece == target.ring(last.course).piece {
           target.ring(course).row <= last.row
@@ -214,7 +187,6 @@ proof fn there_is_a_way_on(steps: [Step], target: Layout) {
       }
     }
 
-    prove is_between_pots(steps, target)
     steps_count_courses(steps, target)
     prove every course in 0..target.courses.size {
       if not is_placed(steps, course) {
@@ -261,20 +233,6 @@ proof fn all_the_steps_make_the_target(steps: [Step], target: Layout, built: Lay
 
   steps_count_courses(steps, target)
   rings_never_overlap(target)
-  prove every shard in 0..target.places.size {
-    target.places[shard] == target.ring(shard / 2) and is_placed(steps, shard / 2)
-  } by {
-    halves_lie_together(target, shard)
-  }
-
-  prove every a in 0..target.places.size {
-    every b in 0..target.places.size { built.are_together(a, b) == target.are_together(a, b) }
-  }
-
-  prove every shard in 0..target.places.size {
-    built.places[shard].row == target.places[shard].row
-      and built.places[shard].is_turned == target.places[shard].is_turned
-  }
 }
 
 spec fn only_adds_assemblies(courses: [Course], before: [Layout], after: [Layout]) -> Bool {

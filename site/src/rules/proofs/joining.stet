@@ -68,8 +68,6 @@ proof fn any_join_that_could_be_made_is_allowed(
 
   only_edges_that_fit_are_joined(target, moving, fixed)
   pieces_are_rigid(layout, target)
-  prove has_turned(layout, target, moving.shard)
-    == (has_turned(layout, target, fixed.shard) != is_inverted(layout, moving, fixed))
   prove every a in 0..layout.places.size {
     every b in 0..layout.places.size {
       if layout.are_together(moving.shard, a) and layout.are_together(fixed.shard, b) {
@@ -77,8 +75,6 @@ proof fn any_join_that_could_be_made_is_allowed(
       }
     }
   } by {
-    prove move_as_one(layout, target, moving.shard, a)
-      and move_as_one(layout, target, fixed.shard, b)
     a_pair_that_can_meet_has_no_clash(layout, moving, fixed, target, a, b)
   }
 }
@@ -98,12 +94,9 @@ proof fn a_pair_that_can_meet_has_no_clash(
   require has_turned(layout, target, moving.shard)
     == (has_turned(layout, target, fixed.shard) != is_inverted(layout, moving, fixed))
   claim not would_clash(layout, moving, fixed, a, b)
-
-  spec gap = landing(layout, moving, fixed, a) - rise(layout, fixed.shard, b)
-  prove rise(target, b, a) == (if has_turned(layout, target, b) { -gap } else { gap })
 }
 
-// The fixed piece has been raised by `lift` rows, and the moving one has been brought up to it.
+// The moving piece has been brought up against the fixed one, and no other has moved.
 spec fn is_brought(layout: Layout, moving: Edge, fixed: Edge, places: [Place]) -> Bool {
   moving.shard < places.size
     and fixed.shard < places.size
@@ -138,16 +131,6 @@ spec fn is_in_place(
 proof fn bringing_makes_no_clash(layout: Layout, moving: Edge, fixed: Edge, places: [Place]) {
   require is_brought(layout, moving, fixed, places) and can_join(layout, moving, fixed)
   claim is_sound(layout.courses, places)
-
-  prove every a in 0..places.size {
-    every b in 0..places.size { a == b or can_coexist(layout.courses, places, a, b) }
-  } by {
-    prove is_in_place(layout, moving, fixed, places, a)
-      and is_in_place(layout, moving, fixed, places, b)
-    prove a == b
-      or can_coexist(layout.courses, layout.places, a, b)
-        and can_coexist(layout.courses, layout.places, b, a)
-  }
 }
 
 proof fn bringing_makes_the_join(layout: Layout, moving: Edge, fixed: Edge, after: Layout) {
@@ -155,9 +138,6 @@ proof fn bringing_makes_the_join(layout: Layout, moving: Edge, fixed: Edge, afte
   require fit(layout, moving, fixed) and not layout.are_together(moving.shard, fixed.shard)
   claim after.has_join(moving, fixed) and keeps_joins(layout, after)
   claim joins_only(layout, after, moving.shard, fixed.shard)
-
-  prove is_in_place(layout, moving, fixed, after.places, moving.shard)
-  prove is_in_place(layout, moving, fixed, after.places, fixed.shard)
 }
 
 // Turning the moving piece first, and then bringing it straight up, puts it where it should land.
@@ -184,13 +164,6 @@ proof fn aligning_is_enough(
   claim is_brought(layout, moving, fixed, places)
 
   the_same_joins_make_the_same_pieces(layout, aligned)
-  prove is_brought(aligned, moving, fixed, places)
-  prove every shard in 0..places.size { is_in_place(layout, moving, fixed, places, shard) } by {
-    prove is_in_place(aligned, moving, fixed, places, shard)
-    prove if layout.are_together(moving.shard, shard) {
-      move_as_one(layout, aligned, moving.shard, shard)
-    }
-  }
 }
 
 proof fn loose_shards_can_be_joined(layout: Layout, moving: Edge, fixed: Edge) {
@@ -204,5 +177,4 @@ proof fn loose_shards_can_be_joined(layout: Layout, moving: Edge, fixed: Edge) {
 
   a_shard_with_no_joins_is_alone(layout, moving.shard)
   a_shard_with_no_joins_is_alone(layout, fixed.shard)
-  prove not would_clash(layout, moving, fixed, moving.shard, fixed.shard)
 }

@@ -32,23 +32,6 @@ spec fn needs_more_than(hours: Int, chosen: [Test], assemblies: [Layout]) -> Boo
   }
 }
 
-proof fn choosing_saves_its_cost(rival: [Test], chosen: [Test], test: Test) {
-  require not chosen.has(on_first_half(test))
-  claim cost_beyond(rival, chosen + [on_first_half(test)])
-    <= cost_beyond(rival, chosen) - (if rival.has(test) { Int(test.method.hours) } else { 0 })
-
-  if rival.size > 0 {
-    choosing_saves_its_cost(rival[..rival.size - 1], chosen, test)
-  }
-}
-
-proof fn halves_read_alike(layout: Layout, test: Test) {
-  require layout.makes_whole_pots()
-  claim reading_in(layout, on_first_half(test)) == reading_in(layout, test)
-
-  if test.shard < layout.places.size { halves_lie_together(layout, test.shard) }
-}
-
 proof fn first_halves_are_enough(offered: [Test], assemblies: [Layout]) {
   require every layout in assemblies {
     layout.makes_whole_pots() and layout.courses == assemblies[0].courses
@@ -59,14 +42,6 @@ proof fn first_halves_are_enough(offered: [Test], assemblies: [Layout]) {
   }
 
   claim offers_everything(offered, assemblies)
-
-  prove every test: Test {
-    every layout in assemblies {
-      reading_in(layout, on_first_half(test)) == reading_in(layout, test)
-    }
-  } by {
-    halves_read_alike(layout, test)
-  }
 }
 
 // Every plan has a test that tells this pair apart, and no such test leaves enough hours.
@@ -95,9 +70,6 @@ proof fn some_test_must_part_them(
       }
     }
   } by {
-    prove offered.has(on_first_half(test))
-      and differ(assemblies[i], assemblies[j], on_first_half(test))
     prove needs_more_than(hours - test.method.hours, chosen + [on_first_half(test)], assemblies)
-    choosing_saves_its_cost(rival, chosen, test)
   }
 }

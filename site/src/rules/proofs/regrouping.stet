@@ -213,23 +213,11 @@ proof fn regrouping_keeps_joins(layout: Layout, after: Layout) {
     every b: Edge {
       if layout.has_join(a, b) { after.has_join(a, b) }
     }
-  } by {
-    prove touch(layout, a.shard, b.shard)
-    prove is_renamed(layout, after.places, a.shard) and is_renamed(layout, after.places, b.shard)
-  }
-
-  prove every a: Edge {
-    every b: Edge {
-      if after.has_join(a, b) { layout.has_join(a, b) }
-    }
-  } by {
-    prove is_renamed(layout, after.places, a.shard) and is_renamed(layout, after.places, b.shard)
   }
 
   prove every shard in 0..after.places.size {
     are_linked(after, after.places[shard].piece, shard)
   } by {
-    prove is_renamed(layout, after.places, shard)
     links_are_rigid(layout, after, after.places[shard].piece, shard)
   }
 }

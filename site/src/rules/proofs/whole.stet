@@ -41,20 +41,12 @@ proof fn finished_edges_make_a_pot(layout: Layout, course: Int) {
   prove layout.is_open(bottom) or (place.row > 0 and layout.has_ring(place.piece, place.row - 1))
 }
 
-pub proof fn halves_lie_together(layout: Layout, shard: Shard) {
-  require layout.makes_whole_pots() and shard < layout.places.size
-  claim layout.places[shard] == layout.ring(shard / 2)
-
-  prove layout.is_in_a_pot(shard / 2)
-}
-
 proof fn a_pot_has_finished_edges(layout: Layout, edge: Edge) {
   require layout.makes_whole_pots() and edge.shard < layout.places.size
   claim layout.is_finished(edge)
 
   spec course = edge.shard / 2
   spec place = layout.places[edge.shard]
-  prove layout.is_in_a_pot(course) and place == layout.ring(course)
   if edge.side == :inner {
     prove layout.has_join(edge, Edge { shard: 2 * course, side: :inner })
       or layout.has_join(edge, Edge { shard: 2 * course + 1, side: :inner })
@@ -66,7 +58,6 @@ proof fn a_pot_has_finished_edges(layout: Layout, edge: Edge) {
         not layout.is_open(edge)
       }
     } by {
-      prove layout.is_in_a_pot(next)
       spec side = layout.ring(next).side_facing(if is_up { :down } else { :up })
       prove layout.has_join(edge, Edge { shard: 2 * next, side })
         or layout.has_join(edge, Edge { shard: 2 * next + 1, side })
@@ -98,9 +89,4 @@ pub proof fn tidying_keeps_pots_whole(whole: Layout, tidy: Layout) {
   whole_means_finished(tidy)
   pieces_are_rigid(tidy, whole)
   prove every shard in 0..tidy.places.size { tidy.places[shard].row <= whole.places[shard].row }
-  prove every edge: Edge {
-    if edge.shard < tidy.places.size { tidy.is_finished(edge) }
-  } by {
-    prove whole.is_finished(edge) and whole.is_open(edge) == tidy.is_open(edge)
-  }
 }
