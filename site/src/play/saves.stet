@@ -6,6 +6,7 @@ import ../rules/inquiry { Stars }
 import ../rules/lab { Test }
 import ../rules/layout { Layout, Place }
 import ../rules/moves
+import ../rules/pieces { is_tidy }
 import ./bench { dealt_layout }
 import ./game { Game }
 
@@ -41,6 +42,8 @@ pub fn SavedGame.new(game: Game, layout: Layout) -> SavedGame {
 
 // Whatever the rules refuse is left out. The layout is none if no shard has been moved.
 pub fn SavedGame.restore(self) -> (Game, Layout?) {
+  claim if result.1 is some(layout) { is_tidy(layout) }
+
   var game = Game(@case, @seed)
   for test in @tests {
     if test.shard < game.order.size {
