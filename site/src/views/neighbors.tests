@@ -69,3 +69,13 @@ test "all that fits the flask's base is listed and marked, with every reading th
     expect tab.attribute(css("#shard-{number} [data-side=plain]"), "data-mark") == mark
   }
 }
+
+// Shard 2 is joined to 5 in three of the ten reconstructions, and in one of the five that are left.
+test "a result that makes a join less likely isn't said to strengthen it" {
+  tab = open_deal(:wreck, 0)
+  run_test(tab, 4, "marks")
+  tab.press_in(shard(2), "enter")
+  expect tab.texts(css(".results b")) == ["dot up"]
+  expect marked(tab, "strengthened") == ["Join {letter(tab, 4)}"]
+  expect tab.attribute(css("#shard-5 [data-side=dotted]"), "data-mark") == "fits"
+}
