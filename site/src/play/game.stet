@@ -1,6 +1,8 @@
 // One deal of a tray, and the reconstructions that the player has found so far.
 import ../rules/catalog { Case }
-import ../rules/evidence { Neighbor, Status, has_neighbor, is_possible, narrows, tells_against }
+import ../rules/evidence {
+  Neighbor, Status, has_neighbor, is_possible, makes_likelier, narrows, tells_against,
+}
 import ../rules/inquiry { Inquiry }
 import ../rules/lab { Finding, Reading, Test, predict }
 import ../rules/layout { Layout }
@@ -94,6 +96,9 @@ pub fn Game.status(self, edge: Edge, neighbor: Neighbor) -> Status {
 
   // A join that really existed is never ruled out.
   claim if has_neighbor(@inquiry.real_pots(), edge, neighbor) { result is not :ruled_out(_) }
+
+  // No result is said to strengthen a join unless it has made that join likelier.
+  claim if result is :strengthened(finding) { makes_likelier(finding, assemblies, edge, neighbor) }
 
   // It's strengthened just when it's still possible, and a result contradicts a rival for either
   // of its edges.

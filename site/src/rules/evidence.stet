@@ -48,6 +48,21 @@ pub spec fn narrows(finding: Finding, assemblies: [Layout], edge: Edge) -> Bool 
   any rival: Neighbor { tells_against(finding, assemblies, edge, rival) }
 }
 
+// The join is in a larger share of the assemblies that predict this result than of them all. Each
+// assembly is as likely as any other to be dealt, so the result has made the join likelier.
+pub spec fn makes_likelier(
+  finding: Finding,
+  assemblies: [Layout],
+  edge: Edge,
+  neighbor: Neighbor,
+) -> Bool {
+  having = assemblies.count(layout => has_neighbor(layout, edge, neighbor))
+  left = assemblies.count(layout => finding.suits(layout))
+  left_having =
+    assemblies.count(layout => finding.suits(layout) and has_neighbor(layout, edge, neighbor))
+  left_having * assemblies.size > having * left
+}
+
 pub fn neighbor_in(layout: Layout, edge: Edge) -> Neighbor {
   claim every neighbor: Neighbor { (neighbor == result) == has_neighbor(layout, edge, neighbor) }
 
