@@ -100,8 +100,8 @@ pub fn Game.status(self, edge: Edge, neighbor: Neighbor) -> Status {
   // No result is said to strengthen a join unless it has made that join likelier.
   claim if result is :strengthened(finding) { makes_likelier(finding, assemblies, edge, neighbor) }
 
-  // It's strengthened just when it's still possible, and a result contradicts a rival for either
-  // of its edges.
+  // It's strengthened just when it's still possible, and a result that makes it likelier
+  // contradicts a rival for either of its edges.
   claim (result is :strengthened(_))
     == (is_possible(findings, assemblies, edge, neighbor)
       and any finding in findings { supports(finding, assemblies, edge, neighbor) })
@@ -112,12 +112,14 @@ pub fn Game.status(self, edge: Edge, neighbor: Neighbor) -> Status {
   ours = evidence.status(@inquiry.findings, @assemblies(), edge, neighbor)
   :edge(other) = neighbor else return ours
   if ours != :open { return ours }
+  proof evidence.likelihood_is_mutual(assemblies, edge, other)
   evidence.status(@inquiry.findings, @assemblies(), other, :edge(edge))
 }
 
 spec fn supports(finding: Finding, assemblies: [Layout], edge: Edge, neighbor: Neighbor) -> Bool {
-  narrows(finding, assemblies, edge)
-    or (neighbor is :edge(other) and narrows(finding, assemblies, other))
+  makes_likelier(finding, assemblies, edge, neighbor)
+    and (narrows(finding, assemblies, edge)
+      or (neighbor is :edge(other) and narrows(finding, assemblies, other)))
 }
 
 pub fn Game.objection(self, layout: Layout) -> Finding? {

@@ -1,4 +1,5 @@
 import ../helpers { truth_of }
+import ../rules/lab { Method }
 
 // A saved game has only its seed to say what these are, so they can never change.
 test "a seed always deals the same originals and letters" {
@@ -48,4 +49,28 @@ test "a join that only its other edge has a result for is strengthened too" {
   expect game.status(below, :edge(above)) == :strengthened(finding)
   expect game.status(above, :edge(below)) == :strengthened(finding)
   expect game.status(below, :rim) == :open and game.status(above, :rim) == :ruled_out(finding)
+}
+
+type Pick = Int where 0 <= it < 1000
+
+// The claim takes one result at a time, and this takes all that the player has.
+test "a join that's strengthened is no less likely than it was before any test" (
+  case: Case,
+  seed: Int,
+  picks: List<(Pick, Method)>,
+) {
+  var game = Game(case, seed)
+  for (pick, method) in picks {
+    _ = game.inquiry.run(Test { shard: pick % game.order.size, method }) catch _ { continue }
+  }
+
+  (all, left) = (game.assemblies(), game.inquiry.standing(game.inquiry.findings))
+  for edge in all[0].edges() {
+    for neighbor in game.candidates(edge) {
+      if game.status(edge, neighbor) is not :strengthened(_) { continue }
+      before = all.count(layout => evidence.neighbor_in(layout, edge) == neighbor)
+      after = left.count(layout => evidence.neighbor_in(layout, edge) == neighbor)
+      expect after * all.size >= before * left.size
+    }
+  }
 }

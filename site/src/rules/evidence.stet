@@ -102,14 +102,18 @@ pub fn status(findings: [Finding], assemblies: [Layout], edge: Edge, neighbor: N
   claim (result is :ruled_out(_))
     == (any finding in findings { tells_against(finding, assemblies, edge, neighbor) })
 
-  // It's strengthened just when it's still possible, and a result contradicts one of its rivals.
+  // It's strengthened just when it's still possible, and a result both contradicts one of its
+  // rivals and makes it likelier.
   claim if result is :strengthened(finding) {
-    findings.has(finding) and narrows(finding, assemblies, edge)
+    findings.has(finding)
+      and narrows(finding, assemblies, edge)
+      and makes_likelier(finding, assemblies, edge, neighbor)
   }
 
   claim (result is :strengthened(_))
-    == (is_possible(findings, assemblies, edge, neighbor)
-      and any finding in findings { narrows(finding, assemblies, edge) })
+    == (is_possible(findings, assemblies, edge, neighbor) and any finding in findings {
+      narrows(finding, assemblies, edge) and makes_likelier(finding, assemblies, edge, neighbor)
+    })
 
   for finding in findings {
     if rules_out(finding, assemblies, edge, neighbor) { return :ruled_out(finding) }
@@ -119,7 +123,8 @@ pub fn status(findings: [Finding], assemblies: [Layout], edge: Edge, neighbor: N
   :strengthened(supporter)
 }
 
-// A result strengthens a join that's still possible by ruling out a rival for the same edge.
+// A result strengthens a join that's still possible by ruling out a rival for the same edge, unless
+// it has hit the join's own assemblies as hard as the rest.
 fn supporter(
   findings: [Finding],
   assemblies: [Layout],
@@ -130,7 +135,44 @@ fn supporter(
     assemblies.any(layout => neighbor_in(layout, edge) == neighbor and survives(findings, layout))
   if not is_standing { return none }
   rivals = neighbors_across(assemblies, edge)
-  findings.first_where(finding => rivals.any(rival => rules_out(finding, assemblies, edge, rival)))
+  findings.first_where(finding => {
+    rivals.any(rival => rules_out(finding, assemblies, edge, rival))
+      and favors(finding, assemblies, edge, neighbor)
+  })
+}
+
+fn favors(finding: Finding, assemblies: [Layout], edge: Edge, neighbor: Neighbor) -> Bool {
+  claim result == makes_likelier(finding, assemblies, edge, neighbor)
+
+  having = assemblies.count(layout => neighbor_in(layout, edge) == neighbor)
+  left = assemblies.count(layout => not finding.contradicts(layout))
+  left_having = assemblies.count(
+    layout => not finding.contradicts(layout) and neighbor_in(layout, edge) == neighbor
+  )
+  prove having == assemblies.count(layout => has_neighbor(layout, edge, neighbor))
+  prove left == assemblies.count(layout => finding.suits(layout))
+  prove left_having
+    == assemblies.count(layout => finding.suits(layout) and has_neighbor(layout, edge, neighbor))
+  left_having * assemblies.size > having * left
+}
+
+// A join is as likely from one of its edges as from the other.
+pub proof fn likelihood_is_mutual(assemblies: [Layout], one: Edge, other: Edge) {
+  claim every finding: Finding {
+    makes_likelier(finding, assemblies, one, :edge(other))
+      == makes_likelier(finding, assemblies, other, :edge(one))
+  } by {
+    count_same(
+      assemblies,
+      layout => has_neighbor(layout, one, :edge(other)),
+      layout => has_neighbor(layout, other, :edge(one)),
+    )
+    count_same(
+      assemblies,
+      layout => finding.suits(layout) and has_neighbor(layout, one, :edge(other)),
+      layout => finding.suits(layout) and has_neighbor(layout, other, :edge(one)),
+    )
+  }
 }
 
 // Each neighbor that the edge has in some assembly, once.
