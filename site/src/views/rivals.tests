@@ -90,3 +90,12 @@ test "a colleague offers the reconstructions that are still standing first" {
   for _ in 0..4 { tab.click("Ask a colleague for one") }
   expect tab.texts(css(".struck .numeral")) == ["4"]
 }
+
+// Shards 4 and 5 are mates, and have been put on different courses. Nothing is in the way of 7.
+test "Join keeps the joins that aren't in its way" {
+  tab = open_deal(:kitchen, 0)
+  for (moving, fixed) in [(4, 8), (7, 4), (5, 3), (5, 4)] { join(tab, moving, fixed) }
+  tab.press_in(shard(4), "enter")
+  expect tab.texts(css(".joined")).sorted()
+    == [5, 7, 8].map(number => "Part from {letter(tab, number)}").sorted()
+}
