@@ -4,7 +4,7 @@ import ../art/geometry { Bounds, Point, point }
 import ../art/shapes { Shape, bounds_of, lined_up, offset }
 import ../rules/layout { Layout }
 import ../rules/moves
-import ../rules/pieces { is_tidy }
+import ../rules/pieces { is_tidy, loses_only_what_it_must }
 import ../rules/shards { Course, Edge, Shard }
 import ./draws { Draw }
 
@@ -108,6 +108,9 @@ pub fn Felt.closed(self, bench: Bench, moving: Edge, fixed: Edge) -> Bench? {
 pub fn Felt.rejoin(self, bench: Bench, moving: Edge, fixed: Edge) -> Bench {
   require moves.fit(bench.layout, moving, fixed)
   claim result.layout.has_join(moving, fixed) and result.layout.courses == bench.layout.courses
+
+  // The player loses no join that could have stayed.
+  claim if is_tidy(bench.layout) { loses_only_what_it_must(bench.layout, result.layout) }
 
   cleared = Bench { ..bench, layout: moves.cleared(bench.layout, moving, fixed) }
 

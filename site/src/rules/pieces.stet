@@ -45,6 +45,20 @@ pub spec fn keeps_joins(before: Layout, after: Layout) -> Bool {
   }
 }
 
+// The layout has this join, or else no layout could have it along with those it has.
+pub spec fn is_kept_if_possible(layout: Layout, a: Edge, b: Edge) -> Bool {
+  layout.has_join(a, b)
+    or not any target: Layout { keeps_joins(layout, target) and target.has_join(a, b) }
+}
+
+pub spec fn loses_only_what_it_must(before: Layout, after: Layout) -> Bool {
+  every a: Edge {
+    every b: Edge {
+      not before.has_join(a, b) or is_kept_if_possible(after, a, b)
+    }
+  }
+}
+
 pub spec fn have_same_joins(one: Layout, other: Layout) -> Bool {
   keeps_joins(one, other) and keeps_joins(other, one)
 }
