@@ -104,7 +104,7 @@ pub fn Felt.closed(self, bench: Bench, moving: Edge, fixed: Edge) -> Bench? {
   Bench { layout, spots }
 }
 
-// Brings one edge to another that it fits, after undoing any joins that are in the way.
+// Brings one edge to another that it fits, and undoes any joins that are in the way.
 pub fn Felt.rejoin(self, bench: Bench, moving: Edge, fixed: Edge) -> Bench {
   require moves.fit(bench.layout, moving, fixed)
   claim result.layout.has_join(moving, fixed) and result.layout.courses == bench.layout.courses
@@ -112,11 +112,10 @@ pub fn Felt.rejoin(self, bench: Bench, moving: Edge, fixed: Edge) -> Bench {
   // The player loses no join that could have stayed.
   claim if is_tidy(bench.layout) { loses_only_what_it_must(bench.layout, result.layout) }
 
-  cleared = Bench { ..bench, layout: moves.cleared(bench.layout, moving, fixed) }
-
-  // So the next line never panics.
-  prove if is_tidy(bench.layout) { moves.can_join(cleared.layout, moving, fixed) }
-  @settled(@closed(cleared, moving, fixed) else panic("nothing is in the way now"), fixed.shard)
+  layout = moves.rejoined(bench.layout, moving, fixed)
+  var spots = bench.spots
+  @align(layout, edit spots, fixed.shard)
+  @settled(Bench { layout, spots }, fixed.shard)
 }
 
 // Pulls everything onto the felt, and moves the other pieces out of the way of the anchor's.

@@ -79,15 +79,22 @@ test "any edges that fit can be joined, from any reconstruction" {
 }
 
 type Pick = Int where 0 <= it < 1000
-type Move = drag(Pick, Pick, Pick) | join(Pick, Pick) | turn(Pick) | lift(Pick) | part(Pick, Side)
 
-test "the bench stays tidy through any moves" (case: Case, moves: List<Move>) { play(case, moves) }
+type Move =
+  | drag(Pick, Pick, Pick)
+  | join(Pick, Pick)
+  | rejoin(Pick, Pick)
+  | turn(Pick)
+  | lift(Pick)
+  | part(Pick, Side)
 
-fn play(case: Case, moves: [Move]) {
+test "the bench stays tidy through any moves" (case: Case, steps: List<Move>) { play(case, steps) }
+
+fn play(case: Case, steps: [Move]) {
   felt = felt_for(case)
   var bench = scattered(felt, case, 7)
   count = bench.spots.size
-  for move in moves {
+  for move in steps {
     bench = match move {
       :drag(pick, x, y) =>
         Grip(felt, bench, pick % count).drop(felt, bench, point(F64(x - 500), F64(y - 500)))
@@ -95,6 +102,16 @@ fn play(case: Case, moves: [Move]) {
         grip = Grip(felt, bench, pick % count)
         if grip.landings.is_empty() { continue }
         grip.drop(felt, bench, grip.landings[choice % grip.landings.size].shift)
+      }
+      :rejoin(pick, choice) => {
+        moving = bench.layout.edges()[pick % (3 * count)]
+        fits = moves.fitting(bench.layout, moving)
+        if fits.is_empty() { continue }
+        fixed = fits[choice % fits.size]
+        after = felt.rejoin(bench, moving, fixed)
+        expect after.layout.places[fixed.shard].is_turned
+          == bench.layout.places[fixed.shard].is_turned
+        after
       }
       :turn(pick) => felt.turn(bench, pick % count)
       :lift(pick) => felt.lift(bench, pick % count)

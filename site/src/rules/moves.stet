@@ -1,9 +1,10 @@
 // What the player can do with the shards. Each move proposes new places, and Layout checks them.
 import ./layout { Layout, Place, bottom_end, is_sound, top_end }
 import ./pieces {
-  are_linked, are_same_pots, has_chain, has_turned, have_same_joins, is_tidy, keeps_joins,
-  links_are_rigid, move_as_one, pieces_are_rigid, rise, touch, a_shard_with_no_joins_is_alone,
-  the_same_joins_make_the_same_pieces, touching_is_mutual, turns_nothing,
+  are_linked, are_same_pots, has_chain, has_turned, have_same_joins, is_kept_if_possible, is_tidy,
+  keeps_joins, loses_only_what_it_must, links_are_rigid, move_as_one, pieces_are_rigid, rise, touch,
+  a_shard_with_no_joins_is_alone, the_same_joins_make_the_same_pieces, touching_is_mutual,
+  turns_nothing,
 }
 import ./shards { Edge, Shard, Side, course_of }
 
@@ -217,8 +218,53 @@ pub fn parted(layout: Layout, edge: Edge) -> Layout {
   }
 }
 
-// Undoes the joins that keep these two edges from meeting, and as few others as it can.
-pub fn cleared(layout: Layout, moving: Edge, fixed: Edge) -> Layout {
+// Joins two edges that fit, whatever is in the way.
+pub fn rejoined(layout: Layout, moving: Edge, fixed: Edge) -> Layout {
+  require fit(layout, moving, fixed)
+  claim result.has_join(moving, fixed) and result.courses == layout.courses and is_tidy(result)
+  claim if is_tidy(layout) { loses_only_what_it_must(layout, result) }
+  claim if is_tidy(layout) and can_join(layout, moving, fixed) { keeps_joins(layout, result) }
+
+  opened = cleared(layout, moving, fixed)
+  prove if is_tidy(layout) { can_join(opened, moving, fixed) }  // So the next line never panics.
+  made = joined(opened, moving, fixed) else panic("nothing is in the way now")
+  remade(layout, made, fixed.shard)
+}
+
+// Makes again each of the earlier layout's joins that there's room for. The anchor's own come
+// first, and its piece stays the way up that it is.
+fn remade(before: Layout, after: Layout, anchor: Shard) -> Layout {
+  proved require is_tidy(after) and after.courses == before.courses
+  claim is_tidy(result) and keeps_joins(after, result) and loses_only_what_it_must(before, result)
+
+  edges = before.edges().sorted_by(edge => not before.are_together(anchor, edge.shard))
+  var layout = after
+  for at, edge in edges {
+    invariant is_tidy(layout) and keeps_joins(after, layout)
+    invariant every a in edges[..at] {
+      every b: Edge {
+        not before.has_join(a, b) or is_kept_if_possible(layout, a, b)
+      }
+    }
+
+    other = before.partner(edge) else continue
+    layout = joined_if_possible(layout, edge, other, anchor)
+  }
+
+  layout
+}
+
+fn joined_if_possible(layout: Layout, a: Edge, b: Edge, anchor: Shard) -> Layout {
+  proved require is_tidy(layout) and a.shard < layout.places.size and b.shard < layout.places.size
+  claim is_tidy(result) and keeps_joins(layout, result) and is_kept_if_possible(result, a, b)
+
+  (moving, fixed) = if layout.are_together(anchor, a.shard) { (b, a) } else { (a, b) }
+  proof a_piece_gains_no_joins_within(layout, moving, fixed)
+  joined(layout, moving, fixed) else layout
+}
+
+// Undoes the joins that keep these two edges from meeting, and perhaps some others.
+fn cleared(layout: Layout, moving: Edge, fixed: Edge) -> Layout {
   claim if is_tidy(layout) {
     is_tidy(result) and keeps_joins(result, layout) and turns_nothing(layout, result)
   }

@@ -178,3 +178,17 @@ proof fn loose_shards_can_be_joined(layout: Layout, moving: Edge, fixed: Edge) {
   a_shard_with_no_joins_is_alone(layout, moving.shard)
   a_shard_with_no_joins_is_alone(layout, fixed.shard)
 }
+
+// Two edges of one piece that don't meet now never will, so long as it holds together.
+proof fn a_piece_gains_no_joins_within(layout: Layout, a: Edge, b: Edge) {
+  require is_tidy(layout) and a.shard < layout.places.size and b.shard < layout.places.size
+  claim every target: Layout {
+    if layout.are_together(a.shard, b.shard)
+        and keeps_joins(layout, target)
+        and target.has_join(a, b) {
+      layout.has_join(a, b)
+    }
+  } by {
+    pieces_are_rigid(layout, target)
+  }
+}
