@@ -109,3 +109,12 @@ test "the originals turn until they're stopped" {
   wait(500ms)
   expect stopped != first and tab.attribute(css(".mend"), "d") == stopped
 }
+
+test "Enter on a result in the report doesn't hand the report in" {
+  tab = open_kitchen_with_two_results()
+  tab.click("Lay out reconstruction 5")
+  tab.press_in("Submit these pots…", "enter")
+  expect tab.is_focused(css("dialog label:nth-of-type(1) input"))
+  tab.press("enter")
+  expect tab.count(css(".verdict")) == 0 and tab.count(css("dialog")) == 1
+}
