@@ -118,3 +118,14 @@ test "Enter on a result in the report doesn't hand the report in" {
   tab.press("enter")
   expect tab.count(css(".verdict")) == 0 and tab.count(css("dialog")) == 1
 }
+
+test "a key hands the report in only if it's pressed on Submit" {
+  tab = open_kitchen_with_two_results()
+  tab.click("Lay out reconstruction 5")
+  tab.click("Submit these pots…")
+  expect tab.count(css("dialog :is(input, button)")) == 4
+  for _ in 0..each(0..4) { tab.press("tab") }
+  is_on_submit = tab.is_focused("Submit")
+  tab.press(each("enter", "shift+enter", "space"))
+  expect (tab.count(css(".verdict")) == 1) == is_on_submit
+}
