@@ -44,7 +44,8 @@ view Report(on.close) {
   }
 
   <dialog.Dialog aria-label="Report to the curator" on.close={on.close()}>
-    <form on.submit={session.submit(@tests)}>
+    // A report can't be taken back, so Enter on one of the boxes mustn't send it.
+    <form on.submit={}>
       <h2>"Report to the curator"</h2>
       <Sketch layout={@layout} shapes={session.felt.shapes} frame={rivals.frame}/>
       <p class="finding">
@@ -82,7 +83,7 @@ view Report(on.close) {
       </p>
       <footer>
         <button type="button" on.click={on.close()}>"Keep working"</button>
-        <button class="primary">"Submit"</button>
+        <button type="button" class="primary" on.click={session.submit(@tests)}>"Submit"</button>
       </footer>
     </form>
   </dialog.Dialog>
