@@ -129,3 +129,13 @@ test "a key hands the report in only if it's pressed on Submit" {
   tab.press(each("enter", "shift+enter", "space"))
   expect (tab.count(css(".verdict")) == 1) == is_on_submit
 }
+
+test "a report that another tab has closed doesn't open again by itself" {
+  tab = open_both()
+  tab.click("Submit these pots…")
+  open_tab("/").click("Scatter")
+  wait(1s)
+  expect tab.count(css("dialog")) == 0
+  tab.click("Lay out reconstruction 1")
+  expect tab.count(css("dialog")) == 0
+}
