@@ -21,6 +21,13 @@ pub view Submission() {
     ""
   }
 
+  // Another tab can change the pots, or rule them out, while the report is open.
+  task close_when_the_pots_change {
+    restart on @layout, @obstacle
+
+    @is_open = false
+  }
+
   <button class="primary" disabled={@obstacle != ""} on.click={@is_open = true}>
     "Submit these pots…"
   </button>
