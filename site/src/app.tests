@@ -158,6 +158,32 @@ test "tabs that take turns without a pause lose no result, and overspend no hour
   }
 }
 
+const save_key = "one-pot-or-two"
+
+// Opens a copy of what the tab has saved, in a browser of its own.
+fn open_copy(tab: BrowserTab) -> BrowserTab {
+  twin = open_tab("/", browser: "twin")
+  twin.store(:local, save_key, tab.stored(:local, save_key))
+  twin.reload()
+  twin
+}
+
+// Puts the twin's save in the tab's browser, as another tab's that this one hasn't heard of.
+fn miss_save(tab: BrowserTab, twin: BrowserTab) {
+  tab.store(:local, save_key, twin.stored(:local, save_key), is_heard: false)
+}
+
+test "a tab that has missed a result doesn't erase it" {
+  tab = open_both()
+  twin = open_copy(tab)
+  run_test(twin, 4, "wall")
+  miss_save(tab, twin)
+  tab.click("Scatter")
+  tab.reload()
+  expect tab.texts(css(".hours")) == ["1 of 3 hours left"]
+    and tab.texts(css(".results b")) == ["7 mm"]
+}
+
 test "saved text that can't be read gives a fresh first tray" {
   tab = open_tab("/")
   tab.store(:local, "one-pot-or-two", "\{\"current\": 7")
