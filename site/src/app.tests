@@ -1,7 +1,9 @@
+import json
 import test_tabs { BrowserTab, css, open_tab, wait }
 import ./helpers {
   is_turned, letter, open_both, open_deal, open_saved, run_test, shard, stars, submit,
 }
+import ./play/saves { SavedGame, Saves }
 
 with test_tabs
 
@@ -182,6 +184,71 @@ test "a tab that has missed a result doesn't erase it" {
   tab.reload()
   expect tab.texts(css(".hours")) == ["1 of 3 hours left"]
     and tab.texts(css(".results b")) == ["7 mm"]
+}
+
+type Deed = move | undo | test | report | visit
+
+fn perform(tab: BrowserTab, deed: Deed, method: Str) {
+  match deed {
+    :move => tab.click("Ask a colleague for one")
+    :undo => tab.click("Undo")
+    :test => run_test(tab, 4, method)
+    :report => submit(tab)
+    :visit => {
+      visit(tab, "The Cellar")
+      visit(tab, "The Well")
+    }
+  }
+}
+
+fn saved_well(tab: BrowserTab) -> SavedGame? {
+  saves = try json.try_decode<Saves>(try tab.stored(:local, save_key))
+  saves.game(:well)
+}
+
+test "whatever a tab does after missing a save, it catches up and replaces nothing" {
+  tab = open_deal(:well, 0)
+  tab.click("Ask a colleague for one")
+  twin = open_copy(tab)
+  missed = each(Deed.move, Deed.test, Deed.report)
+  perform(twin, missed, "wall")
+  if missed == :report and each(false, true) { twin.click("Deal this tray again") }
+  miss_save(tab, twin)
+  perform(tab, each(Deed.all), "marks")
+  expect saved_well(tab) is not none and saved_well(tab) == saved_well(twin)
+  for part in [".hours", ".results", ".guidance", ".verdict", ".tally"] {
+    expect tab.texts(css(part)) == twin.texts(css(part))
+  }
+}
+
+test "a missed save of another tray costs neither tray anything" {
+  tab = open_both()
+  twin = open_copy(tab)
+  visit(twin, "The Cellar")
+  twin.click("Ask a colleague for one")
+  miss_save(tab, twin)
+  run_test(tab, 4, "wall")
+  expect tab.texts(css(".hours")) == ["1 of 3 hours left"] and tab.is_enabled("Undo")
+  visit(tab, "The Cellar")
+  expect tab.texts(css(".tally")) == ["1 of 4 found"]
+  visit(tab, "The Well")
+  expect tab.texts(css(".hours")) == ["1 of 3 hours left"]
+}
+
+test "a game goes on while its saves fail, or after they've been erased" {
+  tab = open_both()
+  if each(true, false) {
+    tab.set_storage_full(true)
+  } else {
+    tab.store(:local, save_key, none, is_heard: each(true, false))
+  }
+
+  run_test(tab, 4, "marks")
+  tab.click("Lay out reconstruction 1")
+  submit(tab)
+  visit(tab, "The Cellar")
+  visit(tab, "The Well")
+  expect stars(tab) == 3
 }
 
 test "saved text that can't be read gives a fresh first tray" {
