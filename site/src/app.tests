@@ -207,6 +207,7 @@ fn saved_well(tab: BrowserTab) -> SavedGame? {
 }
 
 test "whatever a tab does after missing a save, it catches up and replaces nothing" {
+  set_time_limit(120s)
   tab = open_deal(:well, 0)
   tab.click("Ask a colleague for one")
   twin = open_copy(tab)

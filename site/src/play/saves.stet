@@ -83,17 +83,29 @@ pub fn Saves.best(self, case: Case) -> Stars {
   @scores.first_where(score => score.case == case)?.stars else 0
 }
 
-pub fn Saves.keep(edit self, game: SavedGame, stars: Stars) {
+// `known` is the tray's saved game as the caller last saw it. If another has been saved since, that
+// one stays, and this returns false.
+pub fn Saves.keep(edit self, game: SavedGame, stars: Stars, known: SavedGame?) -> Bool {
+  // No game is replaced by a tab that hasn't seen it, and nothing else is refused.
+  claim result == (old @game(game.case) is none or old @game(game.case) == known)
+  claim result or identical(self, old self)
+
   // A tray keeps its best stars and its latest game, and the other trays keep theirs.
-  claim @best(game.case) == max(old @best(game.case), stars) and @game(game.case) == game
+  claim if result {
+    @best(game.case) == max(old @best(game.case), stars) and @game(game.case) == game
+  }
+
   claim every other: Case {
     other == game.case or (@best(other) == old @best(other) and @game(other) == old @game(other))
   }
 
+  if @game(game.case) is not none and @game(game.case) != known { return false }
   @games.retain(other => other.case != game.case)
   @games.push(game)
   if stars > @best(game.case) {
     @scores.retain(score => score.case != game.case)
     @scores.push(Score { case: game.case, stars })
   }
+
+  true
 }

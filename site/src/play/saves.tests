@@ -96,7 +96,8 @@ test "nothing that's saved breaks the rules" (saved: SavedGame) {
 test "a worse attempt keeps the best score" {
   var saves = Saves {}
   for stars in [Stars(1), Stars(3), Stars(2)] {
-    saves.keep(SavedGame { case: :wreck, seed: stars }, stars)
+    known = saves.game(:wreck)
+    expect saves.keep(SavedGame { case: :wreck, seed: stars }, stars, known)
   }
 
   expect saves.best(:wreck) == 3 and saves.best(:well) == 0

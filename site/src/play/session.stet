@@ -20,6 +20,9 @@ var is_narrow = is_narrow_window()
 pub var game = @opened.0
 pub live case: Case = @game.case
 
+// This tray's saved game, as this tab last read it or wrote it.
+var last_known = @saves.value.game(@case)
+
 pub live felt = Felt {
   size: if @is_narrow { point(600.0, 800.0) } else { point(960.0, 520.0) },
   shapes: shapes_of(@case.courses()),
@@ -46,16 +49,20 @@ fn load(saved: SavedGame) {
   (restored, layout) = saved.restore()
   @selected = none
   @game = restored
+  @last_known = @saves.value.game(saved.case)
   @bench = bench_for(layout)
   @history.clear()
 }
 
+// If another tab has moved the game on unheard, this one's step is dropped and it catches up.
 fn save() {
-  (saved, stars) = (SavedGame(@game, @bench.layout), @game.inquiry.stars())
-  @saves.change(it => {
-    it.keep(saved, stars)
+  (saved, stars, known) = (SavedGame(@game, @bench.layout), @game.inquiry.stars(), @last_known)
+  is_kept = @saves.change(it => {
     it.current = saved.case
+    it.keep(saved, stars, known)
   })
+
+  if is_kept { @last_known = saved } else { follow_other_tab() }
 }
 
 // A deal has to look the same when it's next opened, even if nothing has been moved.
@@ -66,7 +73,7 @@ task keep_the_first_deal {
 // Two tabs that show the same tray show the same game, so neither can spend the other's hours.
 fn follow_other_tab() {
   saved = @saves.value.game(@case) else return
-  if saved != SavedGame(@game, @bench.layout) { load(saved) }
+  if saved != @last_known { load(saved) }
 }
 
 pub fn open(chosen: Case) {

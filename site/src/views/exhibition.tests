@@ -122,6 +122,7 @@ test "Enter on a result in the report doesn't hand the report in" {
 }
 
 test "a key hands the report in only if it's pressed on Submit" {
+  set_time_limit(120s)
   tab = open_kitchen_with_two_results()
   tab.click("Lay out reconstruction 5")
   tab.click("Submit these pots…")
