@@ -328,3 +328,13 @@ test "the largest tray fits a phone, and keeps its joins when the window changes
   wait(1s)
   expect tab.bounding_box(css(".gallery")).y > 0.0
 }
+
+test "mending that was scattered by mistake can be got back after the phone is turned" {
+  tab = open_deal(:well, 0)
+  helpers.join(tab, 0, 1)
+  tab.click("Scatter")
+  tab.resize(360, 740)
+  expect tab.is_enabled("Undo")
+  tab.click("Undo")
+  expect helpers.guidance(tab).starts_with("7 pieces on the tray.")
+}
