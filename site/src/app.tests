@@ -338,3 +338,35 @@ test "mending that was scattered by mistake can be got back after the phone is t
   tab.click("Undo")
   expect helpers.guidance(tab).starts_with("7 pieces on the tray.")
 }
+
+test "Undo takes back every move, onto the felt, whenever the window has changed its shape" {
+  set_time_limit(120s)
+  (first, second) = each(((1280, 800), (360, 740)), ((360, 740), (1280, 800)))
+  tab = open_deal(:well, 0)
+  tab.set_reduced_motion(true)
+  tab.resize(first.0, first.1)
+  tab.press_in(shard(4), "enter")
+  steps = ["Turn over", "Ask a colleague for one", "Lift out", "Scatter"]
+  resized_after = each(0, 2, 3)
+  var saved = List<SavedGame?>()
+  for at, step in steps {
+    tab.click(step)
+    saved.push(saved_well(tab))
+    if at == resized_after { tab.resize(second.0, second.1) }
+  }
+
+  for at in reverse 0..steps.size - 1 {
+    tab.click("Undo")
+    expect saved_well(tab)?.places == saved[at]?.places
+    expect_on_the_felt(tab)
+  }
+
+  tab.click("Undo")
+  expect tab.is_disabled("Undo")
+  expect_on_the_felt(tab)
+}
+
+fn expect_on_the_felt(tab: BrowserTab) {
+  felt = tab.bounding_box(css("#tray"))
+  expect tab.bounding_boxes(css(".handle .label")).all(label => label.overlaps(felt))
+}
