@@ -96,7 +96,6 @@ task follow_window {
     if is_narrow_window() == @is_narrow { continue }
     @is_narrow = not @is_narrow
     @bench = bench_for(@bench.layout)
-    @history.clear()
   }
 }
 
@@ -121,7 +120,11 @@ fn change(take next: Bench) {
 
 // Undo takes back moves on the tray. A test can't be taken back.
 pub fn undo() {
-  if @history.undo(edit @bench) { save() }
+  if not @history.undo(edit @bench) { return }
+
+  // The move may have been made on a felt of the other shape.
+  if not @felt.holds(@bench) { @bench = bench_for(@bench.layout) }
+  save()
 }
 
 // The page offers only tests and reports that will be accepted, so a refusal needs no message.
