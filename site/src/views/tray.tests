@@ -91,3 +91,13 @@ test "the jar is drawn with its courses in order, and its neck turned over" {
   expect spot(tab, 4).0 < spot(tab, 5).0 and spot(tab, 7).0 < spot(tab, 6).0
   expect [0, 2, 4, 7].map(number => is_turned(tab, number)) == [false, false, false, true]
 }
+
+test "a shard that's carried stays under the pointer when the page is scrolled" {
+  tab = open_well()
+  tab.resize(1280, 500)
+  carry(tab, 1, 1, 10.0, 0.0)
+  tab.scroll_by(css("#tray"), 0.0, 60.0)
+  tab.point_at(css("#tray"), 480.0, 260.0)
+  expect tab.bounding_box(css("h1")).y < 0.0
+  expect (spot(tab, 1).0 - 480.0).abs() < 2.0 and (spot(tab, 1).1 - 260.0).abs() < 2.0
+}
