@@ -101,3 +101,23 @@ test "a shard that's carried stays under the pointer when the page is scrolled" 
   expect tab.bounding_box(css("h1")).y < 0.0
   expect (spot(tab, 1).0 - 480.0).abs() < 2.0 and (spot(tab, 1).1 - 260.0).abs() < 2.0
 }
+
+type Upset = scroll | grow | shift
+
+test "a carried shard follows the pointer, and a pressed one stays, however the tray moves" {
+  set_time_limit(120s)
+  tab = open_well()
+  tab.resize(1280, 500)
+  before = spot(tab, 1)
+  is_carried = each(true, false)
+  carry(tab, 1, 1, if is_carried { 10.0 } else { 0.0 }, 0.0)
+  match each(Upset.all) {
+    :scroll => tab.scroll_by(css("#tray"), 0.0, 40.0)
+    :grow => tab.resize(1280, 900)
+    :shift => tab.resize(1400, 500)
+  }
+
+  if is_carried { tab.point_at(css("#tray"), 480.0, 260.0) } else { tab.pointer_up() }
+  (x, y) = if is_carried { (480.0, 260.0) } else { before }
+  expect (spot(tab, 1).0 - x).abs() < 2.0 and (spot(tab, 1).1 - y).abs() < 2.0
+}
