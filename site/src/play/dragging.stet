@@ -1,15 +1,19 @@
 // The state of a drag on the tray, from the press to the drop.
+import page
 import ../art/geometry { Point, point }
 import ../rules/shards { Shard }
 import ./grip { Grip }
 import ./session
 
-// A press has to move this far before it counts as a drag.
+// A press has to move this many pixels before it counts as a drag.
 const slack = 5.0
 
 pub var grip: Grip? = none
 var pointer = 0
+
+// Where the press was in the window, and on the felt. The page can scroll during a drag.
 var pressed_at = Point {}
+var held_at = Point {}
 
 // How far the piece has been carried. It's none until the press becomes a drag.
 pub var shift: Point? = none
@@ -35,15 +39,20 @@ pub fn take_hold(shard: Shard, event: PointerEvent) {
   @grip = Grip(session.felt, session.bench, shard)
   @pointer = event.id
   @pressed_at = point(event.client_x, event.client_y)
+  @held_at = on_felt(event)
+}
+
+fn on_felt(event: PointerEvent) -> Point {
+  tray = page.rect("#tray") else panic("the pointer is on the tray")
+  point(event.client_x - tray.x, event.client_y - tray.y).times(session.felt.size.x / tray.width)
 }
 
 pub fn drag(event: PointerEvent) {
   held = @grip else return
   if event.id != @pointer { return }
-  moved = point(event.client_x, event.client_y)
-    .minus(@pressed_at)
-    .times(session.felt.size.x / event.width)
-  if @shift is none and moved.length() < slack { return }
+  travel = point(event.client_x, event.client_y).minus(@pressed_at)
+  if @shift is none and travel.length() < slack { return }
+  moved = on_felt(event).minus(@held_at)
 
   // Near a join, the piece may hang over the tray's side.
   inside = session.felt.kept_inside(session.felt.bounds(session.bench, held.piece), moved)
