@@ -7,6 +7,11 @@ limits site
   only site/src/play/draws, site/src/art/ may use random.new, random.stream
   // A test or a report that was tried on a copy of the game would give the originals away for free.
   only site/src/play/session, site/src/play/saves may use site/src/rules/inquiry.Inquiry.run, site/src/rules/inquiry.Inquiry.submit
+  // So would restoring a made-up save, dealing the game again, or comparing it with a made-up one.
+  only site/src/play/session may use site/src/play/saves.SavedGame.restore
+  only site/src/play/saves may use site/src/play/game.Game.new
+  only site/src/play/game may use site/src/rules/inquiry.Inquiry.new
+  only site/src/play/game, site/src/play/bench may use site/src/play/draws.Draw.generator
   // The page gets its layouts from the moves and the search, which are proved to leave them tidy.
   only site/src/rules/moves, site/src/rules/search may use site/src/rules/layout.Layout.checked
 
