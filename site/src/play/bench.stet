@@ -138,7 +138,8 @@ pub fn Felt.bounds(self, bench: Bench, members: [Shard]) -> Bounds {
   bounds_of(bench.layout, @shapes, bench.spots, members)
 }
 
-// No shard reaches past the felt's right side or its bottom, which are all that differ between felts.
+// No shard reaches past the felt's right side or its bottom, which are all that differ between
+// felts.
 pub fn Felt.holds(self, bench: Bench) -> Bool {
   corner = @bounds(bench, bench.layout.shards()).high
   corner.x <= @size.x and corner.y <= @size.y

@@ -4,7 +4,7 @@ import ../rules/evidence {
   Neighbor, Status, has_neighbor, is_possible, makes_likelier, narrows, tells_against,
 }
 import ../rules/inquiry { Inquiry }
-import ../rules/lab { Finding, Reading, Test, predict }
+import ../rules/lab { Finding, Reading, Test, predict, reading_in }
 import ../rules/layout { Layout }
 import ../rules/moves
 import ../rules/search { is_assembly }
@@ -129,8 +129,22 @@ pub fn Game.objection(self, layout: Layout) -> Finding? {
 // Each reading that the test could give, with the numbers of the reconstructions that predict it.
 // It covers those that have been found and are still standing.
 pub fn Game.forecast(self, test: Test) -> Map<Reading, List<Int>> {
+  claim every reading: Reading {
+    every number: Int {
+      (result.get(reading) is some(listed) and listed.has(number))
+        == @predicts(number, test, reading)
+    }
+  }
+
   var numbers = Map<Reading, List<Int>>()
   for at, assembly in @found {
+    invariant every reading: Reading {
+      every number: Int {
+        (numbers.get(reading) is some(listed) and listed.has(number))
+          == (number <= at and @predicts(number, test, reading))
+      }
+    }
+
     layout = @assemblies()[assembly]
     if @objection(layout) is none {
       numbers.get_or_insert(predict(layout, test), []).push(at + 1)
@@ -138,4 +152,12 @@ pub fn Game.forecast(self, test: Test) -> Map<Reading, List<Int>> {
   }
 
   numbers
+}
+
+// The reconstruction with this number is still standing, and would give this reading.
+spec fn Game.predicts(self, number: Int, test: Test, reading: Reading) -> Bool {
+  assembly = @found.get(number - 1) else return false
+  layout = @inquiry.tray.assemblies.get(assembly) else return false
+  reading_in(layout, test) == reading
+    and every finding in @inquiry.findings { finding.suits(layout) }
 }

@@ -57,6 +57,8 @@ pub spec fn Inquiry.real_pots(self) -> Layout { @tray.assemblies[@truth] }
 
 pub fn Inquiry.new(tray: Tray, truth: Size) -> Inquiry {
   require truth < tray.assemblies.size
+  claim result.real_pots() == tray.assemblies[truth] and result.tray == tray
+  claim result.findings.is_empty() and result.report is none
 
   Inquiry { tray, truth }
 }
@@ -78,6 +80,14 @@ pub fn Inquiry.standing(self, findings: [Finding]) -> List<Layout> {
 pub fn Inquiry.refusal(self, test: Test) -> Refusal? {
   claim (result == :closed) == (@report is not none)
   claim if result == :over_budget { test.method.hours > @tray.budget - hours_spent(@findings) }
+
+  // The page gives the reason, so it's only called certain if it is, whatever hours are left.
+  claim if result is some(reason) { reason is :closed | :nothing_to_learn | :over_budget }
+  claim if result == :nothing_to_learn {
+    every one in @standing(@findings) {
+      every other in @standing(@findings) { not test.tells_apart(one, other) }
+    }
+  }
 
   // An affordable test is never refused while it could tell two standing assemblies apart.
   claim if result is not none and @report is none and test.method.hours <= @hours_left() {
