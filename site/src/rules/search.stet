@@ -45,6 +45,7 @@ fn extend(courses: [Course], steps: [Step], edit found: List<Layout>) {
 
   options = next_steps(courses, steps)
   for at, step in options {
+    // Nothing that was found is lost, and all that's added is whole.
     invariant only_adds_assemblies(courses, old found, found)
 
     // Whatever pots the earlier options lead to have been found.

@@ -70,6 +70,7 @@ proof fn some_test_must_part_them(
       }
     }
   } by {
+    // The same test of the course's first half has been tried, and left too few hours.
     prove needs_more_than(hours - test.method.hours, chosen + [on_first_half(test)], assemblies)
   }
 }
