@@ -41,9 +41,10 @@ pub fn join(tab: BrowserTab, moving: Int, fixed: Int) {
 pub fn guidance(tab: BrowserTab) -> Text { tab.texts(css(".guidance"))[0] }
 
 // Opens a deal of the tray whose truth is the given one of its assemblies.
-pub fn open_deal(case: Case, truth: Int) -> BrowserTab {
-  saves = Saves { current: case, games: [SavedGame { case, seed: seed_for(case, truth) }] }
-  open_saved(json.encode(saves))
+pub fn open_deal(case: Case, truth: Int) -> BrowserTab { open_seed(case, seed_for(case, truth)) }
+
+pub fn open_seed(case: Case, seed: Int) -> BrowserTab {
+  open_saved(json.encode(Saves { current: case, games: [SavedGame { case, seed }] }))
 }
 
 pub fn open_saved(saves: Str) -> BrowserTab {

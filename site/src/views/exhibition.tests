@@ -1,6 +1,6 @@
 import test_tabs { css, open_tab, wait }
 import ../helpers {
-  letter, open_both, open_kitchen_with_two_results, run_test, shard, stars, submit,
+  letter, open_both, open_kitchen_with_two_results, open_seed, run_test, shard, stars, submit,
 }
 
 with test_tabs
@@ -73,6 +73,33 @@ test "a wrong guess shows the originals, and the test that would have told" {
     and tab.count(css("figure")) == 1
   expect tab.texts(css(".lesson"))
     == ["A test of the finger marks of {name} gives dot up, where this needs dot down."]
+}
+
+test "a wrong report is credited with the bowl that did exist" {
+  tab = open_seed(:kitchen, 2)
+  for _ in 0..2 { tab.click("Ask a colleague for one") }
+  submit(tab)
+  expect tab.texts(css(".verdict h2")) == ["Only one of those pots existed"] and stars(tab) == 0
+  expect tab.texts(css(".credit")) == ["The real one is C D F M."]
+}
+
+test "a report with no real pot is credited with none" {
+  tab = open_seed(:kitchen, 2)
+  for _ in 0..6 { tab.click("Ask a colleague for one") }
+  tab.click("Lay out reconstruction 5")
+  submit(tab)
+  expect tab.texts(css(".verdict h2")) == ["Those pots never existed"]
+    and tab.count(css(".credit")) == 0
+}
+
+test "a pot that's submitted upside down isn't real" {
+  tab = open_seed(:cellar, 2)
+  for _ in 0..4 { tab.click("Ask a colleague for one") }
+  tab.click("Lay out reconstruction 2")
+  submit(tab)
+  expect tab.texts(css(".members")) == ["Shards B D E J", "Shards A C F G H K"]
+  expect tab.texts(css(".verdict h2")) == ["Only one of those pots existed"] and stars(tab) == 0
+  expect tab.texts(css(".credit")) == ["The real one is B D E J."]
 }
 
 test "the verdict counts and lists only the results that were cited" {
