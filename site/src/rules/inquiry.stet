@@ -2,8 +2,9 @@
 import ./evidence { Neighbor, has_neighbor, neighbor_in, survives, tells_against }
 import ./lab { Finding, Test, cost, hours_for, predict, reading_in }
 import ./layout { Layout }
+import ./pieces { is_same_pot }
 import ./search { is_assembly }
-import ./shards { Edge }
+import ./shards { Edge, Shard }
 import ./tray { Tray, whole_pots_are_listed }
 
 part proofs/secrecy
@@ -176,6 +177,20 @@ pub fn Inquiry.originals(self) -> Layout? {
   claim result is none or result == @real_pots()
 
   if @report is none { none } else { @tray.assemblies[@truth] }
+}
+
+// Those of the submitted pots that really existed, each as its shards.
+pub fn Inquiry.credited_pots(self) -> List<List<Shard>> {
+  // No pot that existed is denied, and none is credited that didn't.
+  claim if @report is some(report) {
+    submitted = @tray.assemblies[report.assembly]
+    result == submitted.pieces().filter(pot => is_same_pot(submitted, @real_pots(), pot[0]))
+  } else {
+    result.is_empty()
+  }
+
+  report = @report else return []
+  if report.verdict == :mistaken { [] } else { @tray.assemblies[report.assembly].pieces() }
 }
 
 pub type Stars = Int where 0 <= it <= 3

@@ -64,3 +64,23 @@ test "a test that isn't cited doesn't cost the third star" {
   _ = inquiry.submit(copy inquiry.tray.assemblies[1], cited)
   expect inquiry.stars() == stars
 }
+
+// All that can be seen of a pot: each shard, its way up, and what each of its edges is joined to.
+fn description(layout: Layout, pot: [Shard]) -> List<(Edge, Bool, Edge?)> {
+  edges = layout.edges().filter(edge => pot.has(edge.shard))
+  edges.map(edge => (edge, layout.places[edge.shard].is_turned, layout.partner(edge)))
+}
+
+test "every report on every tray is credited with just the pots that existed" {
+  tray = each(Case.all).tray()
+  for truth, originals in tray.assemblies {
+    real = originals.pieces().map(pot => description(originals, pot))
+    for submitted in tray.assemblies {
+      var inquiry = Inquiry(tray, truth)
+      verdict = inquiry.submit(submitted, [])
+      pots = submitted.pieces()
+      expect inquiry.credited_pots() == pots.filter(pot => real.has(description(submitted, pot)))
+      expect (inquiry.credited_pots() == pots) == (verdict != :mistaken)
+    }
+  }
+}

@@ -117,9 +117,11 @@ pub fn Layout.piece_of(self, shard: Shard) -> List<Shard> {
 pub fn Layout.pieces(self) -> List<List<Shard>> {
   // Every shard belongs to exactly one.
   claim every shard in 0..@places.size { result.count(piece => piece.has(shard)) == 1 }
+  claim every piece in result { @is_piece(piece) }
 
   var pieces = List<List<Shard>>()
   for first in 0..@places.size {
+    invariant every piece in pieces { @is_piece(piece) }
     invariant every shard in 0..@places.size {
       pieces.count(piece => piece.has(shard))
         == (if @places[..first].any(place => place.piece == @places[shard].piece) { 1 } else { 0 })
@@ -131,6 +133,12 @@ pub fn Layout.pieces(self) -> List<List<Shard>> {
   }
 
   pieces
+}
+
+pub spec fn Layout.is_piece(self, members: [Shard]) -> Bool {
+  members.size > 0
+    and (every member in members { member < @places.size })
+    and every other in 0..@places.size { members.has(other) == @are_together(members[0], other) }
 }
 
 pub fn Layout.are_joined(self, a: Edge, b: Edge) -> Bool {

@@ -79,6 +79,26 @@ pub spec fn are_same_pots(one: Layout, other: Layout) -> Bool {
   have_same_joins(one, other) and turns_nothing(one, other)
 }
 
+// The shard's pot has the same shards in both, joined the same way and standing the same way up.
+pub spec fn is_same_pot(one: Layout, other: Layout, shard: Shard) -> Bool {
+  require other.courses == one.courses and shard < one.places.size
+
+  every member in 0..one.places.size {
+    one.are_together(shard, member) == other.are_together(shard, member)
+      and (if one.are_together(shard, member) { lies_alike(one, other, member) })
+  }
+}
+
+spec fn lies_alike(one: Layout, other: Layout, shard: Shard) -> Bool {
+  require other.courses == one.courses and shard < one.places.size
+
+  not has_turned(one, other, shard) and every side: Side {
+    every beyond: Edge {
+      one.has_join(Edge { shard, side }, beyond) == other.has_join(Edge { shard, side }, beyond)
+    }
+  }
+}
+
 // How many rows the second shard is above the first.
 pub spec fn rise(layout: Layout, from: Int, to: Int) -> Int {
   require 0 <= from < layout.places.size and 0 <= to < layout.places.size
