@@ -2,7 +2,7 @@
 import ../rules/evidence { Neighbor, neighbor_in }
 import ../rules/lab { Finding, Reading, Test, predict }
 import ../rules/layout { Layout }
-import ../rules/shards { Edge }
+import ../rules/shards { Edge, Shard }
 import ./game { Game }
 
 // Such as "A, B or C".
@@ -11,13 +11,23 @@ pub fn listed(items: [Text], conjunction: Str) -> Text {
   "{items[..items.size - 1].join(", ")} {conjunction} {items[items.size - 1]}"
 }
 
-pub fn pots(layout: Layout) -> Text {
-  match layout.pieces().size {
-    1 => "one pot"
-    2 => "two pots"
-    3 => "three pots"
-    count => "{count} pots"
+pub fn spelled(count: Int) -> Text {
+  match count {
+    1 => "one"
+    2 => "two"
+    3 => "three"
+    else => "{count}"
   }
+}
+
+pub fn pots(layout: Layout) -> Text {
+  count = layout.pieces().size
+  if count == 1 { "one pot" } else { "{spelled(count)} pots" }
+}
+
+// Such as "C D F M".
+pub fn letters(game: Game, pot: [Shard]) -> Text {
+  pot.map(shard => game.letter(shard)).sorted().join(" ")
 }
 
 pub fn test_name(game: Game, test: Test) -> Text {

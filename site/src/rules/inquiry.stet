@@ -190,7 +190,8 @@ pub fn Inquiry.credited_pots(self) -> List<List<Shard>> {
   }
 
   report = @report else return []
-  if report.verdict == :mistaken { [] } else { @tray.assemblies[report.assembly].pieces() }
+  submitted = @tray.assemblies[report.assembly]
+  submitted.pieces().filter(pot => submitted.shares_pot(@tray.assemblies[@truth], pot[0]))
 }
 
 pub type Stars = Int where 0 <= it <= 3

@@ -1,6 +1,6 @@
 // How the shards of a tray are joined. The work in progress, each rival reconstruction and the
 // original pots are all Layouts.
-import ./pieces { are_same_pots, is_tidy, pieces_are_rigid }
+import ./pieces { are_same_pots, is_same_pot, is_tidy, pieces_are_rigid }
 import ./shards { Course, Edge, End, Shard, Side, course_of, is_left_half }
 
 part proofs/whole
@@ -177,6 +177,20 @@ pub fn Layout.partner(self, edge: Edge) -> Edge? {
   }
 
   none
+}
+
+// Whether the other layout has this shard's pot too.
+pub fn Layout.shares_pot(self, other: Layout, shard: Shard) -> Bool {
+  require other.courses == @courses and shard < @places.size
+  claim result == is_same_pot(self, other, shard)
+
+  @edges().all(edge => {
+    member = edge.shard
+    if not @are_together(shard, member) { return not other.are_together(shard, member) }
+    other.are_together(shard, member)
+      and @places[member].is_turned == other.places[member].is_turned
+      and @partner(edge) == other.partner(edge)
+  })
 }
 
 // For each break that runs across the shard's piece, one joined edge just below it. That's the one

@@ -11,22 +11,23 @@ import ./sketch { Sketch }
 import ./stand { Stand }
 import ./stars { StarRow }
 
-table headline(verdict: Verdict) -> Str {
-  :established => "Established"
-  :unproved    => "Right, but not proved"
-  :mistaken    => "Those pots never existed"
+table headline(verdict: Verdict, real_pots: Size) -> Text {
+  :established | _ => "Established"
+  :unproved    | _ => "Right, but not proved"
+  :mistaken    | 0 => "Those pots never existed"
+  :mistaken    | _ => "Only {words.spelled(real_pots)} of those pots existed"
 }
 
+live credited = session.game.inquiry.credited_pots()
+
 pub view Exhibition(report: Report, originals: Layout) {
-  live captions = originals.pieces().map(piece => {
-    "Shards " + piece.map(shard => session.game.letter(shard)).sorted().join(" ")
-  })
+  live captions = originals.pieces().map(pot => "Shards {words.letters(session.game, pot)}")
 
   <div class="workroom">
     <Stand layout={originals} captions={@captions}/>
     <section class="sheet verdict" aria-label="Verdict">
       <StarRow stars={session.game.inquiry.stars()}/>
-      <h2 tabindex="-1" autofocus>{headline(report.verdict)}</h2>
+      <h2 tabindex="-1" autofocus>{headline(report.verdict, @credited.size)}</h2>
       <p class="summary">"These shards were {words.pots(originals)}."</p>
       match report.verdict {
         :established => <Proof report={report}/>
@@ -73,6 +74,14 @@ view Doubt(report: Report, originals: Layout) {
 }
 
 view Mistake(submitted: Layout, originals: Layout) {
+  live real = @credited.map(pot => words.letters(session.game, pot))
+
+  if not @real.is_empty() {
+    <p class="credit">
+      if @real.size == 1 { "The real one is " } else { "The real ones are " }
+      "{words.listed(@real, "and")}."
+    </p>
+  }
   <p class="account">"You submitted this:"</p>
   <Contrast other={submitted} originals={originals}/>
 }

@@ -102,6 +102,17 @@ test "a pot that's submitted upside down isn't real" {
   expect tab.texts(css(".credit")) == ["The real one is B D E J."]
 }
 
+// The sixth has the same shards in each pot as the originals, but the ring E Q is upside down.
+test "each real pot is named, and one that's joined another way isn't among them" {
+  tab = open_seed(:kiln, 2)
+  for _ in 0..6 { tab.click("Ask a colleague for one") }
+  submit(tab)
+  expect tab.texts(css(".members"))
+    == ["Shards A B D E J Q", "Shards C F L N P R", "Shards G H K M"]
+  expect tab.texts(css(".verdict h2")) == ["Only two of those pots existed"] and stars(tab) == 0
+  expect tab.texts(css(".credit")) == ["The real ones are C F L N P R and G H K M."]
+}
+
 test "the verdict counts and lists only the results that were cited" {
   tab = open_kitchen_with_two_results()
   run_test(tab, 6, "wall")
