@@ -77,6 +77,14 @@ pub fn open_both() -> BrowserTab {
   tab
 }
 
+// Selects a shard by its letter in this deal.
+pub fn select(tab: BrowserTab, name: Str) { tab.press_in("Shard {name}", "enter") }
+
+pub fn run_test_of(tab: BrowserTab, name: Str, method: Str) {
+  select(tab, name)
+  tab.click(css("[data-method={method}] button"))
+}
+
 pub fn run_test(tab: BrowserTab, number: Int, method: Str) {
   tab.press_in(shard(number), "enter")
   tab.click(css("[data-method={method}] button"))

@@ -1,6 +1,7 @@
 import test_tabs { css, open_tab, wait }
 import ../helpers {
-  letter, open_both, open_kitchen_with_two_results, open_seed, run_test, shard, stars, submit,
+  letter, open_both, open_kitchen_with_two_results, open_seed, run_test, run_test_of, shard, stars,
+  submit,
 }
 
 with test_tabs
@@ -43,14 +44,32 @@ test "a result that isn't cited proves nothing" {
   expect tab.texts(css(".lesson b")) == ["dot up", "dot down"]
 }
 
-test "a dear proof is told what the third star takes" {
-  tab = open_both()
-  run_test(tab, 4, "wall")
-  tab.click("Lay out reconstruction 1")
+test "a dear proof that can't be trimmed is told that the third star is out of reach" {
+  tab = open_seed(:well, 3)
+  run_test_of(tab, "A", "wall")
+  tab.click("Ask a colleague for one")
   tab.click("Submit these pots…")
   expect tab.texts(css(".strength")) == [
-    "This rules out every rival, with 2 hours of tests. For the third star, cite no more than 1 hour.",
+    "This rules out every rival, with 2 hours of tests. The third star is out of reach in this deal. It can be done in 1 hour.",
   ]
+  tab.click("Submit")
+  expect stars(tab) == 2
+}
+
+test "a dear proof that can be trimmed is told what the third star takes" {
+  tab = open_seed(:cellar, 2)
+  run_test_of(tab, "B", "clay")
+  run_test_of(tab, "G", "wall")
+  expect tab.texts(css(".results b")) == ["like base D+J", "9 mm"]
+  tab.click("Ask a colleague for one")
+  tab.click("Submit these pots…")
+  expect tab.texts(css(".strength")) == [
+    "This rules out every rival, with 5 hours of tests. For the third star, cite no more than 4 hours.",
+  ]
+  tab.click(css("dialog label:nth-of-type(1) input"))
+  expect tab.texts(css(".strength")) == ["This rules out every rival, with 2 hours of tests."]
+  tab.click("Submit")
+  expect stars(tab) == 3
 }
 
 test "a report that's put aside submits nothing, and starts afresh" {
