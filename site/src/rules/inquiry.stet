@@ -1,4 +1,5 @@
 // One attempt at a tray: the hidden truth, the tests that have been paid for, and the verdict.
+import ./choices { is_choice }
 import ./evidence { Neighbor, has_neighbor, neighbor_in, survives, tells_against }
 import ./lab { Finding, Test, cost, hours_for, predict, reading_in }
 import ./layout { Layout }
@@ -213,6 +214,19 @@ pub fn Inquiry.stars(self) -> Stars {
     :unproved => 1
     :established => if is_lean { 3 } else { 2 }
   }
+}
+
+// Whether some choice of the results, cited for the right pots, would earn three stars.
+pub fn Inquiry.can_earn_third_star(self) -> Bool {
+  claim result == (any picks: List<Size> {
+    is_choice(picks, @findings.size) and @is_lean_proof(picks.map(at => @findings[at]))
+  })
+
+  @standing(@findings).size == 1
+}
+
+spec fn Inquiry.is_lean_proof(self, cited: [Finding]) -> Bool {
+  settles(cited, @tray.assemblies, @truth) and hours_spent(cited) <= cost(@tray.plan)
 }
 
 pub proof fn true_joins_are_never_ruled_out(inquiry: Inquiry, edge: Edge) {

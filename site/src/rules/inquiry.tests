@@ -1,4 +1,5 @@
 import ./catalog { Case }
+import ./lab { Method }
 import ./samples { bowls, jar, two_bowls }
 
 const marks = Test { shard: 2, method: :marks }
@@ -82,5 +83,37 @@ test "every report on every tray is credited with just the pots that existed" {
       expect inquiry.credited_pots() == pots.filter(pot => real.has(description(submitted, pot)))
       expect (inquiry.credited_pots() == pots) == (verdict != :mistaken)
     }
+  }
+}
+
+type Pick = Int where 0 <= it < 1000
+
+// Hands in a report with each set of the boxes ticked.
+fn most_stars(inquiry: Inquiry, originals: Layout) -> Int {
+  var citations: List<List<Test>> = [[]], most = 0
+  for finding in inquiry.findings { citations += citations.map(tests => tests + [finding.test]) }
+  for cited in citations {
+    var attempt = inquiry
+    _ = attempt.submit(originals, cited)
+    most = max(most, attempt.stars())
+  }
+
+  most
+}
+
+test "the third star is said to be in reach just when some report earns it" (
+  case: Case,
+  truth: Pick,
+  picks: List<(Pick, Method)>,
+) {
+  tray = case.tray()
+  at = truth % tray.assemblies.size
+  var inquiry = Inquiry(tray, at)
+  tests = picks.map(((pick, method)) => Test { shard: pick % tray.shard_count(), method })
+
+  // The plan comes last, so that most of the games are settled.
+  for test in tests + tray.plan {
+    _ = inquiry.run(test) catch _ { continue }
+    expect inquiry.can_earn_third_star() == (most_stars(inquiry, tray.assemblies[at]) == 3)
   }
 }
