@@ -1,5 +1,5 @@
 // One attempt at a tray: the hidden truth, the tests that have been paid for, and the verdict.
-import ./choices { is_choice }
+import ./choices { choices, is_choice }
 import ./evidence { Neighbor, has_neighbor, neighbor_in, survives, tells_against }
 import ./lab { Finding, Test, cost, hours_for, predict, reading_in }
 import ./layout { Layout }
@@ -222,11 +222,32 @@ pub fn Inquiry.can_earn_third_star(self) -> Bool {
     is_choice(picks, @findings.size) and @is_lean_proof(picks.map(at => @findings[at]))
   })
 
-  @standing(@findings).size == 1
+  choices(@findings.size).any(picks => @earns_three_stars(picks.map(at => @findings[at])))
 }
 
 spec fn Inquiry.is_lean_proof(self, cited: [Finding]) -> Bool {
   settles(cited, @tray.assemblies, @truth) and hours_spent(cited) <= cost(@tray.plan)
+}
+
+// The truth is always standing, so there's no need to look at which assembly is left.
+fn Inquiry.earns_three_stars(self, cited: [Finding]) -> Bool {
+  proved require every finding in cited { @findings.has(finding) }
+  claim result == @is_lean_proof(cited)
+
+  proof only_one_passes(
+    @tray.assemblies,
+    @truth,
+    layout => cited.all(finding => finding.suits(layout)),
+  )
+  @standing(cited).size == 1 and hours_for(cited.map(finding => finding.test)) <= @tray.par()
+}
+
+proof fn only_one_passes(layouts: [Layout], at: Size, passes: fn(Layout) -> Bool) {
+  require at < layouts.size and passes(layouts[at])
+  claim (layouts.filter(passes).size == 1)
+    == (every other in 0..layouts.size { other == at or not passes(layouts[other]) })
+
+  prove layouts.count(passes) == layouts[..at].count(passes) + 1 + layouts[at + 1..].count(passes)
 }
 
 pub proof fn true_joins_are_never_ruled_out(inquiry: Inquiry, edge: Edge) {

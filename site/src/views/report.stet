@@ -84,7 +84,12 @@ view Report(on.close) {
         } else {
           "This rules out every rival, with {words.hours(hours_for(@tests))} of tests. "
           if hours_for(@tests) > @inquiry.tray.par() {
-            "For the third star, cite no more than {words.hours(@inquiry.tray.par())}."
+            par = words.hours(@inquiry.tray.par())
+            if @inquiry.can_earn_third_star() {
+              "For the third star, cite no more than {par}."
+            } else {
+              "The third star is out of reach in this deal. It can be done in {par}."
+            }
           }
         }
       </p>

@@ -20,6 +20,7 @@ pub proof fn questions_ignore_the_originals(
   claim one.standing(cited) == other.standing(cited)
   claim one.hours_left() == other.hours_left()
   claim one.stars() == other.stars() and one.originals() == other.originals()
+  claim one.can_earn_third_star() == other.can_earn_third_star()
   claim one.credited_pots() == other.credited_pots()
 }
 
