@@ -1,5 +1,5 @@
-import test_tabs { BrowserTab, css, open_blank_tab }
-import ../helpers { carry, guidance, is_turned, shard, spot }
+import test_tabs { BrowserTab, css, open_blank_tab, wait }
+import ../helpers { carry, guidance, is_turned, open_seed, select, shard, spot }
 
 with test_tabs
 
@@ -47,6 +47,32 @@ test "scissors part a break" {
   expect tab.is_enabled("Lift out")
   tab.click(css(".scissors"))
   expect tab.is_disabled("Lift out") and tab.count(css(".scissors")) == 0
+}
+
+// The window is short, so that a key could scroll it.
+fn open_jar() -> BrowserTab {
+  tab = open_seed(:well, 3)
+  tab.set_reduced_motion(true)
+  tab.resize(1280, 600)
+  tab.click("Ask a colleague for one")
+  select(tab, "C")
+  tab
+}
+
+// Returns how far the key has scrolled the page.
+fn press_on(tab: BrowserTab, target: Str, key: Str) -> F64 {
+  tab.focus(target)
+  before = tab.bounding_box(css("h1")).y
+  tab.press(key)
+  wait(1s)
+  before - tab.bounding_box(css("h1")).y
+}
+
+test "Space on the scissors parts the break, and doesn't scroll the page" {
+  tab = open_jar()
+  scrolled = press_on(tab, "Part H from D", each("enter", "space"))
+  expect guidance(tab).starts_with("2 pieces on the tray.")
+  expect scrolled == 0.0
 }
 
 test "the keys turn a shard, lift it out and undo that" {
