@@ -75,6 +75,39 @@ test "Space on the scissors parts the break, and doesn't scroll the page" {
   expect scrolled == 0.0
 }
 
+// The browser gives these no keys of their own. They're found as a player would, by Tab.
+fn drawn_buttons(tab: BrowserTab) -> List<Text> {
+  var labels = List<Text>()
+  tab.focus("How to play")
+  for _ in 0..tab.count(css("button, [tabindex]")) {
+    tab.press("tab")
+    if tab.count(css("[role=button]:focus")) == 0 { continue }
+    label = tab.attribute(css(":focus"), "aria-label") else panic("a drawn button has a label")
+    if not labels.has(label) { labels.push(label) }
+  }
+
+  labels
+}
+
+test "on everything that's drawn as a button, Space does what Enter does, and neither scrolls" {
+  set_time_limit(120s)
+  tab = open_jar()
+  labels = drawn_buttons(tab)
+  expect labels.size == tab.count(css("[role=button]")) and labels.has("Part H from D")
+  for label in labels {
+    var outcomes = List<Text>()
+    for key in ["enter", "space"] {
+      tab.click("Lay out reconstruction 1")
+      select(tab, if label == "Shard C" { "G" } else { "C" })
+      before = tab.screen()
+      expect press_on(tab, label, key) == 0.0 and tab.screen() != before
+      outcomes.push(tab.screen())
+    }
+
+    expect outcomes[0] == outcomes[1]
+  }
+}
+
 test "the keys turn a shard, lift it out and undo that" {
   tab = open_well()
   carry(tab, 1, 0, 85.0, 5.0)
