@@ -135,6 +135,7 @@ view Scissors() {
       on.pointermove={}
       on.click={session.part(edge)}
       on.keydown.enter={session.part(edge)}
+      on.keydown.space.prevent={session.part(edge)}
     >
       <circle r="16"/>
       <g transform="translate(-9 -9)"><Icon name={icons.scissors}/></g>
