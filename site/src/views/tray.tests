@@ -75,6 +75,18 @@ test "Space on the scissors parts the break, and doesn't scroll the page" {
   expect scrolled == 0.0
 }
 
+test "Space that's held down on the scissors doesn't scroll the page either" {
+  tab = open_jar()
+  tab.focus("Part H from D")
+  before = tab.bounding_box(css("h1")).y
+  tab.key_down("space")
+  for _ in 0..2 { tab.key_repeat("space") }
+  tab.key_up("space")
+  wait(1s)
+  expect guidance(tab).starts_with("2 pieces on the tray.")
+  expect tab.bounding_box(css("h1")).y == before
+}
+
 // The browser gives these no keys of their own. They're found as a player would, by Tab.
 fn drawn_buttons(tab: BrowserTab) -> List<Text> {
   var labels = List<Text>()
