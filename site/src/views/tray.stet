@@ -135,7 +135,10 @@ view Scissors() {
       on.pointermove={}
       on.click={session.part(edge)}
       on.keydown.enter={session.part(edge)}
-      on.keydown.space.prevent={session.part(edge)}
+      // As on a real button, Space acts when it's let go. Its repeats would otherwise outlast these
+      // scissors, and scroll the page.
+      on.keydown.space.prevent={}
+      on.keyup.space={session.part(edge)}
     >
       <circle r="16"/>
       <g transform="translate(-9 -9)"><Icon name={icons.scissors}/></g>
