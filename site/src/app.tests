@@ -259,6 +259,37 @@ test "saved text that can't be read gives a fresh first tray" {
   expect tab.count(css(".handle")) == 8
 }
 
+fn save_with_damaged_kiln(current: Str) -> Text {
+  well = `{"case":"well","seed":3,"tests":[{"shard":4,"method":"wall"}]}`
+  earned = `{"case":"well","stars":3},{"case":"cellar","stars":2}`
+  `{"current":"CURRENT","games":[WELL,{"case":"kiln","seed":"x"}],"scores":[EARNED]}`
+    .replace("CURRENT", current)
+    .replace("WELL", well)
+    .replace("EARNED", earned)
+}
+
+fn expect_the_well_and_five_stars(tab: BrowserTab) {
+  expect tab.texts(css(".results li")) == ["Wall thickness of A: 8 mm"]
+  expect tab.texts(css(".hours")) == ["1 of 3 hours left"]
+  expect scores(tab) == ["★★★", "★★☆", "☆☆☆", "☆☆☆", "☆☆☆", "☆☆☆"]
+}
+
+test "a damaged game costs no other game, and no stars" {
+  current = each("well", "kiln")
+  tab = open_saved(save_with_damaged_kiln(current))
+  if current == "well" {
+    expect_the_well_and_five_stars(tab)
+    visit(tab, "The Kiln")
+  }
+
+  expect tab.count(css(".handle")) == 16 and tab.texts(css(".hours")) == ["6 of 6 hours left"]
+  dealt = faces(tab)
+  tab.reload()
+  expect faces(tab) == dealt
+  visit(tab, "The Well")
+  expect_the_well_and_five_stars(tab)
+}
+
 // The kitchen's fifth assembly is the stemmed jar with the zigzag band, and the bowl with the
 // ferns.
 test "a larger tray can be played from start to finish" {
