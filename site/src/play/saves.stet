@@ -26,7 +26,11 @@ pub data Score { case: Case, stars: Stars }
 
 pub data Saves { current: Case = :well, games: List<SavedGame> = [], scores: List<Score> = [] }
 
+SavedGame is Json
+Score is Json
 Saves is Json
+
+pub fn read_saves(text: Str) -> Saves? { json.try_decode<Saves>(text) }
 
 pub fn SavedGame.new(game: Game, layout: Layout) -> SavedGame {
   SavedGame {

@@ -65,7 +65,7 @@ test "a game comes back from its text as it was, after anything that a player do
   }
 
   text = json.encode(Saves { games: [SavedGame(game, layout)] })
-  expect json.decode<Saves>(text).game(case)?.restore() == (game, some(layout))
+  expect read_saves(text)?.game(case)?.restore() == (game, some(layout))
 }
 
 test "a save of the first release keeps its pieces, and nothing of how its loose shards lay" (
@@ -102,4 +102,64 @@ test "a worse attempt keeps the best score" {
 
   expect saves.best(:wreck) == 3 and saves.best(:well) == 0
   expect saves.games == [SavedGame { case: :wreck, seed: 2 }]
+}
+
+test "a save that's whole is read as it was written" (saves: Saves) {
+  expect read_saves(json.encode(saves)) == saves
+}
+
+test "text that isn't a save at all can't be read" {
+  expect read_saves(each("", `{"current": 7`, "7", "null", "[]", `"well"`)) is none
+}
+
+// None of these is right for any part of a save.
+const junk: List<Text> = [`"x"`, "1.5", "1e999", "[[0]]", `{"case":7}`, `{"a":1,"a":2}`]
+
+fn joined(items: [Text]) -> Text { "[{items.join(",")}]" }
+
+// Spoils one of the record's fields, or repeats it, or else spoils the whole record.
+fn spoiled(record: Str, field: Pick, damage: Pick) -> Text {
+  var fields = json.parse(record).root().entries().map(it => (Text(it.name), it.value.json()))
+  (at, value) = (field % (fields.size + 1), junk.get(damage % (junk.size + 1)))
+  if at == fields.size { return value else "null" }
+  if value is some(bad) { fields[at].1 = bad } else { fields.push(copy fields[at]) }
+  "\{{fields.map(((name, text)) => "\"{name}\":{text}").join(",")}\}"
+}
+
+// Each record as it's saved, with any damage that's given for it.
+fn written<T: Json>(records: [(T, (Pick, Pick)?)]) -> Text {
+  joined(records.map(((record, harm)) => {
+    text = json.encode(record)
+    if harm is some((field, damage)) { spoiled(text, field, damage) } else { text }
+  }))
+}
+
+test "whatever is damaged in some games and scores, all the others are read" (
+  current: Case,
+  games: List<(SavedGame, (Pick, Pick)?)>,
+  scores: List<(Score, (Pick, Pick)?)>,
+) {
+  text =
+    "\{\"current\":\"{current.name}\",\"games\":{written(games)},\"scores\":{written(scores)}\}"
+  expect read_saves(text) == Saves {
+    current,
+    games: games.filter(it => it.1 is none).map(it => it.0),
+    scores: scores.filter(it => it.1 is none).map(it => it.0),
+  }
+}
+
+test "damage to the current tray's name, or to a whole list, costs only that" {
+  saves = Saves {
+    current: :kiln,
+    games: [SavedGame { case: :well, seed: 3 }],
+    scores: [Score { case: :well, stars: 3 }],
+  }
+
+  (part, left) = each(
+    (`"kiln"`, Saves { ..saves, current: :well }),
+    (json.encode(saves.games), Saves { ..saves, games: [] }),
+    (json.encode(saves.scores), Saves { ..saves, scores: [] }),
+  )
+
+  expect read_saves(json.encode(saves).replace(part, each(junk))) == left
 }
