@@ -30,7 +30,24 @@ SavedGame is Json
 Score is Json
 Saves is Json
 
-pub fn read_saves(text: Str) -> Saves? { json.try_decode<Saves>(text) }
+pub fn read_saves(text: Str) -> Saves? { json.try_decode<Saves>(text) else try salvaged(text) }
+
+// Each part is read by itself, so one that's damaged costs only itself. This is none unless the
+// text is a JSON object.
+fn salvaged(text: Str) -> Saves? {
+  options = json.Options { allow_duplicates: true, keep_deeper_raw: true }
+  saved = json.parse_with(text, options) catch _ { return none }
+  if saved.root().as_object() is none { return none }
+  Saves {
+    current: Case.from_name(saved.at("current").as_text() else "") else Saves {}.current,
+    games: readable_items<SavedGame>(saved.at("games")),
+    scores: readable_items<Score>(saved.at("scores")),
+  }
+}
+
+fn readable_items<T: Json + Owned>(list: json.Node) -> List<T> {
+  (list.as_list() else json.no_items).filter_map(item => json.try_decode<T>(item.json()))
+}
 
 pub fn SavedGame.new(game: Game, layout: Layout) -> SavedGame {
   SavedGame {
