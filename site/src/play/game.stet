@@ -1,7 +1,7 @@
 // One deal of a tray, and the reconstructions that the player has found so far.
 import ../rules/catalog { Case }
 import ../rules/evidence {
-  Neighbor, Status, has_neighbor, is_possible, makes_likelier, narrows, tells_against,
+  Neighbor, Status, are_grounds, has_neighbor, is_possible, makes_likelier, narrows, refute,
 }
 import ../rules/inquiry { Inquiry }
 import ../rules/lab { Finding, Reading, Test, predict, reading_in }
@@ -87,15 +87,21 @@ pub fn Game.status(self, edge: Edge, neighbor: Neighbor) -> Status {
   spec findings = @inquiry.findings
   spec assemblies = @inquiry.tray.assemblies
 
-  // It's ruled out just when a result that the player has contradicts it, and names that result.
-  claim (result is :ruled_out(_))
-    == (any finding in findings { tells_against(finding, assemblies, edge, neighbor) })
-  claim if result is :ruled_out(finding) {
-    findings.has(finding) and tells_against(finding, assemblies, edge, neighbor)
-  }
+  // It's ruled out just when the player's results refute it, and names the fewest that do.
+  claim (result is :ruled_out(_)) == refute(findings, assemblies, edge, neighbor)
+  claim if result is :ruled_out(named) { are_grounds(named, findings, assemblies, edge, neighbor) }
 
   // A join that really existed is never ruled out.
   claim if has_neighbor(@inquiry.real_pots(), edge, neighbor) { result is not :ruled_out(_) }
+
+  // Once only the originals are left, every join that only their rivals have is ruled out.
+  claim if every layout in assemblies {
+    layout == @inquiry.real_pots() or any finding in findings { not finding.suits(layout) }
+  } {
+    (result is :ruled_out(_))
+      == (not has_neighbor(@inquiry.real_pots(), edge, neighbor)
+        and any rival in assemblies { has_neighbor(rival, edge, neighbor) })
+  }
 
   // No result is said to strengthen a join unless it has made that join likelier.
   claim if result is :strengthened(finding) { makes_likelier(finding, assemblies, edge, neighbor) }

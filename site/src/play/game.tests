@@ -48,7 +48,7 @@ test "a join that only its other edge has a result for is strengthened too" {
   expect evidence.status([finding], game.assemblies(), below, :edge(above)) == :open
   expect game.status(below, :edge(above)) == :strengthened(finding)
   expect game.status(above, :edge(below)) == :strengthened(finding)
-  expect game.status(below, :rim) == :open and game.status(above, :rim) == :ruled_out(finding)
+  expect game.status(below, :rim) == :open and game.status(above, :rim) == :ruled_out([finding])
 }
 
 type Pick = Int where 0 <= it < 1000

@@ -1,7 +1,7 @@
 // The line under the tray, which says how things stand and what to do next.
-import ../rules/lab { Method, Test }
+import ../rules/lab { Finding, Method, Test }
 import ../rules/layout { Layout }
-import ../rules/shards { Edge }
+import ../rules/shards { Edge, Shard }
 import ./game { Game }
 import ./words
 
@@ -25,14 +25,23 @@ fn could_end_a_pot(layout: Layout, edge: Edge) -> Bool {
   end.can_be_rim() or end.can_be_foot()
 }
 
+// Of the joins that are ruled out, this names the first that takes the fewest results.
 fn refuted_join(game: Game, layout: Layout) -> Text? {
-  for edge in layout.edges() {
-    other = layout.partner(edge) else continue
-    :ruled_out(finding) = game.status(edge, :edge(other)) else continue
-    return "The join of {game.letter(edge.shard)} and {game.letter(other.shard)} is ruled out by {words.citation(game, finding)}."
-  }
+  rulings = layout.edges().filter_map(edge => ruling_on(game, layout, edge))
+  about_join(game, try rulings.min_by(ruling => ruling.named.size))
+}
 
-  none
+data Ruling { one: Shard, other: Shard, named: List<Finding> }
+
+// This is none unless the edge has been joined, and that join is ruled out.
+fn ruling_on(game: Game, layout: Layout, edge: Edge) -> Ruling? {
+  beyond = try layout.partner(edge)
+  :ruled_out(named) = game.status(edge, :edge(beyond)) else return none
+  Ruling { one: min(edge.shard, beyond.shard), other: max(edge.shard, beyond.shard), named }
+}
+
+fn about_join(game: Game, ruling: Ruling) -> Text {
+  "The join of {game.letter(ruling.one)} and {game.letter(ruling.other)} is ruled out by {words.grounds(game, ruling.named)}."
 }
 
 fn about_reconstruction(game: Game, layout: Layout, number: Int) -> Text {

@@ -12,7 +12,12 @@ import ./game { Game }
 import ./grip { Grip }
 import ./saves { SavedGame, Saves, read_saves }
 
-pub live saves = storage.slot("one-pot-or-two", Saves {}, from_text: read_saves, on.outside_change: follow_other_tab())
+pub live saves = storage.slot(
+  "one-pot-or-two",
+  Saves {},
+  from_text: read_saves,
+  on.outside_change: follow_other_tab(),
+)
 
 var opened = saved_or_new(@saves.value.current).restore()
 var is_narrow = is_narrow_window()

@@ -49,8 +49,17 @@ pub fn citation(game: Game, finding: Finding) -> Text {
   "the {test_name(game, finding.test)} ({reading(game, finding.reading)})"
 }
 
-// Names the result that rules a neighbor out, and says what it would have had to be.
-pub fn refutation(game: Game, finding: Finding, edge: Edge, neighbor: Neighbor) -> Text {
+// One result's citation, or else "X and Y together".
+pub fn grounds(game: Game, named: [Finding]) -> Text {
+  citations = listed(named.map(finding => citation(game, finding)), "and")
+  if named.size > 1 { "{citations} together" } else { citations }
+}
+
+// Names the results that rule a neighbor out. If there's one, it says what that would have had to
+// be.
+pub fn refutation(game: Game, named: [Finding], edge: Edge, neighbor: Neighbor) -> Text {
+  ruling = "Ruled out by {grounds(game, named)}."
+  [finding] = named else return ruling
   having = game.assemblies().filter(layout => neighbor_in(layout, edge) == neighbor)
   var needed = List<Text>()
   for layout in having {
@@ -58,7 +67,7 @@ pub fn refutation(game: Game, finding: Finding, edge: Edge, neighbor: Neighbor) 
     if not needed.has(value) { needed.push(value) }
   }
 
-  "Ruled out by {citation(game, finding)}. It would have read {listed(needed.sorted(), "or")}."
+  "{ruling} It would have read {listed(needed.sorted(), "or")}."
 }
 
 pub fn neighbor_name(game: Game, neighbor: Neighbor) -> Text {

@@ -43,7 +43,7 @@ test "every result that the lab can give rules out one neighbor and strengthens 
       expect contested.any(edge => {
         statuses =
           neighbors_across(assemblies, edge).map(one => status([finding], assemblies, edge, one))
-        statuses.has(:ruled_out(finding)) and statuses.has(:strengthened(finding))
+        statuses.has(:ruled_out([finding])) and statuses.has(:strengthened(finding))
       })
     }
   }

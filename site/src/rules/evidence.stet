@@ -1,4 +1,5 @@
 // What the results so far say about each assembly and each join. Nothing here knows the truth.
+import ./choices { choices, is_choice }
 import ./lab { Finding }
 import ./layout { Layout }
 import ./shards { Edge }
@@ -6,7 +7,7 @@ import ./shards { Edge }
 // What can lie beyond an edge: another shard's edge, the open air or the table.
 pub type Neighbor = edge(Edge) | rim | foot
 
-pub type Status = open | strengthened(Finding) | ruled_out(Finding)
+pub type Status = open | strengthened(Finding) | ruled_out(List<Finding>)
 
 // An edge's neighbor is the edge that it's joined to. If there's none, it's a rim or a foot.
 pub spec fn has_neighbor(layout: Layout, edge: Edge, neighbor: Neighbor) -> Bool {
@@ -40,6 +41,38 @@ pub spec fn is_possible(
 ) -> Bool {
   any layout in assemblies {
     has_neighbor(layout, edge, neighbor) and every finding in findings { finding.suits(layout) }
+  }
+}
+
+// Some assembly has the join, and the results between them contradict every one that does.
+pub spec fn refute(
+  findings: [Finding],
+  assemblies: [Layout],
+  edge: Edge,
+  neighbor: Neighbor,
+) -> Bool {
+  (any layout in assemblies { has_neighbor(layout, edge, neighbor) })
+    and not is_possible(findings, assemblies, edge, neighbor)
+}
+
+// The named results are the fewest of the findings that refute the join, in the order that they
+// came. Of equally few, they're those whose first came earliest, then their second, and so on.
+pub spec fn are_grounds(
+  named: [Finding],
+  findings: [Finding],
+  assemblies: [Layout],
+  edge: Edge,
+  neighbor: Neighbor,
+) -> Bool {
+  refute(named, assemblies, edge, neighbor) and any picks: List<Size> {
+    is_choice(picks, findings.size)
+      and named == picks.map(at => findings[at])
+      and every other: List<Size> {
+        if is_choice(other, findings.size)
+            and refute(other.map(at => findings[at]), assemblies, edge, neighbor) {
+          picks.size < other.size or (picks.size == other.size and picks <= other)
+        }
+      }
   }
 }
 
@@ -94,13 +127,9 @@ pub fn rules_out(finding: Finding, assemblies: [Layout], edge: Edge, neighbor: N
 }
 
 pub fn status(findings: [Finding], assemblies: [Layout], edge: Edge, neighbor: Neighbor) -> Status {
-  // A join is ruled out only with a result that was really obtained, and that contradicts it.
-  claim if result is :ruled_out(finding) {
-    findings.has(finding) and tells_against(finding, assemblies, edge, neighbor)
-  }
-
-  claim (result is :ruled_out(_))
-    == (any finding in findings { tells_against(finding, assemblies, edge, neighbor) })
+  // A join is ruled out just when the results refute it, and it names those that are enough.
+  claim (result is :ruled_out(_)) == refute(findings, assemblies, edge, neighbor)
+  claim if result is :ruled_out(named) { are_grounds(named, findings, assemblies, edge, neighbor) }
 
   // It's strengthened just when it's still possible, and a result both contradicts one of its
   // rivals and makes it likelier.
@@ -115,12 +144,78 @@ pub fn status(findings: [Finding], assemblies: [Layout], edge: Edge, neighbor: N
       narrows(finding, assemblies, edge) and makes_likelier(finding, assemblies, edge, neighbor)
     })
 
-  for finding in findings {
-    if rules_out(finding, assemblies, edge, neighbor) { return :ruled_out(finding) }
-  }
-
+  if grounds(findings, assemblies, edge, neighbor) is some(named) { return :ruled_out(named) }
   supporter = supporter(findings, assemblies, edge, neighbor) else return :open
   :strengthened(supporter)
+}
+
+fn grounds(
+  findings: [Finding],
+  assemblies: [Layout],
+  edge: Edge,
+  neighbor: Neighbor,
+) -> List<Finding>? {
+  claim (result is not none) == refute(findings, assemblies, edge, neighbor)
+  claim if result is some(named) { are_grounds(named, findings, assemblies, edge, neighbor) }
+
+  having = assemblies.filter(layout => neighbor_in(layout, edge) == neighbor)
+  if having.is_empty() or not contradict_all(findings, having) { return none }
+  prove every some_results: List<Finding> {
+    refute(some_results, assemblies, edge, neighbor) == none_survives(some_results, having)
+  }
+
+  fewest_against(findings, having).map(at => findings[at])
+}
+
+spec fn none_survives(findings: [Finding], layouts: [Layout]) -> Bool {
+  every layout in layouts {
+    any finding in findings { not finding.suits(layout) }
+  }
+}
+
+fn contradict_all(findings: [Finding], layouts: [Layout]) -> Bool {
+  claim result == none_survives(findings, layouts)
+
+  not layouts.any(layout => survives(findings, layout))
+}
+
+// The positions of the fewest and earliest results that contradict all of the layouts.
+fn fewest_against(findings: [Finding], layouts: [Layout]) -> List<Size> {
+  claim is_choice(result, findings.size) and none_survives(result.map(at => findings[at]), layouts)
+  claim every other: List<Size> {
+    if is_choice(other, findings.size) and none_survives(other.map(at => findings[at]), layouts) {
+      result.size < other.size or (result.size == other.size and result <= other)
+    }
+  }
+
+  enough =
+    choices(findings.size).filter(picks => contradict_all(picks.map(at => findings[at]), layouts))
+  enough.min_by(picks => (picks.size, picks[..])) else panic("all of the results are enough")
+}
+
+// Without any one of the results that a ruling names, the join would still be possible.
+pub proof fn no_named_result_is_spare(
+  named: [Finding],
+  findings: [Finding],
+  assemblies: [Layout],
+  edge: Edge,
+  neighbor: Neighbor,
+) {
+  require are_grounds(named, findings, assemblies, edge, neighbor)
+  claim every finding in named { findings.has(finding) }
+  claim every spare in 0..named.size {
+    is_possible(named[..spare] + named[spare + 1..], assemblies, edge, neighbor)
+  }
+
+  prove every picks: List<Size> {
+    every spare in 0..picks.size {
+      if is_choice(picks, findings.size) and named == picks.map(at => findings[at]) {
+        is_choice(picks[..spare] + picks[spare + 1..], findings.size)
+          and (picks[..spare] + picks[spare + 1..]).map(at => findings[at])
+            == named[..spare] + named[spare + 1..]
+      }
+    }
+  }
 }
 
 // A result strengthens a join that's still possible by ruling out a rival for the same edge, unless

@@ -1,6 +1,6 @@
 // One attempt at a tray: the hidden truth, the tests that have been paid for, and the verdict.
 import ./choices { choices, is_choice }
-import ./evidence { Neighbor, has_neighbor, neighbor_in, survives, tells_against }
+import ./evidence { Neighbor, has_neighbor, neighbor_in, refute, survives }
 import ./lab { Finding, Test, cost, hours_for, predict, reading_in }
 import ./layout { Layout }
 import ./pieces { is_same_pot }
@@ -269,14 +269,14 @@ pub proof fn the_plan_leaves_only_the_truth(inquiry: Inquiry, rival: Size) {
 // The rulings are worked out from the tray's list, but they hold for any pots that could be built.
 pub proof fn no_pots_escape_a_ruling(
   tray: Tray,
-  finding: Finding,
+  named: [Finding],
   edge: Edge,
   neighbor: Neighbor,
   pots: Layout,
 ) {
   require is_assembly(tray.assemblies[0].courses, pots) and has_neighbor(pots, edge, neighbor)
-  require tells_against(finding, tray.assemblies, edge, neighbor)
-  claim not finding.suits(pots)
+  require refute(named, tray.assemblies, edge, neighbor)
+  claim any finding in named { not finding.suits(pots) }
 
   whole_pots_are_listed(tray, pots)
 }

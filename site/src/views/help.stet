@@ -54,7 +54,7 @@ view Guide() {
     </li>
     <li>"A jagged edge has to be joined. A wide, smooth one may be a join or a rim."</li>
     <li>
-      "Edges that fit the selected shard glow. A result turns a join green if it strengthens it, and dashed red if it rules it out."
+      "Edges that fit the selected shard glow. A result turns a join green if it strengthens it, and dashed red if it rules it out, alone or together with others."
     </li>
   </ul>
   <h3>"The tests"</h3>

@@ -56,9 +56,7 @@ view Candidate(edge: Edge, neighbor: Neighbor) {
       :strengthened(finding) => <small>
         "Strengthened by {words.citation(session.game, finding)}."
       </small>
-      :ruled_out(finding) => <small>
-        {words.refutation(session.game, finding, edge, neighbor)}
-      </small>
+      :ruled_out(named) => <small>{words.refutation(session.game, named, edge, neighbor)}</small>
     }
   </div>
 }

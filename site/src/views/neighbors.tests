@@ -2,7 +2,8 @@
 // from, or more than one rival to rule on.
 import test_tabs { BrowserTab, css }
 import ../helpers {
-  guidance, join, letter, open_deal, open_kitchen_with_two_results, run_test, shard,
+  guidance, join, letter, open_deal, open_kitchen_with_two_results, open_seed, run_test,
+  run_test_of, select, shard,
 }
 
 with test_tabs
@@ -46,13 +47,52 @@ test "a reconstruction or a join is blamed on a result that contradicts it, and 
 }
 
 // Only the second and the sixth reconstruction join shard 4 to 7, and each falls to another result.
-test "a join that no one result contradicts isn't ruled out, or strengthened once it's impossible" {
+test "a join that no one result contradicts is ruled out by two, and the third isn't named" {
   tab = open_kitchen_with_two_results()
   run_test(tab, 6, "wall")
   tab.click("Lay out reconstruction 5")
   tab.press_in(shard(4), "enter")
-  expect tab.texts(css("[data-facing=up] .candidate"))
-    == ["Join {letter(tab, 7)}", "Open, as a rim"]
+  walls = "the wall thickness of {letter(tab, 4)} (8 mm) and the wall thickness of {letter(tab, 6)} (6 mm)"
+  expect tab.texts(css("[data-facing=up] :is(button, .ending, small)"))
+    == ["Join {letter(tab, 7)}", "Ruled out by {walls} together.", "Open, as a rim"]
+}
+
+const wall_of_b = "the wall thickness of B (8 mm)"
+const wall_of_g = "the wall thickness of G (7 mm)"
+
+// What's said of one join above or below the selected shard.
+fn remarks(tab: BrowserTab, facing: Str, label: Str) -> List<Text> {
+  at = tab.texts(css("[data-facing={facing}] button")).find(label) else panic("it's listed")
+  tab.texts(css("[data-facing={facing}] .candidate:nth-of-type({at + 1}) small"))
+}
+
+// In this deal, A is shard 6.
+test "two results rule out a join together, which is drawn so and can still be tried" {
+  tab = open_seed(:shrine, 2)
+  run_test_of(tab, "B", "wall")
+  select(tab, "G")
+  edge_of_a = css("#shard-6 [data-side=dotted]")
+  expect remarks(tab, "down", "Join A") == ["Strengthened by {wall_of_b}."]
+  expect tab.attribute(edge_of_a, "data-mark") == "strengthened"
+
+  run_test_of(tab, "G", "wall")
+  expect remarks(tab, "down", "Join A") == ["Ruled out by {wall_of_b} and {wall_of_g} together."]
+  expect remarks(tab, "up", "Join F") == ["Ruled out by {wall_of_g}. It would have read 6 mm."]
+  expect tab.attribute(edge_of_a, "data-mark") == "ruled_out"
+
+  tab.click(css("[data-facing=down] button", text: "Join A"))
+  expect guidance(tab)
+    == "The join of G and A is ruled out by {wall_of_b} and {wall_of_g} together."
+}
+
+test "results are named in the order that they came, and none is blamed for a dead end" {
+  tab = open_seed(:shrine, 2)
+  run_test_of(tab, "G", "wall")
+  run_test_of(tab, "B", "wall")
+  select(tab, "G")
+  expect remarks(tab, "down", "Join A") == ["Ruled out by {wall_of_g} and {wall_of_b} together."]
+  select(tab, "D")
+  expect tab.texts(css(".candidate")).has("Join F")
 }
 
 // The bulb with shard 4 was the lowest of three. The lip fits the base too, but that's a dead end.
