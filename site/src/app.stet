@@ -65,7 +65,9 @@ view Workroom() {
         <Toolbar/>
       </header>
       <Tray/>
-      <p class="guidance" role="status">{guidance(session.game, session.bench.layout)}</p>
+      <p class="guidance" role="status">
+        {guidance(session.game, session.bench.layout, session.just_joined)}
+      </p>
       <Rivals/>
     </section>
     <aside class="desk">

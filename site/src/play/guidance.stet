@@ -5,7 +5,14 @@ import ../rules/shards { Edge, Shard }
 import ./game { Game }
 import ./words
 
-pub fn guidance(game: Game, layout: Layout) -> Text {
+pub fn guidance(game: Game, layout: Layout, just_joined: Edge? = none) -> Text {
+  // A ruling that takes several results is given as its join is made, whatever else could be said.
+  if just_joined is some(edge)
+      and ruling_on(game, layout, edge) is some(ruling)
+      and ruling.named.size > 1 {
+    return about_join(game, ruling)
+  }
+
   if game.number_of(layout) is some(number) { return about_reconstruction(game, layout, number) }
   if refuted_join(game, layout) is some(sentence) { return sentence }
 
@@ -68,7 +75,12 @@ fn can_test(game: Game) -> Bool {
   )
 }
 
-pub proof fn guidance_ignores_the_originals(one: Game, other: Game, layout: Layout) {
+pub proof fn guidance_ignores_the_originals(
+  one: Game,
+  other: Game,
+  layout: Layout,
+  just_joined: Edge?,
+) {
   require one.looks_like(other)
-  claim guidance(one, layout) == guidance(other, layout)
+  claim guidance(one, layout, just_joined) == guidance(other, layout, just_joined)
 }

@@ -35,6 +35,9 @@ pub live felt = Felt {
 
 pub var bench = bench_for(@opened.1)
 pub var selected: Shard? = none
+
+// An edge of the join that the last move made, if it made one.
+pub var just_joined: Edge? = none
 var history = undo.History<Bench>.new(max_steps: 200)
 
 pub live can_undo = @history.can_undo()
@@ -53,6 +56,7 @@ fn bench_for(layout: Layout?) -> Bench {
 fn load(saved: SavedGame) {
   (restored, layout) = saved.restore()
   @selected = none
+  @just_joined = none
   @game = restored
   @last_known = @saves.value.game(saved.case)
   @bench = bench_for(layout)
@@ -106,26 +110,37 @@ task follow_window {
 
 pub fn select(shard: Shard?) { @selected = shard }
 
-pub fn drop(grip: Grip, shift: Point) { change(grip.drop(@felt, @bench, shift)) }
+pub fn drop(grip: Grip, shift: Point) {
+  change(
+    grip.drop(@felt, @bench, shift),
+    joined: grip.aim(shift).map(at => grip.landings[at].fixed),
+  )
+}
+
 pub fn turn(shard: Shard) { change(@felt.turn(@bench, shard)) }
 pub fn lift(shard: Shard) { change(@felt.lift(@bench, shard)) }
 pub fn part(edge: Edge) { change(@felt.part(@bench, edge)) }
 pub fn scatter() { change(bench_for(none)) }
 pub fn lay_out(layout: Layout) { change(@felt.arrange(layout)) }
 pub fn ask_colleague() { lay_out(@game.suggestion() else return) }
-pub fn join(moving: Edge, fixed: Edge) { change(@felt.rejoin(@bench, moving, fixed)) }
 
-fn change(take next: Bench) {
+pub fn join(moving: Edge, fixed: Edge) {
+  change(@felt.rejoin(@bench, moving, fixed), joined: fixed)
+}
+
+fn change(take next: Bench, joined: Edge? = none) {
   if next == @bench { return }
   @history.record(@bench)
   @game.note(next.layout)
   @bench = next
+  @just_joined = joined
   save()
 }
 
 // Undo takes back moves on the tray. A test can't be taken back.
 pub fn undo() {
   if not @history.undo(edit @bench) { return }
+  @just_joined = none
 
   // The move may have been made on a felt of the other shape.
   if not @felt.holds(@bench) { @bench = bench_for(@bench.layout) }

@@ -2,8 +2,8 @@
 // from, or more than one rival to rule on.
 import test_tabs { BrowserTab, css }
 import ../helpers {
-  guidance, join, letter, open_deal, open_kitchen_with_two_results, open_seed, run_test,
-  run_test_of, select, shard,
+  carry, guidance, is_turned, join, letter, open_deal, open_kitchen_with_two_results, open_seed,
+  run_test, run_test_of, select, shard,
 }
 
 with test_tabs
@@ -59,6 +59,7 @@ test "a join that no one result contradicts is ruled out by two, and the third i
 
 const wall_of_b = "the wall thickness of B (8 mm)"
 const wall_of_g = "the wall thickness of G (7 mm)"
+const joint_ruling = "The join of G and A is ruled out by {wall_of_b} and {wall_of_g} together."
 
 // What's said of one join above or below the selected shard.
 fn remarks(tab: BrowserTab, facing: Str, label: Str) -> List<Text> {
@@ -80,9 +81,58 @@ test "two results rule out a join together, which is drawn so and can still be t
   expect remarks(tab, "up", "Join F") == ["Ruled out by {wall_of_g}. It would have read 6 mm."]
   expect tab.attribute(edge_of_a, "data-mark") == "ruled_out"
 
-  tab.click(css("[data-facing=down] button", text: "Join A"))
-  expect guidance(tab)
-    == "The join of G and A is ruled out by {wall_of_b} and {wall_of_g} together."
+  join_below(tab, "G", "A")
+  expect guidance(tab) == joint_ruling
+  tab.reload()
+  expect guidance(tab) == joint_ruling
+}
+
+fn open_settled_shrine() -> BrowserTab {
+  tab = open_seed(:shrine, 2)
+  run_test_of(tab, "B", "wall")
+  run_test_of(tab, "G", "wall")
+  tab
+}
+
+fn join_below(tab: BrowserTab, upper: Str, lower: Str) {
+  select(tab, upper)
+  tab.click(css("[data-facing=down] button", text: "Join {lower}"))
+}
+
+// G is shard 4, and F is 8.
+test "a join's several results are named as it's made, though another join is ruled out too" {
+  tab = open_settled_shrine()
+  tab.set_reduced_motion(true)
+  join(tab, 8, 4)
+  single_ruling = "The join of G and F is ruled out by {wall_of_g}."
+  expect guidance(tab) == single_ruling
+
+  if each(true, false) {
+    join_below(tab, "G", "A")
+  } else {
+    if is_turned(tab, 6) { tab.double_click(shard(6)) }
+    carry(tab, 6, 4, 0.0, 81.0)
+    tab.pointer_up()
+  }
+
+  expect guidance(tab) == joint_ruling
+  tab.reload()
+  expect guidance(tab) == single_ruling
+}
+
+test "a join's several results are named as it's made, though it completes a reconstruction" {
+  tab = open_settled_shrine()
+  tab.click("Ask a colleague for one")
+  for (shard_name, other) in [("G", "B"), ("A", "G"), ("F", "A")] {
+    select(tab, shard_name)
+    tab.click(css("[data-facing=down] button", text: "Part from {other}"))
+  }
+
+  for (upper, lower) in [("A", "B"), ("F", "G"), ("G", "A")] { join_below(tab, upper, lower) }
+  expect guidance(tab) == joint_ruling and tab.texts(css(".struck .numeral")) == ["2"]
+  tab.click("Lay out reconstruction 1")
+  tab.click("Undo")
+  expect guidance(tab) == "Reconstruction 2 is ruled out by {wall_of_g}."
 }
 
 test "results are named in the order that they came, and none is blamed for a dead end" {
