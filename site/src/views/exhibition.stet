@@ -78,7 +78,8 @@ view Mistake(submitted: Layout, originals: Layout) {
 
   if not @real.is_empty() {
     <p class="credit">
-      if @real.size == 1 { "The real one is " } else { "The real ones are " }
+      "Of your pots, "
+      if @real.size == 1 { "the real one is " } else { "the real ones are " }
       "{words.listed(@real, "and")}."
     </p>
   }

@@ -99,7 +99,7 @@ test "a wrong report is credited with the bowl that did exist" {
   for _ in 0..2 { tab.click("Ask a colleague for one") }
   submit(tab)
   expect tab.texts(css(".verdict h2")) == ["Only one of those pots existed"] and stars(tab) == 0
-  expect tab.texts(css(".credit")) == ["The real one is C D F M."]
+  expect tab.texts(css(".credit")) == ["Of your pots, the real one is C D F M."]
 }
 
 test "a report with no real pot is credited with none" {
@@ -118,7 +118,7 @@ test "a pot that's submitted upside down isn't real" {
   submit(tab)
   expect tab.texts(css(".members")) == ["Shards B D E J", "Shards A C F G H K"]
   expect tab.texts(css(".verdict h2")) == ["Only one of those pots existed"] and stars(tab) == 0
-  expect tab.texts(css(".credit")) == ["The real one is B D E J."]
+  expect tab.texts(css(".credit")) == ["Of your pots, the real one is B D E J."]
 }
 
 // The sixth has the same shards in each pot as the originals, but the ring E Q is upside down.
@@ -129,7 +129,7 @@ test "each real pot is named, and one that's joined another way isn't among them
   expect tab.texts(css(".members"))
     == ["Shards A B D E J Q", "Shards C F L N P R", "Shards G H K M"]
   expect tab.texts(css(".verdict h2")) == ["Only two of those pots existed"] and stars(tab) == 0
-  expect tab.texts(css(".credit")) == ["The real ones are C F L N P R and G H K M."]
+  expect tab.texts(css(".credit")) == ["Of your pots, the real ones are C F L N P R and G H K M."]
 }
 
 test "the verdict counts and lists only the results that were cited" {
