@@ -17,10 +17,7 @@ pub fn choices(count: Size) -> List<List<Size>> {
   prove every picks: List<Size> {
     if is_choice(picks, count) and not is_choice(picks, last) { with_last.has(picks) }
   } by {
-    prove picks.size > 0 and picks[picks.size - 1] == last
     prove is_choice(picks[..picks.size - 1], last)
-    prove without_last.has(picks[..picks.size - 1])
-    prove picks == picks[..picks.size - 1] + [last]
   }
 
   without_last + with_last

@@ -246,8 +246,6 @@ proof fn only_one_passes(layouts: [Layout], at: Size, passes: fn(Layout) -> Bool
   require at < layouts.size and passes(layouts[at])
   claim (layouts.filter(passes).size == 1)
     == (every other in 0..layouts.size { other == at or not passes(layouts[other]) })
-
-  prove layouts.count(passes) == layouts[..at].count(passes) + 1 + layouts[at + 1..].count(passes)
 }
 
 pub proof fn true_joins_are_never_ruled_out(inquiry: Inquiry, edge: Edge) {

@@ -121,7 +121,6 @@ pub fn Layout.pieces(self) -> List<List<Shard>> {
 
   var pieces = List<List<Shard>>()
   for first in 0..@places.size {
-    invariant every piece in pieces { @is_piece(piece) }
     invariant every shard in 0..@places.size {
       pieces.count(piece => piece.has(shard))
         == (if @places[..first].any(place => place.piece == @places[shard].piece) { 1 } else { 0 })
