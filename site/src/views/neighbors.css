@@ -8,6 +8,7 @@ button:hover, button.joined { border-color: var(--foreground); }
 
 .ruled-out, .strengthened { display: flex; flex-basis: 100%; align-items: baseline; gap: 0.5rem; }
 .candidate > :first-child { flex: none; }
+.ruled-out .ending, .strengthened .ending { max-width: 7.5rem; }
 small { font-size: 0.78rem; line-height: 1.25; }
 .ruled-out small { color: var(--refuted); }
 .ruled-out .ending { text-decoration: line-through; }

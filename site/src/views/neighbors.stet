@@ -11,6 +11,13 @@ table heading(facing: Facing) -> Str {
   :down   => "Below"
 }
 
+table ending(neighbor: Neighbor, facing: Facing) -> Str {
+  :rim | :up   => "Open, as a rim"
+  :rim | _     => "A rim, if it stood the other way up"
+  _    | :down => "Open, as a foot"
+  _    | _     => "A foot, if it stood the other way up"
+}
+
 pub view Neighbors(shard: Shard) {
   <section class="sheet neighbors" aria-label="Neighbors">
     <h2>"What fits {session.game.letter(shard)}"</h2>
@@ -47,9 +54,7 @@ view Candidate(edge: Edge, neighbor: Neighbor) {
         if is_joined { "Part from {@name}" } else { "Join {@name}" }
       </button>
     } else {
-      <span class="ending">
-        if neighbor == :rim { "Open, as a rim" } else { "Open, as a foot" }
-      </span>
+      <span class="ending">{ending(neighbor, session.bench.layout.facing(edge))}</span>
     }
     match @status {
       :open => {}

@@ -169,3 +169,17 @@ test "a result that makes a join less likely isn't said to strengthen it" {
   expect marked(tab, "strengthened") == ["Join {letter(tab, 4)}"]
   expect tab.attribute(css("#shard-5 [data-side=dotted]"), "data-mark") == "fits"
 }
+
+test "a rim below a shard, or a foot above it, would need it the other way up" {
+  tab = open_seed(:well, 3)
+  tab.click("Ask a colleague for one")
+  select(tab, "A")
+  expect tab.texts(css("[data-facing=down] .candidate"))
+    == ["Part from E", "A rim, if it stood the other way up"]
+  select(tab, "D")
+  expect tab.texts(css("[data-facing=up] .candidate"))
+    == ["Open, as a rim", "A foot, if it stood the other way up"]
+  tab.click("Turn over")
+  expect tab.texts(css("[data-facing=down] .candidate"))
+    == ["A rim, if it stood the other way up", "Open, as a foot"]
+}
