@@ -87,3 +87,18 @@ h1, h2, h3, p { margin: 0; }
   .tools button { padding-inline: 0.5rem; }
   .guidance { min-height: 3em; }
 }
+
+/* On a phone the laboratory comes straight after the tray, so that both are in view. */
+@media (max-width: 640px), (max-width: 1000px) and (max-height: 500px) {
+  .workroom { gap: 0.6rem; }
+  .bench, .desk { display: contents; }
+  .desk > :first-child { grid-row: auto; }
+  .bench > :last-child, .desk > :not(:first-child) { order: 1; }
+}
+
+/* A phone on its side has room for them side by side. */
+@media (720px <= width <= 1000px) and (max-height: 500px) {
+  .workroom:has(.bench) { grid-template-columns: minmax(0, 1fr) 20rem; }
+  .bench > header, .bench > :last-child, .desk > :not(:first-child) { grid-column: 1 / -1; }
+  .desk > :first-child { grid-area: 2 / 2 / span 2; }
+}

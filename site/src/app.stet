@@ -66,7 +66,7 @@ view Workroom() {
       </header>
       <Tray/>
       <p class="guidance" role="status">
-        {guidance(session.game, session.bench.layout, session.just_joined)}
+        {guidance(session.game, session.bench.layout, session.just_joined, is_touch: session.is_touch)}
       </p>
       <Rivals/>
     </section>

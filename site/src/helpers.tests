@@ -100,6 +100,16 @@ pub fn open_kitchen_with_two_results() -> BrowserTab {
   tab
 }
 
+// The Kiln with its twelfth reconstruction laid out, and two results on Q, which is selected.
+pub fn open_kiln_with_q_tested(width: Int, height: Int) -> BrowserTab {
+  tab = open_seed(:kiln, 2)
+  tab.set_reduced_motion(true)
+  tab.resize(width, height)
+  for _ in 0..12 { tab.click("Ask a colleague for one") }
+  for method in ["marks", "clay"] { run_test_of(tab, "Q", method) }
+  tab
+}
+
 pub fn submit(tab: BrowserTab) {
   tab.click("Submit these pots…")
   tab.click("Submit")

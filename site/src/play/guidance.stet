@@ -5,7 +5,7 @@ import ../rules/shards { Edge, Shard }
 import ./game { Game }
 import ./words
 
-pub fn guidance(game: Game, layout: Layout, just_joined: Edge? = none) -> Text {
+pub fn guidance(game: Game, layout: Layout, just_joined: Edge? = none, is_touch: Bool = false) -> Text {
   // A ruling that takes several results is given as its join is made, whatever else could be said.
   if just_joined is some(edge)
       and ruling_on(game, layout, edge) is some(ruling)
@@ -18,7 +18,8 @@ pub fn guidance(game: Game, layout: Layout, just_joined: Edge? = none) -> Text {
 
   pieces = layout.pieces().size
   if pieces == layout.places.size {
-    "Drag a shard against one that it fits. Double-click to turn it over."
+    turning = if is_touch { "Tap it, then press Turn over to flip it." } else { "Double-click to turn it over." }
+    "Drag a shard against one that it fits. {turning}"
   } else if layout.edges()
       .all(edge => layout.partner(edge) is not none or could_end_a_pot(layout, edge)) {
     "Nearly there, but a pot has to stand on a dark base or a plain, flat collar. Turn one over, or join two."
@@ -80,7 +81,8 @@ pub proof fn guidance_ignores_the_originals(
   other: Game,
   layout: Layout,
   just_joined: Edge?,
+  is_touch: Bool,
 ) {
   require one.looks_like(other)
-  claim guidance(one, layout, just_joined) == guidance(other, layout, just_joined)
+  claim guidance(one, layout, just_joined, is_touch) == guidance(other, layout, just_joined, is_touch)
 }

@@ -21,6 +21,8 @@ pub live saves = storage.slot(
 
 var opened = saved_or_new(@saves.value.current).restore()
 var is_narrow = is_narrow_window()
+var has_touch_screen = Window.matches_media("(pointer: coarse)")
+pub live is_touch = @is_narrow or @has_touch_screen
 
 pub var game = @opened.0
 pub live case: Case = @game.case

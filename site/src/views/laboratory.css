@@ -32,3 +32,15 @@ small { display: block; font-size: 0.78rem; line-height: 1.3; }
 
 .results { gap: 0.3rem; font-size: 0.92rem; }
 .results li { display: flex; align-items: center; gap: 0.5rem; }
+
+/* On a phone the tests are side by side, with their buttons above whatever is said of them. */
+@media (max-width: 640px), (max-width: 1000px) and (max-height: 500px) {
+  .methods { grid-template-columns: repeat(3, minmax(0, 1fr)); gap: 0.5rem; }
+  .methods li { display: flex; flex-direction: column; gap: 0.25rem; padding-block: 0; border: 0; }
+  .methods li > div { display: contents; }
+  .symbol { display: none; }
+  h3 { font-size: min(0.8rem, 3.6vw); line-height: 1.2; white-space: nowrap; }
+  .methods button, .price { position: static; padding-inline: 0; }
+  .outlook { order: 1; margin-top: 0; }
+  .methods small { order: 2; font-size: 0.72rem; }
+}

@@ -1,5 +1,5 @@
-import test_tabs { css, open_tab }
-import ../helpers { guidance, letter, open_both, shard }
+import test_tabs { css, open_blank_tab, open_tab }
+import ../helpers { guidance, letter, open_both, open_kiln_with_q_tested, shard }
 
 with test_tabs
 
@@ -55,4 +55,32 @@ test "the open edges that fit the selected shard light up" {
   for (number, side) in [(0, "dotted"), (3, "inner"), (4, "plain")] {
     expect tab.count(css("#shard-{number} [data-mark=fits][data-side={side}]")) == 1
   }
+}
+
+test "on a phone, the tray, the hours and the three test buttons fit the screen together" {
+  set_time_limit(120s)
+  (width, height) = each((390, 844), (375, 553), (844, 390))
+  tab = open_kiln_with_q_tested(width, height)
+  expect tab.texts(css(".hours")) == ["2 of 6 hours left"]
+  boxes = tab.bounding_boxes(css("#tray, .hours, .methods button"))
+  expect boxes.size == 5
+  for one in boxes {
+    expect one.x >= 0.0 and one.x + one.width <= F64(width)
+    expect boxes.all(other => other.y + other.height - one.y <= F64(height))
+    expect boxes.count(other => other.overlaps(one)) == 1
+  }
+}
+
+test "the hint only says to double-click where there's a mouse" {
+  (width, has_touch_screen, turning) = each(
+    (1366, false, "Double-click to turn it over."),
+    (390, false, "Tap it, then press Turn over to flip it."),
+    (844, true, "Tap it, then press Turn over to flip it."),
+  )
+
+  tab = open_blank_tab()
+  if has_touch_screen { tab.add_touch_screen() }
+  tab.resize(width, 800)
+  tab.visit("/")
+  expect guidance(tab) == "Drag a shard against one that it fits. {turning}"
 }

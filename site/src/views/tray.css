@@ -40,6 +40,8 @@ text { fill: #2b1a10; font: 700 15px var(--font-sans); text-anchor: middle; }
 .scissors:hover circle { fill: #ffd98a; }
 
 @media (max-width: 640px) {
+  /* On a short screen, the tray shrinks to leave room for the tests below it. */
+  .frame { justify-self: center; width: clamp(15rem, (100svh - 11.5rem) * 0.75, 100%); }
   .face > circle, .face > text, .chalk, .scissors > circle { scale: 1.3; }
 }
 
