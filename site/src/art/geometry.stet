@@ -45,6 +45,10 @@ pub fn Bounds.grown(self, by: F64) -> Bounds {
   Bounds { low: @low.minus(point(by, by)), high: @high.plus(point(by, by)) }
 }
 
+pub fn Bounds.nearest_to(self, other: Point) -> Point {
+  point(other.x.clamp(@low.x, @high.x), other.y.clamp(@low.y, @high.y))
+}
+
 // The area that the two have in common.
 pub fn Bounds.overlap(self, other: Bounds) -> F64 {
   width = min(@high.x, other.high.x) - max(@low.x, other.low.x)

@@ -44,9 +44,16 @@ pub fn Felt.scatter(self, courses: [Course], order: [Shard], seed: Int) -> Bench
   @settled(Bench { layout: dealt_layout(courses, order, seed), spots }, order[0])
 }
 
-// Stands the pieces in a row across the middle, as far as there's room.
+// Stands the pieces in a row across the middle, with room for a tag between them. If the felt is
+// too narrow for that, the second stands in front of the others.
 pub fn Felt.arrange(self, layout: Layout) -> Bench {
-  row = lined_up(layout, @shapes, 56.0)
+  var row = lined_up(layout, @shapes, 125.0)
+  is_crowded = bounds_of(layout, @shapes, row, layout.shards()).width() > @size.x - 2.0 * margin
+  if is_crowded and layout.pieces().get(1) is some(second) {
+    drop = bounds_of(layout, @shapes, row, second).height() + 40.0
+    for shard in second { row[shard].y += drop }
+  }
+
   shift = @size.times(0.5).minus(bounds_of(layout, @shapes, row, layout.shards()).center())
   @settled(Bench { layout, spots: row.map(spot => spot.plus(shift)) }, 0)
 }
@@ -176,10 +183,10 @@ fn Felt.way_out(self, bench: Bench, piece: [Shard]) -> Point {
   best
 }
 
-const search_step = 18.0
+pub const search_step = 18.0
 
 // Points about a step apart, on a circle whose radius is `ring` steps.
-fn points_round(ring: Size) -> List<Point> {
+pub fn points_round(ring: Size) -> List<Point> {
   count = max(8 * ring, 1)
   List.filled_by(count, at => {
     angle = (360.0 * F64(at) / F64(count)).to_radians()

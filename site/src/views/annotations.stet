@@ -1,5 +1,6 @@
 // What's drawn on a shard in the tray: the standing of its edges, and its results.
 import ../play/session
+import ../play/tags { Tag, letter_width, line_height }
 import ../play/words
 import ../rules/evidence { Neighbor, neighbor_in }
 import ../rules/moves
@@ -41,15 +42,38 @@ pub view EdgeMarks(shard: Shard) {
   </g>
 }
 
-pub view Tags(shard: Shard) {
-  live findings = session.game.inquiry.findings.filter(finding => finding.test.shard == shard)
+pub live result_tags = tags.tags_for(session.felt, session.bench, readings())
 
-  for at, finding in @findings key at {
-    reading = words.reading(session.game, finding.reading)
-    width = 7 * reading.size + 10
-    <g class="tag" data-shard={shard} transform="translate(0 {36 + 20 * at})">
-      <rect x={-width / 2} y="-10" width={width} height="18" rx="3"/>
-      <text y="3.5">{reading}</text>
-    </g>
+fn readings() -> Map<Shard, List<Text>> {
+  var lines = Map<Shard, List<Text>>()
+  for finding in session.game.inquiry.findings {
+    lines.get_or_insert(finding.test.shard, []).push(words.reading(session.game, finding.reading))
   }
+
+  lines
+}
+
+pub view ResultTag(tag: Tag) {
+  zoom = tags.zoom(session.felt)
+  (from, to) = tags.string_to(session.felt, tag.box)
+  (width, height) = (tag.box.width() / zoom, tag.box.height() / zoom)
+
+  <line class="string" x1={from.x} y1={from.y} x2={to.x} y2={to.y}/>
+  <g class="ticket" transform="translate({tag.box.low.x} {tag.box.low.y}) scale({zoom})">
+    <rect width={width} height={height} rx="3"/>
+    <rect class="stub" width={letter_width} height={height} rx="3"/>
+    <text class="owner" x={letter_width / 2.0} y={height / 2.0 + 4.5}>
+      {session.game.letter(tag.shard)}
+    </text>
+    for at, reading in tag.readings key at {
+      <text
+        class="tag"
+        data-shard={tag.shard}
+        x={(letter_width + width) / 2.0}
+        y={line_height * F64(at) + 13.5}
+      >
+        {reading}
+      </text>
+    }
+  </g>
 }

@@ -1,11 +1,10 @@
 // The felt, with the shards on it to drag, turn and part.
 import icons { Icon }
-import ../art/geometry { Point, point }
-import ../art/shapes
 import ../play/dragging
 import ../play/session
-import ../rules/shards { Edge, Shard }
-import ./annotations { EdgeMarks, Tags }
+import ../play/tags { scissors_spot }
+import ../rules/shards { Shard }
+import ./annotations { EdgeMarks, ResultTag }
 import ./shard { Pottery }
 
 pub view Tray() {
@@ -24,7 +23,7 @@ pub view Tray() {
         <Placed shard={shard}><Shadow shard={shard}/></Placed>
       }
       for shard in session.game.order { <Handle shard={shard}/> }
-      for shard in session.game.order { <Placed shard={shard}><Tags shard={shard}/></Placed> }
+      for tag in annotations.result_tags key tag.shard { <Placed shard={tag.shard}><ResultTag tag={tag}/></Placed> }
       if dragging.shift is none { <Scissors/> } else { <Carried/> }
     </svg>
   </div>
@@ -124,7 +123,7 @@ view Scissors() {
 
   for edge in layout.breaks_across(shard) key edge.shard {
     other = layout.partner(edge) else continue
-    at = beside(edge)
+    at = scissors_spot(session.felt, session.bench, edge)
     <g
       class="scissors"
       tabindex="0"
@@ -144,13 +143,4 @@ view Scissors() {
       <g transform="translate(-9 -9)"><Icon name={icons.scissors}/></g>
     </g>
   }
-}
-
-// A point just outside the pot's outline, where the edge meets it.
-fn beside(edge: Edge) -> Point {
-  layout = session.bench.layout
-  line = shapes.edge_line(layout, session.felt.shapes, edge)
-  corner = session.bench.spots[edge.shard].plus(line[line.size - 1])
-  outward = if layout.places[edge.shard].is_left(edge.shard) { -24.0 } else { 24.0 }
-  point((corner.x + outward).clamp(18.0, session.felt.size.x - 18.0), corner.y)
 }
