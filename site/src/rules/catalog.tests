@@ -1,8 +1,6 @@
-import ./evidence { neighbors_across, status }
 import ./inquiry { Inquiry }
-import ./lab { Method, Test }
 import ./moves
-import ./samples { by_hand }
+import ./samples { by_hand, expect_telling_results }
 
 // These were worked out by a separate program.
 test "each tray has the expected assemblies and budget" {
@@ -30,23 +28,8 @@ test "the plan earns three stars, whatever the truth is" {
   }
 }
 
-// A test that the lab offers later is also one that it would have offered first.
 test "every result that the lab can give rules out one neighbor and strengthens another" {
-  tray = each(Case.all).tray()
-  (assemblies, first) = (tray.assemblies, tray.assemblies[0])
-  contested = first.edges().filter(edge => neighbors_across(assemblies, edge).size > 1)
-  for truth in 0..assemblies.size {
-    for test in first.shards().flat_map(shard => Method.all.map(method => Test { shard, method })) {
-      var inquiry = Inquiry(tray, truth)
-      if inquiry.refusal(test) == :nothing_to_learn { continue }
-      finding = inquiry.run(test)
-      expect contested.any(edge => {
-        statuses =
-          neighbors_across(assemblies, edge).map(one => status([finding], assemblies, edge, one))
-        statuses.has(:ruled_out([finding])) and statuses.has(:strengthened(finding))
-      })
-    }
-  }
+  expect_telling_results(each(Case.all).tray())
 }
 
 // The flask's lip fits straight onto its base, which leaves its bulbs with no pot.

@@ -1,7 +1,11 @@
 // Small sets of courses that the tests of the rules share.
+import ./evidence { neighbors_across, status }
+import ./inquiry { Inquiry }
+import ./lab { Method, Test }
 import ./layout { Layout, Place }
 import ./moves
 import ./shards { Contour, Course, Crack, End }
+import ./tray { Tray }
 
 pub const contour = Contour { radius: 50, flare: 0 }
 
@@ -73,4 +77,23 @@ fn both_ways_up(layout: Layout) -> List<Layout> {
   var ways: List<Layout> = [layout]
   for piece in layout.pieces() { ways += ways.map(way => moves.turned(way, piece[0])) }
   ways
+}
+
+// Each result rules out one neighbor and strengthens another, whatever the truth is.
+// A test that the lab offers later is also one that it would have offered first.
+pub fn expect_telling_results(tray: Tray) {
+  (assemblies, first) = (tray.assemblies, tray.assemblies[0])
+  contested = first.edges().filter(edge => neighbors_across(assemblies, edge).size > 1)
+  for truth in 0..assemblies.size {
+    for test in first.shards().flat_map(shard => Method.all.map(method => Test { shard, method })) {
+      var inquiry = Inquiry(tray, truth)
+      if inquiry.refusal(test) == :nothing_to_learn { continue }
+      finding = inquiry.run(test)
+      expect contested.any(edge => {
+        statuses =
+          neighbors_across(assemblies, edge).map(one => status([finding], assemblies, edge, one))
+        statuses.has(:ruled_out([finding])) and statuses.has(:strengthened(finding))
+      })
+    }
+  }
 }
