@@ -2,7 +2,7 @@ import widgets/tabs
 import ./play/commands
 import ./play/guidance { guidance }
 import ./play/session
-import ./rules/catalog { Case }
+import ./rules/catalog { place, six_trays }
 import ./views/exhibition { Exhibition }
 import ./views/help { Help, Steps }
 import ./views/laboratory { Laboratory, Results }
@@ -22,19 +22,19 @@ view Page() {
       <tabs.Tabs
         id="trays"
         aria-label="Trays"
-        items={Case.all}
+        items={six_trays}
         selected={session.case}
         on.select={session.open(value)}
       >
         view label(case) {
-          <span class="tray-name"><span class="article">"The "</span>{case.place}</span>
+          <span class="tray-name"><span class="article">"The "</span>{place(case)}</span>
           <StarRow stars={session.saves.value.best(case)}/>
         }
       </tabs.Tabs>
       <Help/>
     </header>
     <main>
-      <tabs.Panel id="trays"><Room key={"{session.case.name} {session.game.seed}"}/></tabs.Panel>
+      <tabs.Panel id="trays"><Room key={"{place(session.case)} {session.game.seed}"}/></tabs.Panel>
     </main>
   </div>
 }
@@ -66,7 +66,12 @@ view Workroom() {
       </header>
       <Tray/>
       <p class="guidance" role="status">
-        {guidance(session.game, session.bench.layout, session.just_joined, is_touch: session.is_touch)}
+        {guidance(
+          session.game,
+          session.bench.layout,
+          session.just_joined,
+          is_touch: session.is_touch,
+        )}
       </p>
       <Rivals/>
     </section>

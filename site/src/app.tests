@@ -4,6 +4,7 @@ import ./helpers {
   is_turned, letter, open_both, open_deal, open_saved, run_test, shard, stars, submit,
 }
 import ./play/saves { SavedGame, Saves }
+import ./rules/catalog { Case }
 
 with test_tabs
 
@@ -57,7 +58,7 @@ test "a deal looks the same however it's opened again" {
       :new_tab => tab = open_tab("/")
       :other_tray => {
         case = if case == :well { :shrine } else { :well }
-        visit(tab, "The {case.place}")
+        visit(tab, "The {place(case)}")
       }
     }
 

@@ -1,7 +1,7 @@
-import ../rules/catalog { Case }
+import ../rules/catalog { Case, six_trays }
 
 test "in every assembly, the two sides of each join are drawn along the same line" {
-  case = each(Case.all)
+  case = each(six_trays)
   shapes = shapes_of(case.courses())
   for layout in case.tray().assemblies {
     spots = lined_up(layout, shapes, 20.0)

@@ -6,7 +6,7 @@ import ../rules/layout { Layout }
 import ../rules/moves
 import ../rules/pieces { is_tidy, loses_only_what_it_must }
 import ../rules/shards { Course, Edge, Shard }
-import ./draws { Draw }
+import ../rules/draws { Draw }
 
 // What stays the same from one move to the next.
 pub data Felt { size: Point, shapes: List<Shape> }

@@ -1,5 +1,6 @@
 import ../art/shapes { shapes_of }
-import ../rules/catalog { Case }
+import ../rules/catalog { Case, six_trays }
+import ../rules/codes { Code }
 import ../rules/shards { Side }
 import ./grip { Grip }
 
@@ -34,14 +35,19 @@ fn expect_tidy(felt: Felt, bench: Bench) {
 }
 
 test "every tray and every assembly fits on a wide felt and on a tall one" {
-  case = each(Case.all)
+  expect_to_fit(each(six_trays))
+}
+
+test "so does any crate, and each of its assemblies" (code: Code) { expect_to_fit(:crate(code)) }
+
+fn expect_to_fit(case: Case) {
   felt = felt_for(case, each(point(960.0, 520.0), point(600.0, 800.0)))
   expect_tidy(felt, scattered(felt, case, 1))
   for layout in case.tray().assemblies { expect_tidy(felt, felt.arrange(layout)) }
 }
 
 test "every deal starts loose, with some shard upside down" {
-  courses = each(Case.all).courses()
+  courses = each(six_trays).courses()
   for seed in 0..500 {
     layout = dealt_layout(courses, Layout.loose(courses).shards(), seed)
     expect layout.pieces().size == layout.places.size
@@ -67,7 +73,7 @@ test "joining an edge that's taken undoes its join first" {
 }
 
 test "any edges that fit can be joined, from any reconstruction" {
-  case = each(Case.all)
+  case = each(six_trays)
   felt = felt_for(case)
   for layout in case.tray().assemblies {
     for moving in layout.edges() {

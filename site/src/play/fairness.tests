@@ -2,12 +2,14 @@
 import json
 import test_tabs { BrowserTab }
 import ../art/geometry { Point, point }
+import ../art/outlines { radius_at }
 import ../art/shapes { shapes_of }
 import ../helpers { is_turned, open_saved, spot, truth_of }
-import ../rules/catalog { Case }
+import ../rules/catalog { Case, six_trays }
+import ../rules/codes { Code, CrateSize }
 import ../rules/inquiry { Inquiry }
 import ../rules/lab { Method, Test }
-import ./bench { Bench, Felt }
+import ./bench { Bench, Felt, dealt_layout }
 import ./game { Game }
 import ./guidance { guidance }
 import ./saves { SavedGame, Saves }
@@ -95,16 +97,18 @@ fn giveaways(all: [Deal]) -> List<Text> {
     }
   }
 
-  tallies.keys().filter(clue => {
-    fair = F64(tallies[clue].sum()) / F64(rivals)
-    deviation = (fair * (1.0 - 1.0 / F64(rivals))).sqrt()
-    tallies[clue].any(count => (F64(count) - fair).abs() > 6.0 * deviation)
-  })
+  tallies.keys().filter(clue => is_lopsided(tallies[clue]))
+}
+
+fn is_lopsided(counts: [Int]) -> Bool {
+  fair = F64(counts.sum()) / F64(counts.size)
+  deviation = (fair * (1.0 - 1.0 / F64(counts.size))).sqrt()
+  counts.any(count => (F64(count) - fair).abs() > 6.0 * deviation)
 }
 
 test "every assembly is equally likely, whatever can be seen of a new deal" {
   set_time_limit(120s)
-  expect giveaways(deals(each(Case.all), each(wide, tall))) == []
+  expect giveaways(deals(each(six_trays), each(wide, tall))) == []
 }
 
 // The tests above read the bench, and this one shows that the page draws that same bench.
@@ -135,7 +139,7 @@ fn expect_scattered(tab: BrowserTab, game: Game, size: Point) {
 }
 
 test "originals that give the same results get the same suggestions, refusals and guidance" {
-  dealt = Game(each(Case.all), 1)
+  dealt = Game(each(six_trays), 1)
   tray = dealt.inquiry.tray
   tests = dealt.order.flat_map(shard => Method.all.map(method => Test { shard, method }))
   var games =
@@ -158,4 +162,49 @@ test "originals that give the same results get the same suggestions, refusals an
       if game.inquiry.refusal(next) is none { _ = game.inquiry.run(next) }
     }
   }
+}
+
+// What could be noticed about a crate's code, shapes and paint, or known from a crate like it.
+fn Deal.crate_clues(self, code: Code) -> List<Text> {
+  other_size = CrateSize.all[(Int(code.size) + 1) % CrateSize.all.size]
+  var clues: List<Text> = [
+    "the crate was opened",
+    "its number ends in {code.number % 10}",
+    "the next size's truth is {truth_of(Game(:crate(Code { ..code, size: other_size }), 0))}",
+    "its pattern has {@game.inquiry.tray.par()} hours and {@game.order.size} shards",
+  ]
+
+  for at, course in @game.inquiry.tray.courses() {
+    clues += [
+      "course {at} has {course.motif.name}",
+      "course {at} is about {course.height / 8 * 8} high",
+      "course {at} swells by about {course.swell / 4 * 4}",
+      "course {at} is about {(radius_at(course, 0.0) / 16.0).floor()} wide",
+      "course {at} has a tongue at its dot: {course.dotted is :tongue(_)}",
+      "course {at} has the letter {@game.letter(2 * at)}",
+      "course {at} starts dot down: {@bench.layout.places[2 * at].is_turned}",
+    ]
+  }
+
+  clues
+}
+
+test "a crate's assemblies are equally likely, whatever its code, shapes and paint" {
+  set_time_limit(120s)
+  size = each(CrateSize.all)
+  var tallies = Map<Text, List<Int>>()
+  for number in 1..=2000 {
+    code = Code { size, number }
+    game = Game(:crate(code), 0)
+    rivals = game.assemblies().size
+    layout = dealt_layout(game.inquiry.tray.courses(), game.order, game.seed)
+    deal = Deal { bench: Bench { layout, spots: [] }, truth: truth_of(game), game }
+    for clue in deal.crate_clues(code) {
+      tallies.get_or_insert("of {rivals}, {clue}", List.filled(rivals, 0))[deal.truth] += 1
+    }
+  }
+
+  // A clue that's seen only a few times can't be judged.
+  common = tallies.keys().filter(clue => tallies[clue].sum() >= 5 * tallies[clue].size)
+  expect common.size > 100 and common.filter(clue => is_lopsided(tallies[clue])) == []
 }

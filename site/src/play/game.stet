@@ -10,7 +10,7 @@ import ../rules/moves
 import ../rules/search { is_assembly }
 import ../rules/shards { Edge, Shard }
 import ../rules/tray { whole_pots_are_listed }
-import ./draws { Draw }
+import ../rules/draws { Draw }
 
 part proofs/secrecy
 
@@ -28,7 +28,12 @@ pub data Game {
 }
 
 // The seed chooses the truth and the letters, so the same seed always gives the same game.
-pub fn Game.new(case: Case, seed: Int) -> Game {
+// A crate has only the one that its code gives.
+pub fn Game.new(case: Case, dealt_from: Int) -> Game {
+  claim result.case == case
+  claim result.seed == (if case is :crate(code) { code.seed() } else { dealt_from })
+
+  seed = if case is :crate(code) { code.seed() } else { dealt_from }
   var rng = Draw.truth_and_letters.generator(seed)
   tray = case.tray()
   truth = rng.below(tray.assemblies.size)

@@ -5,7 +5,12 @@ import ../rules/shards { Edge, Shard }
 import ./game { Game }
 import ./words
 
-pub fn guidance(game: Game, layout: Layout, just_joined: Edge? = none, is_touch: Bool = false) -> Text {
+pub fn guidance(
+  game: Game,
+  layout: Layout,
+  just_joined: Edge? = none,
+  is_touch: Bool = false,
+) -> Text {
   // A ruling that takes several results is given as its join is made, whatever else could be said.
   if just_joined is some(edge)
       and ruling_on(game, layout, edge) is some(ruling)
@@ -18,7 +23,12 @@ pub fn guidance(game: Game, layout: Layout, just_joined: Edge? = none, is_touch:
 
   pieces = layout.pieces().size
   if pieces == layout.places.size {
-    turning = if is_touch { "Tap it, then press Turn over to flip it." } else { "Double-click to turn it over." }
+    turning = if is_touch {
+      "Tap it, then press Turn over to flip it."
+    } else {
+      "Double-click to turn it over."
+    }
+
     "Drag a shard against one that it fits. {turning}"
   } else if layout.edges()
       .all(edge => layout.partner(edge) is not none or could_end_a_pot(layout, edge)) {
@@ -84,5 +94,6 @@ pub proof fn guidance_ignores_the_originals(
   is_touch: Bool,
 ) {
   require one.looks_like(other)
-  claim guidance(one, layout, just_joined, is_touch) == guidance(other, layout, just_joined, is_touch)
+  claim guidance(one, layout, just_joined, is_touch)
+    == guidance(other, layout, just_joined, is_touch)
 }

@@ -39,7 +39,7 @@ fn salvaged(text: Str) -> Saves? {
   saved = json.parse_with(text, options) catch _ { return none }
   if saved.root().as_object() is none { return none }
   Saves {
-    current: Case.from_name(saved.at("current").as_text() else "") else Saves {}.current,
+    current: json.try_decode<Case>(saved.at("current").json()) else Saves {}.current,
     games: readable_items<SavedGame>(saved.at("games")),
     scores: readable_items<Score>(saved.at("scores")),
   }

@@ -140,7 +140,7 @@ test "whatever is damaged in some games and scores, all the others are read" (
   scores: List<(Score, (Pick, Pick)?)>,
 ) {
   text =
-    "\{\"current\":\"{current.name}\",\"games\":{written(games)},\"scores\":{written(scores)}\}"
+    "\{\"current\":{json.encode(current)},\"games\":{written(games)},\"scores\":{written(scores)}\}"
   expect read_saves(text) == Saves {
     current,
     games: games.filter(it => it.1 is none).map(it => it.0),

@@ -4,6 +4,7 @@ import extra/undo
 import ../art/geometry { Point, point }
 import ../art/shapes { shapes_of }
 import ../rules/catalog { Case }
+import ../rules/codes { first_crate_seed }
 import ../rules/lab { Test }
 import ../rules/layout { Layout }
 import ../rules/shards { Edge, Shard }
@@ -45,7 +46,7 @@ var history = undo.History<Bench>.new(max_steps: 200)
 pub live can_undo = @history.can_undo()
 
 fn new_deal(chosen: Case) -> SavedGame {
-  SavedGame { case: chosen, seed: Random.below(1_000_000_000) }
+  SavedGame { case: chosen, seed: Random.below(first_crate_seed) }
 }
 
 fn saved_or_new(chosen: Case) -> SavedGame { @saves.value.game(chosen) else new_deal(chosen) }

@@ -1,28 +1,57 @@
-// The museum's six trays. Only their courses are written down. The rival assemblies and the budget
-// are worked out from those, and any of the assemblies may be dealt as the truth.
+// The museum's six trays, and its crates. Only their courses are given. The rival assemblies and
+// the budget are worked out from those, and any of the assemblies may be dealt as the truth.
+import json { Json }
+import ./codes { Code }
+import ./crates
+import ./lab { cost }
 import ./shards { Contour, Course, Crack, End, Motif }
 import ./tray { Tray }
 
-pub table Case | place: Str | spare_hours: Size {
-  well         | "Well"     | 2
-  cellar       | "Cellar"   | 2
-  shrine       | "Shrine"   | 1
-  kitchen      | "Kitchen"  | 1
-  wreck        | "Wreck"    | 1
-  kiln         | "Kiln"     | 0
+pub type Case = well | cellar | shrine | kitchen | wreck | kiln | crate(Code)
+
+Case is Json
+
+pub const six_trays: List<Case> = [:well, :cellar, :shrine, :kitchen, :wreck, :kiln]
+
+pub table place(case: Case) -> Str {
+  :well     => "Well"
+  :cellar   => "Cellar"
+  :shrine   => "Shrine"
+  :kitchen  => "Kitchen"
+  :wreck    => "Wreck"
+  :kiln     => "Kiln"
+  :crate(_) => "Storeroom"
+}
+
+table spare_hours(case: Case) -> Size {
+  :well or :cellar              => 2
+  :shrine or :kitchen or :wreck => 1
+  :kiln                         => 0
+  :crate(code)                  => code.size.spare_hours
 }
 
 pub table story(case: Case) -> Str {
-  :well    => "The digger's notes say one tall jar. The old label says two squat bowls."
-  :cellar  => "Two pots fell from one shelf. Which neck went where, and is a neck really a foot?"
-  :shrine  => "One offering flask, all agree. But in what order did its bulbs rise?"
-  :kitchen => "Three open bowls, or did one of them have a shoulder and a neck?"
-  :wreck   => "The sea has polished these breaks until some could pass for rims."
-  :kiln    => "Three pots burst in one firing, and there isn't an hour to spare."
+  :well     => "The digger's notes say one tall jar. The old label says two squat bowls."
+  :cellar   => "Two pots fell from one shelf. Which neck went where, and is a neck really a foot?"
+  :shrine   => "One offering flask, all agree. But in what order did its bulbs rise?"
+  :kitchen  => "Three open bowls, or did one of them have a shoulder and a neck?"
+  :wreck    => "The sea has polished these breaks until some could pass for rims."
+  :kiln     => "Three pots burst in one firing, and there isn't an hour to spare."
+  :crate(_) => "Nobody has opened this crate since the dig, and its label has perished."
 }
 
 pub fn Case.tray(self) -> Tray {
-  Tray.checked(@courses(), @spare_hours) else panic("every tray in the catalog is fair")
+  claim if self is :crate(code) {
+    crates.is_within_limits(code.size, result)
+      and result.budget == cost(result.plan) + (if code.size == :large { 0 } else { 1 })
+  }
+
+  tray = Tray.checked(@courses(), spare_hours(self)) else panic("every tray in the catalog is fair")
+  if self is :crate(code) and not crates.is_within_limits(code.size, tray) {
+    panic("every pattern is within its size's limits")
+  }
+
+  tray
 }
 
 pub fn Case.courses(self) -> List<Course> {
@@ -33,6 +62,7 @@ pub fn Case.courses(self) -> List<Course> {
     :kitchen => kitchen()
     :wreck => wreck()
     :kiln => kiln()
+    :crate(code) => crates.courses_for(code)
   }
 }
 

@@ -1,4 +1,4 @@
-import ./catalog { Case }
+import ./catalog { Case, six_trays }
 import ./lab { Method }
 import ./samples { bowls, jar, two_bowls }
 
@@ -73,7 +73,7 @@ fn description(layout: Layout, pot: [Shard]) -> List<(Edge, Bool, Edge?)> {
 }
 
 test "every report on every tray is credited with just the pots that existed" {
-  tray = each(Case.all).tray()
+  tray = each(six_trays).tray()
   for truth, originals in tray.assemblies {
     real = originals.pieces().map(pot => description(originals, pot))
     for submitted in tray.assemblies {

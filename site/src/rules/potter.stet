@@ -80,6 +80,7 @@ fn draft(sign: u8, other: u8, radii: Map<u8, Int>, edit rng: Rng) -> Draft {
     '^' if beyond < 76 => beyond + 4 + rng.below(16)
     '^' if rng.below(2) == 0 => beyond + rng.below(6)
     '^' => 58 + rng.below(12)
+    '=' => 50 + rng.below(10)
     else => 36 + beyond / 8 + rng.below(10)
   }
 
@@ -110,9 +111,10 @@ fn end(near: Draft, far: Draft, cracks: Map<u8, Crack>, edit rng: Rng) -> End {
   }
 }
 
-// A neck curves in a little. Any other course bellies out, and the more so the narrower it is.
+// A course bellies out, and the more so the narrower it is. A neck does only enough to hold its
+// letters.
 fn swell(low: Draft, high: Draft, edit rng: Rng) -> Int {
-  if high.sign is '^' | '=' or low.sign == '=' { return -rng.below(6) }
   room = 106 - max(low.radius, high.radius)
-  room / 5 + rng.below(room / 3 + 1)
+  if high.sign is '^' | '=' or low.sign == '=' { return room / 8 - rng.below(4) }
+  room / 6 + rng.below(room / 4 + 1)
 }

@@ -1,7 +1,7 @@
 // The end of a tray: the originals on display, and the curator's verdict.
 import ../play/session
 import ../play/words
-import ../rules/catalog { Case }
+import ../rules/catalog { place, six_trays }
 import ../rules/inquiry { Report, Verdict }
 import ../rules/lab { hours_for, predict }
 import ../rules/layout { Layout }
@@ -38,8 +38,8 @@ pub view Exhibition(report: Report, originals: Layout) {
         />
       }
       <footer class="row">
-        if Case.all.get(Int(session.case) + 1) is some(next) {
-          <button class="primary" on.click={session.open(next)}>"On to the {next.place}"</button>
+        if six_trays.find(session.case) is some(at) and six_trays.get(at + 1) is some(next) {
+          <button class="primary" on.click={session.open(next)}>"On to the {place(next)}"</button>
         }
         <button on.click={session.deal_again()}>"Deal this tray again"</button>
       </footer>

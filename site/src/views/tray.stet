@@ -23,7 +23,9 @@ pub view Tray() {
         <Placed shard={shard}><Shadow shard={shard}/></Placed>
       }
       for shard in session.game.order { <Handle shard={shard}/> }
-      for tag in annotations.result_tags key tag.shard { <Placed shard={tag.shard}><ResultTag tag={tag}/></Placed> }
+      for tag in annotations.result_tags key tag.shard {
+        <Placed shard={tag.shard}><ResultTag tag={tag}/></Placed>
+      }
       if dragging.shift is none { <Scissors/> } else { <Carried/> }
     </svg>
   </div>

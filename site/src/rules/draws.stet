@@ -8,6 +8,7 @@ pub table Draw      | stream: Int {
   truth_and_letters | 0
   ways_up           | 1
   spots             | 2
+  crate_shapes      | 3
 }
 
 pub fn Draw.generator(self, seed: Int) -> Rng { random.stream(seed, @stream) }
