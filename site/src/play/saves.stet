@@ -2,6 +2,7 @@
 // by doing that again, so nothing that's saved can get round the rules.
 import json { Json }
 import ../rules/catalog { Case }
+import ../rules/codes { Code }
 import ../rules/inquiry { Stars }
 import ../rules/lab { Test }
 import ../rules/layout { Layout, Place }
@@ -24,7 +25,19 @@ pub data SavedGame {
 
 pub data Score { case: Case, stars: Stars }
 
-pub data Saves { current: Case = :well, games: List<SavedGame> = [], scores: List<Score> = [] }
+pub data Saves {
+  current: Case = :well,
+  // The game that was saved last comes last.
+  games: List<SavedGame> = [],
+  scores: List<Score> = [],
+  // In the order that they were first opened.
+  crates: List<Code> = [],
+  // The player is in the Storeroom with no crate open, and not at the current tray.
+  is_in_empty_storeroom: Bool = false,
+}
+
+// A line of the Storeroom's list. An unfinished crate's stars are none.
+pub data ListedCrate { code: Code, stars: Stars? }
 
 SavedGame is Json
 Score is Json
@@ -42,6 +55,8 @@ fn salvaged(text: Str) -> Saves? {
     current: json.try_decode<Case>(saved.at("current").json()) else Saves {}.current,
     games: readable_items<SavedGame>(saved.at("games")),
     scores: readable_items<Score>(saved.at("scores")),
+    crates: readable_items<Code>(saved.at("crates")),
+    is_in_empty_storeroom: saved.at("is_in_empty_storeroom").as_bool() == true,
   }
 }
 
@@ -120,9 +135,14 @@ pub fn Saves.keep(edit self, game: SavedGame, stars: Stars, known: SavedGame?) -
     other == game.case or (@best(other) == old @best(other) and @game(other) == old @game(other))
   }
 
+  // The Storeroom's list only grows, and at its newest end.
+  claim @crates.starts_with(old @crates)
+  claim if result and game.case is :crate(code) { @crates.has(code) }
+
   if @game(game.case) is not none and @game(game.case) != known { return false }
   @games.retain(other => other.case != game.case)
   @games.push(game)
+  if game.case is :crate(code) and not @crates.has(code) { @crates.push(code) }
   if stars > @best(game.case) {
     @scores.retain(score => score.case != game.case)
     @scores.push(Score { case: game.case, stars })
@@ -130,3 +150,38 @@ pub fn Saves.keep(edit self, game: SavedGame, stars: Stars, known: SavedGame?) -
 
   true
 }
+
+// A crate has been opened if any part of the save still says so.
+spec fn Saves.has_opened(self, code: Code) -> Bool {
+  @crates.has(code)
+    or (any game in @games { game.case == :crate(code) })
+    or any score in @scores { score.case == :crate(code) }
+}
+
+// Oldest first.
+pub fn Saves.opened_crates(self) -> Set<Code> {
+  claim every code: Code { result.has(code) == @has_opened(code) }
+
+  played = @games.filter_map(game => game.case.code()) + @scores.filter_map(it => it.case.code())
+  Set.of(@crates + played)
+}
+
+// Newest first.
+pub fn Saves.listed_crates(self) -> List<ListedCrate> {
+  // Each crate is listed once, with its own stars, so none counts twice in the total.
+  claim every code: Code {
+    result.count(line => line.code == code) == (if @has_opened(code) { 1 } else { 0 })
+  }
+
+  claim every line in result { (line.stars else 0) == @best(:crate(line.code)) }
+
+  @opened_crates().keys().reversed().map(code => {
+    stars = @best(:crate(code))
+    is_finished = stars > 0 or @game(:crate(code))?.cited is not none
+    ListedCrate { code, stars: if is_finished { stars } else { none } }
+  })
+}
+
+pub fn total_stars(crates: [ListedCrate]) -> Int { crates.sum(line => Int(line.stars else 0)) }
+
+pub fn Saves.last_crate(self) -> Code? { @games.filter_map(game => game.case.code()).last() }

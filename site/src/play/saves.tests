@@ -1,3 +1,4 @@
+import ../rules/codes { CrateNumber }
 import ../rules/lab { Method }
 
 test "a finished game comes back as it was" {
@@ -162,4 +163,42 @@ test "damage to the current tray's name, or to a whole list, costs only that" {
   )
 
   expect read_saves(json.encode(saves).replace(part, each(junk))) == left
+}
+
+fn small(number: CrateNumber) -> Code { Code { size: :small, number } }
+
+fn keep_crate(edit saves: Saves, number: CrateNumber, stars: Stars?) {
+  case = Case.crate(small(number))
+  game = SavedGame { case, seed: 0, cited: stars.map(_ => List<Test>()) }
+  known = saves.game(case)
+  expect saves.keep(game, stars else 0, known)
+}
+
+fn three_crates() -> Saves {
+  var saves = Saves { scores: [Score { case: :well, stars: 2 }] }
+  keep_crate(edit saves, 7, none)
+  keep_crate(edit saves, 9, 0)
+  keep_crate(edit saves, 8, none)
+  for _ in 0..2 { keep_crate(edit saves, 7, 3) }
+  saves
+}
+
+fn lines(saves: Saves) -> List<(Text, Stars?)> {
+  saves.listed_crates().map(line => (line.code.text(), line.stars))
+}
+
+test "crates are listed by when they were first opened, and a wrong report finishes one" {
+  saves = three_crates()
+  expect lines(saves) == [("S-8", none), ("S-9", some(0)), ("S-7", some(3))]
+  expect total_stars(saves.listed_crates()) == 3 and saves.last_crate() == small(7)
+  expect lines(Saves {}).is_empty() and Saves {}.last_crate() is none
+}
+
+test "a crate stays listed, with its stars, if its game or the list itself is damaged" {
+  saves = three_crates()
+  part = each(json.encode(saves.games[2]), json.encode(saves.crates))
+  read = read_saves(json.encode(saves).replace(part, each(junk))) else panic("it's an object")
+  expect read != saves and total_stars(read.listed_crates()) == 3
+  expect lines(read).sorted_by(line => line.0)
+    == [("S-7", some(3)), ("S-8", none), ("S-9", some(0))]
 }

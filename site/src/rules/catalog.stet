@@ -13,6 +13,8 @@ Case is Json
 
 pub const six_trays: List<Case> = [:well, :cellar, :shrine, :kitchen, :wreck, :kiln]
 
+pub fn Case.code(self) -> Code? { if self is :crate(code) { code } else { none } }
+
 pub table place(case: Case) -> Str {
   :well     => "Well"
   :cellar   => "Cellar"

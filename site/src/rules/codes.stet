@@ -1,4 +1,5 @@
 // A crate's code, such as L-4821, which is all that's needed to make that crate.
+import json { Json }
 import unicode
 
 pub table CrateSize | label: Str | initial: Str | spare_hours: Size {
@@ -11,6 +12,8 @@ pub const last_number = 999_999
 pub type CrateNumber = Int where 1 <= it <= last_number
 
 pub data Code { size: CrateSize, number: CrateNumber }
+
+Code is Json
 
 pub fn Code.text(self) -> Text { "{@size.initial}-{@number}" }
 
