@@ -44,7 +44,7 @@ h1, h2, h3, p { margin: 0; }
   line-height: 1.2;
 }
 
-.masthead .stars { font-size: 0.8rem; }
+.masthead .stars, .masthead .star-total { font-size: 0.8rem; }
 [role="tabpanel"] { margin: 0; padding: 0; }
 
 .workroom { display: grid; grid-template-columns: minmax(0, 1fr) 23rem; gap: 1.25rem; align-items: start; }
@@ -73,15 +73,20 @@ h1, h2, h3, p { margin: 0; }
   .workroom { grid-template-columns: minmax(0, 1fr); }
   .desk { grid-template-columns: repeat(auto-fit, minmax(min(20rem, 100%), 1fr)); }
   .desk > :first-child { grid-row: span 2; }
+  .masthead .article { display: none; }
+}
+
+@media (max-width: 780px) {
+  .masthead { flex-wrap: wrap; justify-content: space-between; }
+  .masthead [role="tablist"] { flex-basis: 100%; order: 1; justify-content: space-between; gap: 0; }
 }
 
 /* session.stet switches to the tall felt at this width. */
 @media (max-width: 640px) {
   .page { padding-inline: 0.75rem; }
-  .masthead { flex-wrap: wrap; justify-content: space-between; }
   .masthead h1 { font-size: 1.5rem; }
-  .masthead [role="tablist"] { flex-basis: 100%; order: 1; justify-content: space-between; gap: 0.5rem; }
-  .masthead .article { display: none; }
+  .masthead [role="tab"] { padding-inline: 0; font-size: min(0.875rem, 3.4vw); }
+  .masthead .stars, .masthead .star-total { font-size: min(0.8rem, 3.2vw); }
   .bench > header { flex-direction: column; align-items: stretch; }
   .tools { --gap: 0.15rem; justify-content: space-between; }
   .tools button { padding-inline: 0.5rem; }

@@ -2,7 +2,7 @@ import widgets/tabs
 import ./play/commands
 import ./play/guidance { guidance }
 import ./play/session
-import ./rules/catalog { place, six_trays }
+import ./rules/catalog { Case, place, six_trays }
 import ./views/exhibition { Exhibition }
 import ./views/help { Help, Steps }
 import ./views/laboratory { Laboratory, Results }
@@ -11,8 +11,15 @@ import ./views/report { Submission }
 import ./views/rivals { Rivals }
 import ./views/shard { ShardDefinitions }
 import ./views/stars { StarRow }
+import ./views/storeroom { EmptyStoreroom, Shelves, StarTotal }
 import ./views/toolbar { Toolbar }
 import ./views/tray { Tray }
+
+type Tab = tray(Case) | storeroom
+
+const all_tabs: List<Tab> = six_trays.map(case => Tab.tray(case)) + [Tab.storeroom]
+
+live is_in_storeroom = session.is_in_empty_storeroom or session.case is :crate(_)
 
 view Page() {
   <div class="page" on.keydown={commands.press(event)}>
@@ -22,19 +29,27 @@ view Page() {
       <tabs.Tabs
         id="trays"
         aria-label="Trays"
-        items={six_trays}
-        selected={session.case}
-        on.select={session.open(value)}
+        items={all_tabs}
+        selected={if @is_in_storeroom { Tab.storeroom } else { Tab.tray(session.case) }}
+        on.select={if value is :tray(case) { session.open(case) } else { session.open_storeroom() }}
       >
-        view label(case) {
-          <span class="tray-name"><span class="article">"The "</span>{place(case)}</span>
-          <StarRow stars={session.saves.value.best(case)}/>
+        view label(tab) {
+          name = if tab is :tray(case) { place(case) } else { "Storeroom" }
+          <span class="tray-name"><span class="article">"The "</span>{name}</span>
+          if tab is :tray(case) { <StarRow stars={session.saves.value.best(case)}/> } else { <StarTotal/> }
         }
       </tabs.Tabs>
       <Help/>
     </header>
     <main>
-      <tabs.Panel id="trays"><Room key={"{place(session.case)} {session.game.seed}"}/></tabs.Panel>
+      <tabs.Panel id="trays">
+        if @is_in_storeroom { <Shelves/> }
+        if session.is_in_empty_storeroom {
+          <EmptyStoreroom/>
+        } else {
+          <Room key={"{place(session.case)} {session.game.seed}"}/>
+        }
+      </tabs.Panel>
     </main>
   </div>
 }

@@ -4,10 +4,10 @@ import extra/undo
 import ../art/geometry { Point, point }
 import ../art/shapes { shapes_of }
 import ../rules/catalog { Case }
-import ../rules/codes { first_crate_seed }
+import ../rules/codes { CrateSize, first_crate_seed, last_number, unopened_code }
 import ../rules/lab { Test }
 import ../rules/layout { Layout }
-import ../rules/shards { Edge, Shard }
+import ../rules/shards { Course, Edge, Shard }
 import ./bench { Bench, Felt }
 import ./game { Game }
 import ./grip { Grip }
@@ -28,12 +28,17 @@ pub live is_touch = @is_narrow or @has_touch_screen
 pub var game = @opened.0
 pub live case: Case = @game.case
 
+// Until its first crate is opened, the Storeroom is shown in place of the game.
+pub var is_in_empty_storeroom = @saves.value.is_in_empty_storeroom
+
 // This tray's saved game, as this tab last read it or wrote it.
 var last_known = @saves.value.game(@case)
 
+live courses: List<Course> = @game.inquiry.tray.courses()
+
 pub live felt = Felt {
   size: if @is_narrow { point(600.0, 800.0) } else { point(960.0, 520.0) },
-  shapes: shapes_of(@case.courses()),
+  shapes: shapes_of(@courses),
 }
 
 pub var bench = bench_for(@opened.1)
@@ -53,7 +58,7 @@ fn saved_or_new(chosen: Case) -> SavedGame { @saves.value.game(chosen) else new_
 
 fn bench_for(layout: Layout?) -> Bench {
   if layout is some(built) { return @felt.restore(built, @game.order, @game.seed) }
-  @felt.scatter(@case.courses(), @game.order, @game.seed)
+  @felt.scatter(@courses, @game.order, @game.seed)
 }
 
 fn load(saved: SavedGame) {
@@ -69,8 +74,9 @@ fn load(saved: SavedGame) {
 // If another tab has moved the game on unheard, this one's step is dropped and it catches up.
 fn save() {
   (saved, stars, known) = (SavedGame(@game, @bench.layout), @game.inquiry.stars(), @last_known)
+  is_away = @is_in_empty_storeroom
   is_kept = @saves.change(it => {
-    it.current = saved.case
+    (it.current, it.is_in_empty_storeroom) = (saved.case, is_away)
     it.keep(saved, stars, known)
   })
 
@@ -89,12 +95,30 @@ fn follow_other_tab() {
 }
 
 pub fn open(chosen: Case) {
-  if chosen == @case { return }
+  if chosen == @case and not @is_in_empty_storeroom { return }
+  @is_in_empty_storeroom = false
   load(saved_or_new(chosen))
   save()
 }
 
+pub fn open_storeroom() {
+  if @case is :crate(_) and not @is_in_empty_storeroom { return }
+  if @saves.value.last_crate() is some(code) { return open(:crate(code)) }
+  @is_in_empty_storeroom = true
+  save()
+}
+
+pub fn open_new_crate(size: CrateSize) {
+  from = 1 + Random.below(last_number)
+
+  // A change sees the newest save, even if this tab hasn't heard of it.
+  code = @saves.change(it => unopened_code(size, from, it.opened_crates()))
+  open(:crate(code else panic("storage can't hold a game for every code")))
+}
+
+// A crate can't be dealt again.
 pub fn deal_again() {
+  if @case is :crate(_) { return }
   load(new_deal(@case))
   save()
 }

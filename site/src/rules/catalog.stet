@@ -39,7 +39,7 @@ pub table story(case: Case) -> Str {
   :kitchen  => "Three open bowls, or did one of them have a shoulder and a neck?"
   :wreck    => "The sea has polished these breaks until some could pass for rims."
   :kiln     => "Three pots burst in one firing, and there isn't an hour to spare."
-  :crate(_) => "Nobody has opened this crate since the dig, and its label has perished."
+  :crate(_) => "Straight from the dig, and there's only one try."
 }
 
 pub fn Case.tray(self) -> Tray {

@@ -37,15 +37,27 @@ pub view Exhibition(report: Report, originals: Layout) {
           originals={originals}
         />
       }
-      <footer class="row">
-        if six_trays.find(session.case) is some(at) and six_trays.get(at + 1) is some(next) {
-          <button class="primary" on.click={session.open(next)}>"On to the {place(next)}"</button>
-        }
-        <button on.click={session.deal_again()}>"Deal this tray again"</button>
-      </footer>
-      <small class="muted">"Each deal has new letters, and may have different originals."</small>
+      <Onward/>
     </section>
   </div>
+}
+
+view Onward() {
+  if session.case is :crate(code) {
+    <footer class="row">
+      <button class="primary" on.click={session.open_new_crate(code.size)}>"Another crate"</button>
+    </footer>
+  } else {
+    <footer class="row">
+      if six_trays.find(session.case) is some(at) and six_trays.get(at + 1) is some(next) {
+        <button class="primary" on.click={session.open(next)}>"On to the {place(next)}"</button>
+      } else {
+        <button class="primary" on.click={session.open_storeroom()}>"On to the Storeroom"</button>
+      }
+      <button on.click={session.deal_again()}>"Deal this tray again"</button>
+    </footer>
+    <small class="muted">"Each deal has new letters, and may have different originals."</small>
+  }
 }
 
 view Proof(report: Report) {

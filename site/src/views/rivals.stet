@@ -5,7 +5,7 @@ import ../play/words
 import ../rules/layout { Layout }
 import ./sketch { Sketch, frame_for }
 
-live assemblies = session.case.tray().assemblies
+live assemblies = session.game.inquiry.tray.assemblies
 pub live frame = frame_for(@assemblies, session.felt.shapes)
 
 pub view Rivals() {

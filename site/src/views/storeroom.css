@@ -1,0 +1,50 @@
+.star-total { color: var(--muted-foreground); white-space: nowrap; }
+.earned { color: light-dark(#b97d0a, #f0c050); }
+
+.shelves {
+  display: flex;
+  flex-wrap: wrap;
+  align-items: center;
+  gap: 0.4rem 1.25rem;
+  margin-bottom: 0.6rem;
+  padding-block: 0.45rem;
+  border-block: 1px solid var(--rule);
+}
+
+.shelves h2 { font-size: 1.15rem; white-space: nowrap; }
+.row { --gap: 0.3rem; }
+.row button:not(.ghost) { border: 1px solid var(--rule); background: var(--sheet); }
+#new-crate { margin-inline-end: 0.2rem; font-size: 0.85rem; }
+
+/* A long list shows part of its second row, so that it's plain that it scrolls. */
+.crates {
+  display: flex;
+  flex: 1 1 16rem;
+  flex-wrap: wrap;
+  gap: 0.25rem;
+  max-height: 3.9rem;
+  margin: 0;
+  padding: 2px;
+  overflow-y: auto;
+  list-style: none;
+}
+
+.crates li { margin: 0; }
+
+.crates button {
+  display: grid;
+  justify-items: center;
+  min-width: 4.9rem;
+  padding: 0.15rem 0.4rem;
+  border: 1px solid var(--rule);
+  border-radius: 6px;
+  font-size: 0.8rem;
+  line-height: 1rem;
+}
+
+.crates button:hover { border-color: var(--primary); }
+.crates [aria-current] { border-color: var(--primary); background: var(--sheet); box-shadow: 0 0 0 1px var(--primary); }
+.crates small { color: var(--muted-foreground); font-size: 0.72rem; line-height: inherit; }
+
+.welcome { max-width: 34rem; margin: 2rem auto; padding: 1.5rem; }
+.welcome ul { margin: 0; padding-inline-start: 1.2rem; }
