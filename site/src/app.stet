@@ -1,4 +1,5 @@
 import widgets/tabs
+import widgets/toasts
 import ./play/commands
 import ./play/guidance { guidance }
 import ./play/session
@@ -51,6 +52,7 @@ view Page() {
         }
       </tabs.Panel>
     </main>
+    <toasts.ToastList/>
   </div>
 }
 

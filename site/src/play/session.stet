@@ -1,10 +1,11 @@
 // The page's state, and everything that changes it.
+import router
 import storage
 import extra/undo
 import ../art/geometry { Point, point }
 import ../art/shapes { shapes_of }
 import ../rules/catalog { Case }
-import ../rules/codes { CrateSize, first_crate_seed, last_number, unopened_code }
+import ../rules/codes { CrateSize, first_crate_seed, last_number, read_code, unopened_code }
 import ../rules/lab { Test }
 import ../rules/layout { Layout }
 import ../rules/shards { Course, Edge, Shard }
@@ -30,6 +31,9 @@ pub live case: Case = @game.case
 
 // Until its first crate is opened, the Storeroom is shown in place of the game.
 pub var is_in_empty_storeroom = @saves.value.is_in_empty_storeroom
+
+// What was last typed, or linked to, wasn't a code.
+pub var is_code_refused = false
 
 // This tray's saved game, as this tab last read it or wrote it.
 var last_known = @saves.value.game(@case)
@@ -95,15 +99,42 @@ fn follow_other_tab() {
 }
 
 pub fn open(chosen: Case) {
+  move_on()
+  enter(chosen)
+}
+
+pub fn open_storeroom() {
+  move_on()
+  enter_storeroom()
+}
+
+pub fn open_code(typed: Str) {
+  if read_code(typed) is some(code) { open(:crate(code)) } else { @is_code_refused = true }
+}
+
+task follow_link {
+  linked = router.query("crate") else return
+  if read_code(linked) is some(code) { return enter(:crate(code)) }
+  enter_storeroom()
+  @is_code_refused = true
+}
+
+// A link that stayed in the address would bring the player back at the next reload.
+fn move_on() {
+  @is_code_refused = false
+  if router.query("crate") is not none { router.replace("/") }
+}
+
+fn enter(chosen: Case) {
   if chosen == @case and not @is_in_empty_storeroom { return }
   @is_in_empty_storeroom = false
   load(saved_or_new(chosen))
   save()
 }
 
-pub fn open_storeroom() {
+fn enter_storeroom() {
   if @case is :crate(_) and not @is_in_empty_storeroom { return }
-  if @saves.value.last_crate() is some(code) { return open(:crate(code)) }
+  if @saves.value.last_crate() is some(code) { return enter(:crate(code)) }
   @is_in_empty_storeroom = true
   save()
 }

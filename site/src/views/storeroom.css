@@ -16,6 +16,10 @@
 .row button:not(.ghost) { border: 1px solid var(--rule); background: var(--sheet); }
 #new-crate { margin-inline-end: 0.2rem; font-size: 0.85rem; }
 
+form { display: flex; width: auto; gap: 0.3rem; }
+input { width: 8rem; }
+#refusal { flex-basis: 100%; color: var(--refuted); font-weight: 600; }
+
 /* A long list shows part of its second row, so that it's plain that it scrolls. */
 .crates {
   display: flex;

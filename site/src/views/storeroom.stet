@@ -1,7 +1,12 @@
-// The Storeroom's own controls: the way to a new crate, and the list of those already opened.
+// The Storeroom's own controls: the ways to open a crate and to share it, and the list of those
+// already opened.
+import browser
+import icons { Icon }
+import router
+import widgets/toasts
 import ../play/saves { total_stars }
 import ../play/session
-import ../rules/codes { CrateSize }
+import ../rules/codes { Code, CrateSize }
 import ./stars { StarRow }
 
 live crates = session.saves.value.listed_crates()
@@ -18,7 +23,12 @@ pub view StarTotal() {
 pub view Shelves() {
   <section class="shelves" aria-label="Storeroom">
     if @open_code is some(code) {
-      <div class="row"><h2>"Crate " <span class="code">{code.text()}</span></h2></div>
+      <div class="row">
+        <h2>"Crate " <span class="code">{code.text()}</span></h2>
+        <button class="ghost" on.click={copy_link(code)}>
+          <Icon name={icons.link}/>"Copy link"
+        </button>
+      </div>
     }
     <div class="row" role="group" aria-labelledby="new-crate">
       <span id="new-crate" class="muted">"New crate"</span>
@@ -26,6 +36,7 @@ pub view Shelves() {
         <button on.click={session.open_new_crate(size)}>{size.label}</button>
       }
     </div>
+    <CodeForm/>
     if not @crates.is_empty() {
       <ol class="crates" aria-label="Your crates">
         for line in @crates key line.code.text() {
@@ -46,7 +57,44 @@ pub view Shelves() {
         }
       </ol>
     }
+    if session.is_code_refused {
+      <p id="refusal" role="alert">"That isn't a crate's code. One looks like M-4821."</p>
+    }
   </section>
+}
+
+action copy_link(code: Code) {
+  skip if running
+
+  link = "{window.origin}{router.url.cut('#').0.cut('?').0}?crate={code.text()}"
+  if await Clipboard.write(link) {
+    toasts.show("Copied the link to {code.text()}.", kind: :success)
+  } else {
+    toasts.show("This browser wouldn't copy it. The link is {link}", kind: :warning, duration: 0s)
+  }
+}
+
+view CodeForm() {
+  var typed = ""
+
+  fn open_typed() {
+    session.open_code(@typed)
+    if not session.is_code_refused { @typed = "" }
+  }
+
+  <form class="row" on.submit={open_typed()}>
+    <input
+      aria-label="Crate's code"
+      placeholder="Type a code"
+      autocomplete="off"
+      autocapitalize="characters"
+      spellcheck="false"
+      aria-invalid={session.is_code_refused}
+      aria-describedby={if session.is_code_refused { "refusal" }}
+      value={edit @typed}
+    />
+    <button>"Open"</button>
+  </form>
 }
 
 pub view EmptyStoreroom() {

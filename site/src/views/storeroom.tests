@@ -1,10 +1,12 @@
-import json
-import test_tabs { BrowserTab, css, open_tab, wait }
-import ../helpers { guidance, join, open_deal, open_saved, run_test, stars, submit, truth_of }
+import test_tabs { BrowserTab, css, open_blank_tab, open_tab, wait }
+import ../helpers {
+  guidance, join, letter, open_deal, open_saved, run_test, select, stars, submit, truth_of,
+}
+import ../play/bench { dealt_layout }
 import ../play/game { Game }
-import ../play/saves { SavedGame, Saves }
-import ../rules/catalog { Case }
 import ../rules/codes { read_code }
+import ../rules/layout { Facing, Layout }
+import ../rules/shards { Edge }
 
 with test_tabs
 
@@ -98,4 +100,243 @@ test "all seven tabs fit, with no sideways scrolling" {
       expect boxes[at].x - boxes[at - 1].x - boxes[at - 1].width >= 4.0
     }
   }
+}
+
+const refusal = "That isn't a crate's code. One looks like M-4821."
+
+fn type_code(tab: BrowserTab, typed: Str) {
+  tab.type("Crate's code", typed)
+  tab.press("enter")
+}
+
+fn open_crate(code: Str) -> BrowserTab { open_tab("/?crate={code}") }
+
+fn progress(tab: BrowserTab) -> List<Text> { tab.texts(css(".guidance, .hours, .results li")) }
+
+// One of the plan's tests, which the lab is sure to offer.
+fn run_first_test(tab: BrowserTab) {
+  test = game_of(shown_code(tab)).inquiry.tray.plan[0]
+  run_test(tab, test.shard, test.method.name)
+}
+
+// Builds whole pots from a crate that's still as it was dealt, using the list of what fits.
+fn build(tab: BrowserTab, pots: Layout) {
+  game = game_of(shown_code(tab))
+  dealt = dealt_layout(pots.courses, game.order, game.seed)
+  for shard in pots.shards().sorted_by(shard => pots.places[shard].row) {
+    select(tab, game.letter(shard))
+    place = pots.places[shard]
+    if dealt.places[shard].is_turned != place.is_turned { tab.click("Turn over") }
+    facing = if shard % 2 == 1 { Facing.across } else { Facing.down }
+    other = pots.partner(Edge { shard, side: place.side_facing(facing) }) else continue
+    tab.click(css("[data-facing={facing.name}] button", text: "Join {game.letter(other.shard)}"))
+  }
+}
+
+fn originals_of(code: Str) -> Layout {
+  game = game_of(code)
+  game.assemblies()[truth_of(game)]
+}
+
+fn earn_three_stars(tab: BrowserTab) {
+  var inquiry = game_of(shown_code(tab)).inquiry
+  for test in copy inquiry.tray.plan {
+    _ = inquiry.run(test) catch _ { continue }
+    run_test(tab, test.shard, test.method.name)
+  }
+
+  build(tab, originals_of(shown_code(tab)))
+  submit(tab)
+}
+
+fn drawings(tab: BrowserTab) -> List<(Text, Text?)> {
+  List.filled_by(
+    tab.count(css(".handle")),
+    shard => (letter(tab, shard), tab.attribute(css("#shard-{shard} .clay"), "d")),
+  )
+}
+
+test "a code gives the same crate when it's typed, typed loosely on a phone, or linked to" {
+  set_time_limit(120s)
+  first = open_storeroom()
+  type_code(first, "M-4821")
+  first.click("Copy link")
+  link = first.copied() else panic("the link was copied")
+  expect link.starts_with("http") and link.ends_with("/?crate=M-4821")
+  expect first.is_visible("Copied the link to M-4821.")
+
+  phone = open_blank_tab(browser: "phone")
+  phone.resize(390, 844)
+  phone.visit("/")
+  phone.click(css("[role=tab]:last-child"))
+  phone.type("Crate's code", " m004821 ")
+  phone.click("Open")
+
+  tabs = [first, phone, open_tab("/?{link.cut('?').1 else ""}", browser: "friend")]
+  shards = drawings(first)
+  for tab in tabs {
+    expect shown_code(tab) == "M-4821" and shards.size == 12 and drawings(tab) == shards
+    run_first_test(tab)
+    expect tab.texts(css(".results li")) == ["Finger marks of D: dot down"]
+  }
+
+  for tab in tabs {
+    build(tab, originals_of("M-4821"))
+    submit(tab)
+    expect stars(tab) >= 1
+      and tab.texts(css(".members")) == ["Shards A E K L", "Shards B C D F G M", "Shards H J"]
+  }
+}
+
+test "what isn't a code is refused, and changes nothing" {
+  set_time_limit(120s)
+  tab = open_crate("S-7")
+  run_first_test(tab)
+  (before, saved) = (progress(tab), tab.stored(:local, "one-pot-or-two"))
+  for typed in ["X-12", "M-0", "M-1000000", "M-12a", "M--12", "M", "tl", ""] {
+    type_code(tab, "S-7")
+    expect not tab.is_visible(refusal)
+    type_code(tab, typed)
+    expect tab.is_visible(refusal) and shown_code(tab) == "S-7" and progress(tab) == before
+    expect listed(tab) == ["S-7", "Unfinished"] and tab.stored(:local, "one-pot-or-two") == saved
+  }
+
+  for typed in ["S-1", "L-999999"] {
+    type_code(tab, typed)
+    expect shown_code(tab) == typed and not tab.is_visible(refusal)
+  }
+}
+
+test "Undo's keys in the code's field leave the tray alone" {
+  tab = open_crate("S-7")
+  join(tab, 0, 1)
+  before = progress(tab)
+  tab.press_in("Crate's code", "ctrl+z")
+  expect progress(tab) == before and tab.is_enabled("Undo")
+}
+
+test "a link with a bad code shows the refusal in the Storeroom, and adds no crate" {
+  earlier: List<Text> = each([], ["S-7"])
+  for code in earlier { visit(open_crate(code), "Well") }
+  tab = open_crate(each("X-12", ""))
+  expect tab.is_visible(refusal) and tab.texts(css(".crates b")) == earlier
+  expect tab.texts(css("[aria-selected=true] .tray-name")) == ["The Storeroom"]
+  tab.click("Medium")
+  code = shown_code(tab)
+  tab.reload()
+  expect shown_code(tab) == code and not tab.is_visible(refusal)
+}
+
+test "a crate is as I left it, by its code or its link, and a reload doesn't follow a link again" {
+  set_time_limit(120s)
+  tab = open_storeroom()
+  type_code(tab, "S-7")
+  fresh = progress(tab)
+  join(tab, 0, 1)
+  run_first_test(tab)
+  left = progress(tab)
+  expect left.size == 3 and left.all(line => not fresh.has(line))
+
+  tab.click("Medium")
+  medium = shown_code(tab)
+  visit(tab, "Well")
+  tab.reload()
+  visit(tab, "Storeroom")
+  type_code(tab, "s7")
+  expect progress(tab) == left and listed(tab) == [medium, "Unfinished", "S-7", "Unfinished"]
+
+  second = open_crate("S-7")
+  expect progress(second) == left
+  visit(second, "Well")
+  second.reload()
+  expect second.texts(css("[aria-selected=true] .tray-name")) == ["The Well"]
+  expect second.address() == "/" and progress(tab) == left
+}
+
+test "a tab that has missed a crate's save can't open it afresh, or spend its hours again" {
+  (tab, twin) = (open_storeroom(), open_tab("/?crate=S-7", browser: "twin"))
+  is_open = each(true, false)
+  if is_open { type_code(tab, "S-7") }
+  run_first_test(twin)
+  tab.store(:local, "one-pot-or-two", twin.stored(:local, "one-pot-or-two"), is_heard: false)
+  if is_open { join(tab, 0, 1) } else { type_code(tab, "S-7") }
+  for _ in 0..2 {
+    expect progress(tab) == progress(twin) and tab.count(css(".results li")) == 1
+    tab.reload()
+  }
+}
+
+test "tabs that take turns in one crate and in others lose no crate, and no result" {
+  (first, second, third) = (open_crate("S-7"), open_crate("S-7"), open_crate("S-8"))
+  run_first_test(first)
+  run_first_test(third)
+  join(second, 0, 1)
+  third.click("Large")
+  wait(1s)
+  expect progress(first) == progress(second) and first.count(css(".results li")) == 1
+  expect first.texts(css(".crates b")) == [shown_code(third), "S-8", "S-7"]
+  type_code(first, "S-8")
+  expect first.count(css(".results li")) == 1
+}
+
+test "a finished crate shows its verdict however it's opened, and its stars count once" {
+  set_time_limit(120s)
+  tab = open_crate("S-7")
+  earn_three_stars(tab)
+  type_code(tab, "S-8")
+  wrong = game_of("S-8").assemblies().filter(layout => layout != originals_of("S-8"))
+  build(tab, wrong[0])
+  submit(tab)
+  expect total(tab) == "★ 3" and listed(tab) == ["S-8", "☆☆☆", "S-7", "★★★"]
+
+  visit(tab, "Well")
+  visit(tab, "Storeroom")
+  for (code, earned) in [("S-7", 3), ("S-8", 0)] {
+    type_code(tab, code)
+    expect tab.texts(css(".verdict button")) == ["Another crate"] and stars(tab) == earned
+  }
+
+  tab.visit("/?crate=S-7")
+  expect tab.is_visible("Established") and total(tab) == "★ 3"
+  expect tab.texts(css("[role=tab] .stars")) == List.filled(6, Text("☆☆☆"))
+  tab.click("Another crate")
+  expect shown_code(tab).starts_with("S-") and not ["S-7", "S-8"].has(shown_code(tab))
+  expect tab.count(css(".handle")) >= 8 and total(tab) == "★ 3"
+}
+
+const old_save = `{"current":"well","games":[{"case":"well","seed":3,"tests":[{"shard":4,"method":"wall"}]}],"scores":[{"case":"well","stars":3},{"case":"cellar","stars":2}]}`
+
+fn expect_the_well_and_five_stars(tab: BrowserTab) {
+  expect tab.texts(css(".results li")) == ["Wall thickness of A: 8 mm"]
+  expect tab.texts(css("[role=tab] .stars")).join("") == "★★★★★☆" + "☆".repeat(12)
+}
+
+test "an older save opens with no crates, and a damaged crate costs nothing else" {
+  set_time_limit(120s)
+  tab = open_saved(old_save)
+  expect_the_well_and_five_stars(tab)
+  visit(tab, "Storeroom")
+  expect listed(tab).is_empty()
+
+  type_code(tab, "S-7")
+  run_first_test(tab)
+  kept = progress(tab)
+  type_code(tab, "M-4821")
+  run_first_test(tab)
+  saved = tab.stored(:local, "one-pot-or-two") else panic("it has been saved")
+  damaged = saved.replace("\"seed\":{game_of("M-4821").seed}", `"seed":"x"`)
+  expect damaged != saved
+  tab.store(:local, "one-pot-or-two", damaged)
+  tab.reload()
+
+  expect listed(tab) == ["M-4821", "Unfinished", "S-7", "Unfinished"]
+  type_code(tab, "S-7")
+  expect progress(tab) == kept
+  visit(tab, "Well")
+  expect_the_well_and_five_stars(tab)
+}
+
+test "no series of clicks in the Storeroom makes the page panic" {
+  set_time_limit(120s)
+  open_crate("L-1").run_random_steps(60)
 }
