@@ -71,9 +71,17 @@ pub fn Game.note(edit self, layout: Layout) {
   if not @found.has(assembly) { @found.push(assembly) }
 }
 
+// In a crate, the first reconstruction has to be built by hand.
+pub fn Game.will_colleague_help(self) -> Bool { @case is not :crate(_) or not @found.is_empty() }
+
 // An assembly that hasn't been found. One that's still standing comes first, and the truth plays no
 // part in the choice.
 pub fn Game.suggestion(self) -> Layout? {
+  claim (result is none)
+    == ((@case is :crate(_) and @found.is_empty())
+      or every layout in @inquiry.tray.assemblies { @number_of(layout) is not none })
+
+  if not @will_colleague_help() { return none }
   unfound = @assemblies().filter(layout => @number_of(layout) is none)
   unfound.first_where(layout => evidence.survives(@inquiry.findings, layout))
     else try unfound.first()

@@ -65,4 +65,8 @@ view Guide() {
   <p>
     "You get one for the right pots, a second if your tests rule out every rival, and a third if the tests that you cite cost no more than the curator's own plan. That plan needs no luck, and always fits the budget."
   </p>
+  <h3>"The Storeroom"</h3>
+  <p>
+    "Each crate is a new tray, which you can share by its code. You get one try at it, and a colleague only helps once you've built a reconstruction by hand."
+  </p>
 }

@@ -1,5 +1,6 @@
 header { display: flex; flex-wrap: wrap; align-items: baseline; gap: 0 0.75rem; margin-bottom: 0.4rem; }
 header button { margin-inline-start: auto; }
+#colleague { font-size: 0.85rem; font-style: italic; }
 h2 { font-size: 1.1rem; }
 
 ol {

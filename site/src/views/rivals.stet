@@ -11,12 +11,21 @@ pub live frame = frame_for(@assemblies, session.felt.shapes)
 pub view Rivals() {
   live found = session.game.found.size
   live total = @assemblies.size
+  live will_help = session.game.will_colleague_help()
 
   <section class="rivals" aria-label="Reconstructions">
     <header>
       <h2>"Reconstructions"</h2>
       <p class="muted tally">"{@found} of {@total} found"</p>
-      <button class="ghost small" disabled={@found == @total} on.click={session.ask_colleague()}>
+      if not @will_help {
+        <p id="colleague" class="muted">"A colleague will help once you've built one by hand."</p>
+      }
+      <button
+        class="ghost small"
+        disabled={@found == @total or not @will_help}
+        aria-describedby={if not @will_help { "colleague" }}
+        on.click={session.ask_colleague()}
+      >
         <Icon name={icons.pencil}/>"Ask a colleague for one"
       </button>
     </header>

@@ -340,3 +340,28 @@ test "no series of clicks in the Storeroom makes the page panic" {
   set_time_limit(120s)
   open_crate("L-1").run_random_steps(60)
 }
+
+const ask = "Ask a colleague for one"
+const reason = "A colleague will help once you've built one by hand."
+
+test "in a crate the colleague helps once I've built a reconstruction, and says so until then" {
+  set_time_limit(120s)
+  tab = open_storeroom()
+  tab.click("Large")
+  run_first_test(tab)
+  tab.reload()
+  expect tab.is_disabled(ask) and tab.is_visible(reason)
+
+  build(tab, game_of(shown_code(tab)).assemblies()[0])
+  expect tab.is_enabled(ask) and not tab.is_visible(reason)
+  tab.click("Undo")
+  expect tab.is_enabled(ask) and not guidance(tab).starts_with("Reconstruction")
+  tab.reload()
+  tab.click(ask)
+  expect tab.count(css(".rival")) == 2
+
+  tab.click("Small")
+  expect tab.is_disabled(ask) and tab.is_visible(reason)
+  visit(tab, "Kiln")
+  expect tab.is_enabled(ask) and not tab.is_visible(reason)
+}

@@ -16,6 +16,7 @@ pub proof fn advice_ignores_the_originals(
 ) {
   require one.looks_like(other)
   claim one.suggestion() == other.suggestion()
+  claim one.will_colleague_help() == other.will_colleague_help()
   claim one.number_of(layout) == other.number_of(layout)
   claim one.objection(layout) == other.objection(layout)
   claim one.candidates(edge) == other.candidates(edge)
