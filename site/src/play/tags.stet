@@ -11,7 +11,7 @@ pub data Tag { shard: Shard, readings: List<Text>, box: Bounds }
 // before it's zoomed.
 pub const letter_width = 20.0
 pub const line_height = 17.0
-const character_width = 6.8
+const character_width = 6.5
 
 // A phone's felt is drawn small, so what's on its shards is drawn larger, as in tray.css.
 pub fn zoom(felt: Felt) -> F64 {
@@ -32,7 +32,7 @@ pub fn tags_for(felt: Felt, bench: Bench, readings: Map<Shard, List<Text>>) -> L
   for shard, lines in readings {
     longest = lines.map(line => line.size).max() else 0
     size = point(
-      letter_width + character_width * F64(longest) + 10.0,
+      letter_width + character_width * F64(longest) + 14.0,
       line_height * F64(lines.size) + 2.0,
     )
 

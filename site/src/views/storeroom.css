@@ -11,7 +11,7 @@
   border-block: 1px solid var(--rule);
 }
 
-.shelves h2 { font-size: 1.15rem; white-space: nowrap; }
+.shelves h2 { min-width: 8.4rem; font-size: 1.15rem; white-space: nowrap; }
 .row { --gap: 0.3rem; }
 .row button:not(.ghost) { border: 1px solid var(--rule); background: var(--sheet); }
 #new-crate { margin-inline-end: 0.2rem; font-size: 0.85rem; }
@@ -20,13 +20,13 @@ form { display: flex; width: auto; gap: 0.3rem; }
 input { width: 8rem; }
 #refusal { flex-basis: 100%; color: var(--refuted); font-weight: 600; }
 
-/* A long list shows part of its second row, so that it's plain that it scrolls. */
+/* A long list shows part of its third row, so that it's plain that it scrolls. */
 .crates {
-  display: flex;
-  flex: 1 1 16rem;
-  flex-wrap: wrap;
+  display: grid;
+  flex: 1 1 18rem;
+  grid-template-columns: repeat(auto-fill, minmax(8.75rem, 1fr));
   gap: 0.25rem;
-  max-height: 3.9rem;
+  max-height: 4.3rem;
   margin: 0;
   padding: 2px;
   overflow-y: auto;
@@ -36,9 +36,9 @@ input { width: 8rem; }
 .crates li { margin: 0; }
 
 .crates button {
-  display: grid;
-  justify-items: center;
-  min-width: 4.9rem;
+  display: flex;
+  justify-content: space-between;
+  width: 100%;
   padding: 0.15rem 0.4rem;
   border: 1px solid var(--rule);
   border-radius: 6px;
