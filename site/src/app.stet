@@ -37,7 +37,11 @@ view Page() {
         view label(tab) {
           name = if tab is :tray(case) { place(case) } else { "Storeroom" }
           <span class="tray-name"><span class="article">"The "</span>{name}</span>
-          if tab is :tray(case) { <StarRow stars={session.saves.value.best(case)}/> } else { <StarTotal/> }
+          if tab is :tray(case) {
+            <StarRow stars={session.saves.value.best(case)}/>
+          } else {
+            <StarTotal/>
+          }
         }
       </tabs.Tabs>
       <Help/>

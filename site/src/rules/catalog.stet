@@ -13,7 +13,9 @@ Case is Json
 
 pub const six_trays: List<Case> = [:well, :cellar, :shrine, :kitchen, :wreck, :kiln]
 
-pub fn Case.code(self) -> Code? { if self is :crate(code) { code } else { none } }
+pub fn Case.code(self) -> Code? {
+  if self is :crate(code) { code } else { none }
+}
 
 pub table place(case: Case) -> Str {
   :well     => "Well"
