@@ -23,12 +23,11 @@ li { display: grid; min-height: 6.5rem; margin: 0; }
 }
 
 .rival {
-  position: relative;
   display: grid;
   grid-template-columns: minmax(0, 1fr);
   align-content: start;
   gap: 0.15rem;
-  padding: 0.4rem;
+  padding: 0.25rem 0.4rem 0.4rem;
   border: 1px solid var(--rule);
   border-radius: 8px;
   background: var(--sheet);
@@ -39,7 +38,7 @@ li { display: grid; min-height: 6.5rem; margin: 0; }
 
 .rival:hover { border-color: var(--primary); }
 .rival[aria-pressed="true"] { border-color: var(--primary); box-shadow: 0 0 0 1.5px var(--primary); }
-.numeral { position: absolute; top: 0.2rem; left: 0.45rem; font-weight: 700; }
+.numeral { justify-self: start; font-weight: 700; line-height: 1; }
 .caption { color: var(--muted-foreground); font-size: 0.75rem; line-height: 1.2; }
 
 .struck { background: none; }

@@ -365,3 +365,28 @@ test "in a crate the colleague helps once I've built a reconstruction, and says 
   visit(tab, "Kiln")
   expect tab.is_enabled(ask) and not tab.is_visible(reason)
 }
+
+test "no reconstruction's number overlaps a pot, whether or not it's ruled out" {
+  set_time_limit(120s)
+  tab = open_crate("L-4821")
+  tab.set_reduced_motion(true)
+  build(tab, game_of("L-4821").assemblies()[0])
+  for _ in 0..11 { tab.click(ask) }
+  expect tab.texts(css(".numeral")) == List.filled_by(12, at => "{at + 1}")
+  expect_numbers_clear_of_the_pots(tab)
+  run_first_test(tab)
+  expect tab.count(css(".struck")) > 0
+  expect_numbers_clear_of_the_pots(tab)
+}
+
+// A sketch draws nothing outside its own box, so this holds whatever shape the pots are.
+fn expect_numbers_clear_of_the_pots(tab: BrowserTab) {
+  for (width, height) in [(1366, 800), (390, 844)] {
+    tab.resize(width, height)
+    others = tab.bounding_boxes(css(".rival :is(.sketch, .caption)"))
+    expect others.size == 24
+    for number in tab.bounding_boxes(css(".numeral")) {
+      expect not others.any(other => other.overlaps(number))
+    }
+  }
+}
