@@ -30,8 +30,10 @@ pub data Saves {
   // The game that was saved last comes last.
   games: List<SavedGame> = [],
   scores: List<Score> = [],
-  // In the order that they were first opened.
+  // In the order that they were first opened, or last brought back.
   crates: List<Code> = [],
+  // These are only left off the list. Their games and scores stay, or they'd get a second try.
+  thrown_out: Set<Code> = Set(),
   // The player is in the Storeroom with no crate open, and not at the current tray.
   is_in_empty_storeroom: Bool = false,
 }
@@ -56,6 +58,7 @@ fn salvaged(text: Str) -> Saves? {
     games: readable_items<SavedGame>(saved.at("games")),
     scores: readable_items<Score>(saved.at("scores")),
     crates: readable_items<Code>(saved.at("crates")),
+    thrown_out: Set.of(readable_items<Code>(saved.at("thrown_out"))),
     is_in_empty_storeroom: saved.at("is_in_empty_storeroom").as_bool() == true,
   }
 }
@@ -135,8 +138,8 @@ pub fn Saves.keep(edit self, game: SavedGame, stars: Stars, known: SavedGame?) -
     other == game.case or (@best(other) == old @best(other) and @game(other) == old @game(other))
   }
 
-  // The Storeroom's list only grows, and at its newest end.
-  claim @crates.starts_with(old @crates)
+  // The Storeroom's list only grows, and at its newest end. Nothing that was thrown out comes back.
+  claim @crates.starts_with(old @crates) and identical(@thrown_out, old @thrown_out)
   claim if result and game.case is :crate(code) { @crates.has(code) }
 
   if @game(game.case) is not none and @game(game.case) != known { return false }
@@ -158,7 +161,11 @@ spec fn Saves.has_opened(self, code: Code) -> Bool {
     or any score in @scores { score.case == :crate(code) }
 }
 
-// Oldest first.
+spec fn Saves.is_listed(self, code: Code) -> Bool {
+  @has_opened(code) and not @thrown_out.has(code)
+}
+
+// Oldest first, with those that have been thrown out.
 pub fn Saves.opened_crates(self) -> Set<Code> {
   claim every code: Code { result.has(code) == @has_opened(code) }
 
@@ -168,20 +175,58 @@ pub fn Saves.opened_crates(self) -> Set<Code> {
 
 // Newest first.
 pub fn Saves.listed_crates(self) -> List<ListedCrate> {
-  // Each crate is listed once, with its own stars, so none counts twice in the total.
+  // Each crate is listed once, with its own stars, unless it has been thrown out.
   claim every code: Code {
-    result.count(line => line.code == code) == (if @has_opened(code) { 1 } else { 0 })
+    result.count(line => line.code == code) == (if @is_listed(code) { 1 } else { 0 })
   }
 
   claim every line in result { (line.stars else 0) == @best(:crate(line.code)) }
 
-  @opened_crates().keys().reversed().map(code => {
+  @opened_crates().keys().filter(code => not @thrown_out.has(code)).reversed().map(code => {
     stars = @best(:crate(code))
     is_finished = stars > 0 or @game(:crate(code))?.cited is not none
     ListedCrate { code, stars: if is_finished { stars } else { none } }
   })
 }
 
-pub fn total_stars(crates: [ListedCrate]) -> Int { crates.sum(line => Int(line.stars else 0)) }
+// Each crate counts once, whether or not it has been thrown out.
+pub fn Saves.total_stars(self) -> Int {
+  Set.of(@scores.filter_map(score => score.case.code()))
+    .keys()
+    .sum(code => Int(@best(:crate(code))))
+}
 
-pub fn Saves.last_crate(self) -> Code? { @games.filter_map(game => game.case.code()).last() }
+pub fn Saves.last_crate(self) -> Code? {
+  claim if result is some(code) { @is_listed(code) }
+
+  @games.filter_map(game => game.case.code()).last_where(code => not @thrown_out.has(code))
+}
+
+pub fn Saves.throw_out(edit self, code: Code) {
+  // That crate leaves the list, and the others stay as they were, in the same order.
+  claim @listed_crates() == (old @listed_crates()).filter(line => line.code != code)
+
+  // No game or star is lost, and no crate can pass for a new one.
+  claim identical(self, Saves { ..old self, thrown_out: @thrown_out })
+  claim @total_stars() == old @total_stars()
+
+  @thrown_out.add(code)
+}
+
+// Puts a crate that was thrown out at the head of the list, and does nothing to any other.
+pub fn Saves.bring_back(edit self, code: Code) {
+  claim if old @thrown_out.has(code) {
+    @listed_crates().first()?.code == code
+  } else {
+    identical(self, old self)
+  }
+
+  claim every other: Code { other == code or @is_listed(other) == old @is_listed(other) }
+
+  // Its spent hours stay spent, and its stars don't count again.
+  claim identical(self, Saves { ..old self, crates: @crates, thrown_out: @thrown_out })
+  claim @total_stars() == old @total_stars()
+
+  if not @thrown_out.swap_remove(code) { return }
+  @crates = @opened_crates().keys().filter(other => other != code) + [code]
+}

@@ -190,7 +190,7 @@ fn lines(saves: Saves) -> List<(Text, Stars?)> {
 test "crates are listed by when they were first opened, and a wrong report finishes one" {
   saves = three_crates()
   expect lines(saves) == [("S-8", none), ("S-9", some(0)), ("S-7", some(3))]
-  expect total_stars(saves.listed_crates()) == 3 and saves.last_crate() == small(7)
+  expect saves.total_stars() == 3 and saves.last_crate() == small(7)
   expect lines(Saves {}).is_empty() and Saves {}.last_crate() is none
 }
 
@@ -198,7 +198,59 @@ test "a crate stays listed, with its stars, if its game or the list itself is da
   saves = three_crates()
   part = each(json.encode(saves.games[2]), json.encode(saves.crates))
   read = read_saves(json.encode(saves).replace(part, each(junk))) else panic("it's an object")
-  expect read != saves and total_stars(read.listed_crates()) == 3
+  expect read != saves and read.total_stars() == 3
   expect lines(read).sorted_by(line => line.0)
     == [("S-7", some(3)), ("S-8", none), ("S-9", some(0))]
+}
+
+test "a crate that's thrown out stays out if another part of the save is damaged" {
+  var saves = three_crates()
+  saves.throw_out(small(7))
+  part = each(json.encode(saves.games[2]), json.encode(saves.crates), `"well"`)
+  read = read_saves(json.encode(saves).replace(part, each(junk))) else panic("it's an object")
+  expect read != saves and read.total_stars() == 3 and read.last_crate() == small(8)
+  expect lines(read).sorted_by(line => line.0) == [("S-8", none), ("S-9", some(0))]
+}
+
+test "a crate that's brought back heads the list, even if the list's order was lost" {
+  var saves = Saves { ..three_crates(), crates: [] }
+  saves.throw_out(small(9))
+  saves.bring_back(small(9))
+  expect lines(saves) == [("S-9", some(0)), ("S-7", some(3)), ("S-8", none)]
+}
+
+type FewNumber = Int where 1 <= it <= 4
+type Errand = open_by_code(FewNumber) | finish(FewNumber, Stars) | throw_out(FewNumber)
+
+test "the list and the total follow a plain model, whatever is opened, finished or thrown out" (
+  errands: List<Errand>,
+) {
+  var saves = Saves { scores: [Score { case: :well, stars: 2 }] }
+  var listed = List<FewNumber>(), visited = List<FewNumber>(), earned = Map<FewNumber, Stars>()
+  for errand in errands {
+    match errand {
+      :open_by_code(number) => {
+        saves.bring_back(small(number))
+        keep_crate(edit saves, number, earned.get(number))
+        if not listed.has(number) { listed.insert(0, number) }
+        visited.insert(0, number)
+      }
+      :finish(number, stars) => {
+        if not listed.has(number) or earned.has(number) { continue }
+        keep_crate(edit saves, number, stars)
+        earned[number] = stars
+        visited.insert(0, number)
+      }
+      :throw_out(number) => {
+        saves.throw_out(small(number))
+        listed.retain(other => other != number)
+      }
+    }
+
+    saves = read_saves(json.encode(saves)) else panic("it was just written")
+    expect lines(saves) == listed.map(number => ("S-{number}", earned.get(number)))
+    expect saves.total_stars() == earned.values().sum(stars => Int(stars))
+    expect saves.last_crate()?.number == visited.first_where(number => listed.has(number))
+    expect visited.all(number => saves.opened_crates().has(small(number)))
+  }
 }

@@ -4,7 +4,6 @@ import browser
 import icons { Icon }
 import router
 import widgets/toasts
-import ../play/saves { total_stars }
 import ../play/session
 import ../rules/codes { Code, CrateSize }
 import ./stars { StarRow }
@@ -13,7 +12,7 @@ live crates = session.saves.value.listed_crates()
 live open_code = if session.is_in_empty_storeroom { none } else { session.case.code() }
 
 pub view StarTotal() {
-  live total = total_stars(@crates)
+  live total = session.saves.value.total_stars()
 
   <span class="star-total" role="img" aria-label={@total.with_noun("star", "stars")}>
     <span class.earned={@total > 0}>"★"</span>" {@total}"
