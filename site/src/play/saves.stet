@@ -202,6 +202,19 @@ pub fn Saves.last_crate(self) -> Code? {
   @games.filter_map(game => game.case.code()).last_where(code => not @thrown_out.has(code))
 }
 
+pub fn Saves.is_thrown_out(self, case: Case) -> Bool {
+  case is :crate(code) and @thrown_out.has(code)
+}
+
+// Where a player who was at this tray belongs now. It's none for the Storeroom's welcome.
+pub fn Saves.refuge(self, case: Case) -> Case? {
+  claim if result is some(refuge) { not @is_thrown_out(refuge) }
+  claim if @is_thrown_out(case) { result?.code() == @listed_crates().first()?.code } else { result == case }
+
+  if not @is_thrown_out(case) { return case }
+  Case.crate((try @listed_crates().first()).code)
+}
+
 pub fn Saves.throw_out(edit self, code: Code) {
   // That crate leaves the list, and the others stay as they were, in the same order.
   claim @listed_crates() == (old @listed_crates()).filter(line => line.code != code)

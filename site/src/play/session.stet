@@ -5,7 +5,7 @@ import extra/undo
 import ../art/geometry { Point, point }
 import ../art/shapes { shapes_of }
 import ../rules/catalog { Case }
-import ../rules/codes { CrateSize, first_crate_seed, last_number, read_code, unopened_code }
+import ../rules/codes { Code, CrateSize, first_crate_seed, last_number, read_code, unopened_code }
 import ../rules/lab { Test }
 import ../rules/layout { Layout }
 import ../rules/shards { Course, Edge, Shard }
@@ -21,7 +21,8 @@ pub live saves = storage.slot(
   on.outside_change: follow_other_tab(),
 )
 
-var opened = saved_or_new(@saves.value.current).restore()
+var resumed = @saves.value.refuge(@saves.value.current)
+var opened = saved_or_new(@resumed else @saves.value.current).restore()
 var is_narrow = is_narrow_window()
 var has_touch_screen = Window.matches_media("(pointer: coarse)")
 pub live is_touch = @is_narrow or @has_touch_screen
@@ -29,8 +30,8 @@ pub live is_touch = @is_narrow or @has_touch_screen
 pub var game = @opened.0
 pub live case: Case = @game.case
 
-// Until its first crate is opened, the Storeroom is shown in place of the game.
-pub var is_in_empty_storeroom = @saves.value.is_in_empty_storeroom
+// While it has no crate to show, the Storeroom's welcome is shown in place of the game.
+pub var is_in_empty_storeroom = @saves.value.is_in_empty_storeroom or @resumed is none
 
 // What was last typed, or linked to, wasn't a code.
 pub var is_code_refused = false
@@ -75,13 +76,14 @@ fn load(saved: SavedGame) {
   @history.clear()
 }
 
-// If another tab has moved the game on unheard, this one's step is dropped and it catches up.
+// If another tab has moved the game on or thrown it out unheard, this one's step is dropped and it
+// catches up.
 fn save() {
   (saved, stars, known) = (SavedGame(@game, @bench.layout), @game.inquiry.stars(), @last_known)
   is_away = @is_in_empty_storeroom
   is_kept = @saves.change(it => {
     (it.current, it.is_in_empty_storeroom) = (saved.case, is_away)
-    it.keep(saved, stars, known)
+    not it.is_thrown_out(saved.case) and it.keep(saved, stars, known)
   })
 
   if is_kept { @last_known = saved } else { follow_other_tab() }
@@ -94,8 +96,26 @@ task keep_the_first_deal {
 
 // Two tabs that show the same tray show the same game, so neither can spend the other's hours.
 fn follow_other_tab() {
+  leave_if_thrown_out()
   saved = @saves.value.game(@case) else return
   if saved != @last_known { load(saved) }
+}
+
+// This saves nothing, since a tab that has only heard the news would race the one that sent it.
+fn leave_if_thrown_out() {
+  if @is_in_empty_storeroom or not @saves.value.is_thrown_out(@case) { return }
+  move_on()
+  if @saves.value.refuge(@case) is some(next) {
+    load(saved_or_new(next))
+  } else {
+    @is_in_empty_storeroom = true
+  }
+}
+
+pub fn throw_out(code: Code) {
+  @saves.change(it => it.throw_out(code))
+  leave_if_thrown_out()
+  save()
 }
 
 pub fn open(chosen: Case) {
@@ -109,12 +129,17 @@ pub fn open_storeroom() {
 }
 
 pub fn open_code(typed: Str) {
-  if read_code(typed) is some(code) { open(:crate(code)) } else { @is_code_refused = true }
+  if read_code(typed) is some(code) {
+    move_on()
+    enter_by_code(code)
+  } else {
+    @is_code_refused = true
+  }
 }
 
 task follow_link {
   linked = router.query("crate") else return
-  if read_code(linked) is some(code) { return enter(:crate(code)) }
+  if read_code(linked) is some(code) { return enter_by_code(code) }
   enter_storeroom()
   @is_code_refused = true
 }
@@ -130,6 +155,12 @@ fn enter(chosen: Case) {
   @is_in_empty_storeroom = false
   load(saved_or_new(chosen))
   save()
+}
+
+// Nothing else brings a crate back, not even a click on a list that's out of date.
+fn enter_by_code(code: Code) {
+  @saves.change(it => it.bring_back(code))
+  enter(:crate(code))
 }
 
 fn enter_storeroom() {

@@ -67,6 +67,6 @@ view Guide() {
   </p>
   <h3>"The Storeroom"</h3>
   <p>
-    "Each crate is a new tray, which you can share by its code. You get one try at it, and a colleague only helps once you've built a reconstruction by hand."
+    "Each crate is a new tray, which you can share by its code. You get one try at it, and a colleague only helps once you've built a reconstruction by hand. A crate that you throw out keeps its game and its stars, and its code brings it back."
   </p>
 }

@@ -24,7 +24,7 @@ input { width: 8rem; }
 .crates {
   display: grid;
   flex: 1 1 18rem;
-  grid-template-columns: repeat(auto-fill, minmax(8.75rem, 1fr));
+  grid-template-columns: repeat(auto-fill, minmax(10.5rem, 1fr));
   gap: 0.25rem;
   max-height: 4.3rem;
   margin: 0;
@@ -33,22 +33,37 @@ input { width: 8rem; }
   list-style: none;
 }
 
-.crates li { margin: 0; }
+.crates li { display: flex; margin: 0; }
 
-.crates button {
+.crate {
   display: flex;
+  flex: 1;
+  align-items: center;
   justify-content: space-between;
-  width: 100%;
   padding: 0.15rem 0.4rem;
   border: 1px solid var(--rule);
   border-radius: 6px;
   font-size: 0.8rem;
   line-height: 1rem;
+  white-space: nowrap;
 }
 
-.crates button:hover { border-color: var(--primary); }
+.crate:hover { border-color: var(--primary); }
 .crates [aria-current] { border-color: var(--primary); background: var(--sheet); box-shadow: 0 0 0 1px var(--primary); }
 .crates small { color: var(--muted-foreground); font-size: 0.72rem; line-height: inherit; }
+
+.throw-out {
+  display: grid;
+  flex: none;
+  place-items: center;
+  width: 1.5rem;
+  min-height: 1.5rem;
+  border-radius: 6px;
+  color: var(--muted-foreground);
+  font-size: 0.8rem;
+}
+
+.throw-out:hover { color: var(--refuted); }
 
 .welcome { max-width: 34rem; margin: 2rem auto; padding: 1.5rem; }
 .welcome ul { margin: 0; padding-inline-start: 1.2rem; }

@@ -1,9 +1,10 @@
 // The Storeroom's own controls: the ways to open a crate and to share it, and the list of those
-// already opened.
+// that have been opened and not thrown out.
 import browser
 import icons { Icon }
 import router
 import widgets/toasts
+import ../play/saves { ListedCrate }
 import ../play/session
 import ../rules/codes { Code, CrateSize }
 import ./stars { StarRow }
@@ -38,28 +39,40 @@ pub view Shelves() {
     <CodeForm/>
     if not @crates.is_empty() {
       <ol class="crates" aria-label="Your crates">
-        for line in @crates key line.code.text() {
-          <li>
-            <button
-              class="plain"
-              aria-current={if @open_code == line.code { "true" }}
-              on.click={session.open(:crate(line.code))}
-            >
-              <b>{line.code.text()}</b>
-              if line.stars is some(stars) {
-                <StarRow stars={stars}/>
-              } else {
-                <small>"Unfinished"</small>
-              }
-            </button>
-          </li>
-        }
+        for line in @crates key line.code.text() { <Line line={line}/> }
       </ol>
     }
     if session.is_code_refused {
       <p id="refusal" role="alert">"That isn't a crate's code. One looks like M-4821."</p>
     }
   </section>
+}
+
+view Line(line: ListedCrate) {
+  live label = "Throw out {line.code.text()}"
+
+  <li>
+    <button
+      class="plain crate"
+      aria-current={if @open_code == line.code { "true" }}
+      on.click={session.open(:crate(line.code))}
+    >
+      <b>{line.code.text()}</b>
+      if line.stars is some(stars) {
+        <StarRow stars={stars}/>
+      } else {
+        <small>"Unfinished"</small>
+      }
+    </button>
+    <button
+      class="plain throw-out"
+      aria-label={@label}
+      title={@label}
+      on.click={session.throw_out(line.code)}
+    >
+      <Icon name={icons.trash_2}/>
+    </button>
+  </li>
 }
 
 action copy_link(code: Code) {

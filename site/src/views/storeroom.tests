@@ -1,6 +1,7 @@
 import test_tabs { BrowserTab, css, open_blank_tab, open_tab, wait }
 import ../helpers {
-  guidance, join, letter, open_deal, open_saved, run_test, select, stars, submit, truth_of,
+  guidance, join, letter, open_deal, open_saved, run_test, run_test_of, select, stars, submit,
+  truth_of,
 }
 import ../play/bench { dealt_layout }
 import ../play/game { Game }
@@ -388,5 +389,99 @@ fn expect_numbers_clear_of_the_pots(tab: BrowserTab) {
     for number in tab.bounding_boxes(css(".numeral")) {
       expect not others.any(other => other.overlaps(number))
     }
+  }
+}
+
+const welcome = "Crates that nobody has opened"
+
+fn codes(tab: BrowserTab) -> List<Text> { tab.texts(css(".crates b")) }
+
+fn open_in_turn(typed: [Str]) -> BrowserTab {
+  tab = open_storeroom()
+  for code in typed { type_code(tab, code) }
+  tab
+}
+
+fn expect_the_welcome(tab: BrowserTab) {
+  expect tab.is_visible(welcome) and tab.count(css(".crates, .handle, .code")) == 0
+}
+
+test "throwing out another crate leaves my tray and Undo as they were" {
+  tab = open_in_turn(["S-1", "S-2", "S-3"])
+  fresh = progress(tab)
+  join(tab, 0, 1)
+  joined = progress(tab)
+  tab.click("Throw out S-2")
+  expect codes(tab) == ["S-3", "S-1"] and shown_code(tab) == "S-3"
+  expect progress(tab) == joined and joined != fresh
+  tab.click("Undo")
+  expect progress(tab) == fresh
+  tab.reload()
+  expect codes(tab) == ["S-3", "S-1"] and shown_code(tab) == "S-3"
+}
+
+test "throwing out the crate that I'm in leads to the first one left, and then to the welcome" {
+  tab = open_in_turn(["S-1", "S-2", "S-3"])
+  tab.click(css(".crates b", text: "S-1"))
+  tab.click("Throw out S-1")
+  expect shown_code(tab) == "S-3"
+  tab.click("Throw out S-3")
+  expect shown_code(tab) == "S-2"
+  tab.click("Throw out S-2")
+  expect_the_welcome(tab)
+  tab.reload()
+  expect_the_welcome(tab)
+  visit(tab, "Well")
+  visit(tab, "Storeroom")
+  expect_the_welcome(tab)
+}
+
+test "the Storeroom's tab returns to the crate that throwing one out led to" {
+  tab = open_in_turn(["S-1", "S-2", "S-3", "S-2", "S-1"])
+  tab.click("Throw out S-1")
+  visit(tab, "Well")
+  visit(tab, "Storeroom")
+  expect shown_code(tab) == "S-3" and codes(tab) == ["S-3", "S-2"]
+}
+
+test "a reload doesn't follow a thrown-out crate's link, and its code puts it at the head" {
+  tab = open_crate("S-7")
+  tab.click("Throw out S-7")
+  tab.reload()
+  expect_the_welcome(tab)
+  for typed in ["S-8", "s7"] { type_code(tab, typed) }
+  expect listed(tab) == ["S-7", "Unfinished", "S-8", "Unfinished"]
+  expect tab.count(css(".handle")) == 10 and tab.texts(css(".hours")) == ["5 of 5 hours left"]
+}
+
+test "a thrown-out crate's stars stay in the total, and it comes back with its verdict" {
+  set_time_limit(120s)
+  tab = open_crate("S-7")
+  earn_three_stars(tab)
+  type_code(tab, "M-4821")
+  run_test_of(tab, "D", "marks")
+  tab.click("Throw out S-7")
+  for _ in 0..2 {
+    expect listed(tab) == ["M-4821", "Unfinished"] and total(tab) == "★ 3"
+    expect tab.texts(css(".results li")) == ["Finger marks of D: dot down"]
+    expect tab.texts(css(".hours")) == ["5 of 6 hours left"]
+    tab.reload()
+  }
+
+  type_code(tab, "S-7")
+  expect tab.is_visible("Established") and total(tab) == "★ 3"
+  expect listed(tab) == ["S-7", "★★★", "M-4821", "Unfinished"]
+}
+
+test "throwing a crate out doesn't give its hours back, by its code or by its link" {
+  tab = open_crate("S-7")
+  join(tab, 0, 1)
+  run_first_test(tab)
+  left = progress(tab)
+  tab.click("Throw out S-7")
+  if each(true, false) { type_code(tab, "S-7") } else { tab.visit("/?crate=S-7") }
+  for _ in 0..2 {
+    expect progress(tab) == left and left.size == 3 and codes(tab) == ["S-7"]
+    tab.reload()
   }
 }
