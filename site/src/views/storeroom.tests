@@ -485,3 +485,110 @@ test "throwing a crate out doesn't give its hours back, by its code or by its li
     tab.reload()
   }
 }
+
+const save_key = "one-pot-or-two"
+
+test "another tab that's showing a thrown-out crate moves on too, and forgets its link" {
+  first = open_in_turn(["S-1", "S-2"])
+  second = open_crate("S-2")
+  first.click("Throw out S-2")
+  wait(1s)
+  for tab in [first, second, first, second] {
+    expect shown_code(tab) == "S-1" and codes(tab) == ["S-1"]
+    tab.reload()
+  }
+
+  second.click("Throw out S-1")
+  wait(1s)
+  for tab in [first, second, first, second] {
+    expect_the_welcome(tab)
+    tab.reload()
+  }
+}
+
+test "of three tabs, only the one in the thrown-out crate moves, and a reload keeps my place" {
+  (mine, other, moved) = (open_crate("S-1"), open_crate("S-3"), open_crate("S-2"))
+  visit(mine, "Well")
+  visit(mine, "Storeroom")
+  type_code(mine, "S-1")
+  for tab in [mine, other, moved] { join(tab, 0, 1) }
+  before = (progress(mine), progress(other))
+  mine.click("Throw out S-2")
+  wait(1s)
+  expect [mine, other, moved].map(shown_code) == ["S-1", "S-3", "S-3"]
+  expect (progress(mine), progress(other)) == before and progress(moved) == before.1
+  expect mine.is_enabled("Undo") and other.is_enabled("Undo")
+  mine.reload()
+  expect shown_code(mine) == "S-1" and codes(mine) == ["S-3", "S-1"]
+}
+
+// The tab has opened these crates and is inside one. It hasn't heard that S-2 has been thrown out.
+fn miss_throwing_out(inside: Str, typed: [Str]) -> BrowserTab {
+  tab = open_in_turn(typed)
+  type_code(tab, inside)
+  twin = open_tab("/", browser: "twin")
+  twin.store(:local, save_key, tab.stored(:local, save_key))
+  twin.reload()
+  twin.click("Throw out S-2")
+  tab.store(:local, save_key, twin.stored(:local, save_key), is_heard: false)
+  expect codes(tab).has("S-2") and shown_code(tab) == inside
+  tab
+}
+
+type Slip = move | test | choose | throw_out_again
+
+test "a tab that has missed a crate's throwing out doesn't put it back, or change its game" {
+  set_time_limit(120s)
+  slip = each(Slip.all)
+  others: List<Text> = if slip == :choose { ["S-1"] } else { each([], ["S-1"]) }
+  tab = miss_throwing_out(if slip == :choose { "S-1" } else { "S-2" }, others + ["S-2"])
+  match slip {
+    :move => join(tab, 0, 1)
+    :test => run_first_test(tab)
+    :choose => tab.click(css(".crates b", text: "S-2"))
+    :throw_out_again => tab.click("Throw out S-2")
+  }
+
+  for _ in 0..2 {
+    expect codes(tab) == others and shown_code(tab) == others.join("")
+    expect tab.is_visible(welcome) == others.is_empty()
+    tab.reload()
+  }
+
+  type_code(tab, "S-2")
+  expect progress(tab) == progress(open_tab("/?crate=S-2", browser: "fresh"))
+}
+
+test "a tab that has missed a crate's throwing out can still bring it back by its code" {
+  tab = miss_throwing_out(each("S-1", "S-2"), ["S-2", "S-1"])
+  type_code(tab, "S-2")
+  for _ in 0..2 {
+    expect codes(tab) == ["S-2", "S-1"] and shown_code(tab) == "S-2"
+    tab.reload()
+  }
+}
+
+test "a tab that has missed one crate's throwing out isn't led to it by throwing out another" {
+  tab = miss_throwing_out("S-3", ["S-1", "S-2", "S-3"])
+  tab.click("Throw out S-3")
+  expect codes(tab) == ["S-1"] and shown_code(tab) == "S-1"
+}
+
+test "a tab that has missed a result doesn't erase it by throwing that crate out" {
+  (tab, twin) = (open_crate("S-7"), open_tab("/?crate=S-7", browser: "twin"))
+  run_first_test(twin)
+  tab.store(:local, save_key, twin.stored(:local, save_key), is_heard: false)
+  tab.click("Throw out S-7")
+  expect_the_welcome(tab)
+  type_code(tab, "S-7")
+  expect progress(tab) == progress(twin) and tab.count(css(".results li")) == 1
+}
+
+test "a crate can be thrown out and brought back while saves fail" {
+  tab = open_in_turn(["S-1", "S-2"])
+  tab.set_storage_full(true)
+  tab.click("Throw out S-2")
+  expect codes(tab) == ["S-1"] and shown_code(tab) == "S-1"
+  type_code(tab, "S-2")
+  expect codes(tab) == ["S-2", "S-1"] and shown_code(tab) == "S-2"
+}
