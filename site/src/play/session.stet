@@ -1,4 +1,5 @@
 // The page's state, and everything that changes it.
+import browser
 import router
 import storage
 import extra/undo
@@ -139,9 +140,19 @@ pub fn open_code(typed: Str) {
 
 task follow_link {
   linked = router.query("crate") else return
-  if read_code(linked) is some(code) { return enter_by_code(code) }
+  if read_code(linked) is some(code) {
+    if @saves.value.is_thrown_out(:crate(code)) and is_revisit() { return open_storeroom() }
+    return enter_by_code(code)
+  }
+
   enter_storeroom()
   @is_code_refused = true
+}
+
+// The page was reloaded or gone back to, so a link in its address is left over from before.
+fn is_revisit() -> Bool {
+  arrival = window.performance.get_entries_by_type("navigation").first() else return false
+  arrival.as<PerformanceNavigationTiming>()?.type is some(:reload | :back_forward)
 }
 
 // A link that stayed in the address would bring the player back at the next reload.

@@ -592,3 +592,16 @@ test "a crate can be thrown out and brought back while saves fail" {
   type_code(tab, "S-2")
   expect codes(tab) == ["S-2", "S-1"] and shown_code(tab) == "S-2"
 }
+
+// A phone unloads the tabs that are out of sight, and loads each again when it's next shown.
+test "a link that was left in a tab's address doesn't bring a crate back at a reload" {
+  (tab, twin) = (open_crate("S-2"), open_tab("/?crate=S-1", browser: "twin"))
+  type_code(twin, "S-2")
+  twin.click("Throw out S-2")
+  tab.store(:local, save_key, twin.stored(:local, save_key), is_heard: false)
+  expect tab.address() == "/?crate=S-2"
+  tab.reload()
+  expect codes(tab) == ["S-1"] and shown_code(tab) == "S-1" and tab.address() == "/"
+  tab.visit("/?crate=S-2")
+  expect codes(tab) == ["S-2", "S-1"] and shown_code(tab) == "S-2"
+}
