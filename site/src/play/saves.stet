@@ -209,7 +209,11 @@ pub fn Saves.is_thrown_out(self, case: Case) -> Bool {
 // Where a player who was at this tray belongs now. It's none for the Storeroom's welcome.
 pub fn Saves.refuge(self, case: Case) -> Case? {
   claim if result is some(refuge) { not @is_thrown_out(refuge) }
-  claim if @is_thrown_out(case) { result?.code() == @listed_crates().first()?.code } else { result == case }
+  claim if @is_thrown_out(case) {
+    result?.code() == @listed_crates().first()?.code
+  } else {
+    result == case
+  }
 
   if not @is_thrown_out(case) { return case }
   Case.crate((try @listed_crates().first()).code)

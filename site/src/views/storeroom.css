@@ -26,14 +26,17 @@ input { width: 8rem; }
   flex: 1 1 18rem;
   grid-template-columns: repeat(auto-fill, minmax(10.5rem, 1fr));
   gap: 0.25rem;
-  max-height: 4.3rem;
+  max-height: 4.6rem;
   margin: 0;
   padding: 2px;
   overflow-y: auto;
   list-style: none;
 }
 
-.crates li { display: flex; margin: 0; }
+.crates li { display: flex; margin: 0; border: 1px solid var(--rule); border-radius: 6px; }
+.crates li:hover { border-color: var(--primary); }
+.crates li:has([aria-current]) { border-color: var(--primary); background: var(--sheet); box-shadow: 0 0 0 1px var(--primary); }
+.crates button { border-radius: 5px; outline-offset: -2px; font-size: 0.8rem; }
 
 .crate {
   display: flex;
@@ -41,15 +44,10 @@ input { width: 8rem; }
   align-items: center;
   justify-content: space-between;
   padding: 0.15rem 0.4rem;
-  border: 1px solid var(--rule);
-  border-radius: 6px;
-  font-size: 0.8rem;
   line-height: 1rem;
   white-space: nowrap;
 }
 
-.crate:hover { border-color: var(--primary); }
-.crates [aria-current] { border-color: var(--primary); background: var(--sheet); box-shadow: 0 0 0 1px var(--primary); }
 .crates small { color: var(--muted-foreground); font-size: 0.72rem; line-height: inherit; }
 
 .throw-out {
@@ -58,9 +56,7 @@ input { width: 8rem; }
   place-items: center;
   width: 1.5rem;
   min-height: 1.5rem;
-  border-radius: 6px;
   color: var(--muted-foreground);
-  font-size: 0.8rem;
 }
 
 .throw-out:hover { color: var(--refuted); }

@@ -33,7 +33,7 @@ pub view Shelves() {
     <div class="row" role="group" aria-labelledby="new-crate">
       <span id="new-crate" class="muted">"New crate"</span>
       for size in CrateSize.all {
-        <button on.click={session.open_new_crate(size)}>{size.label}</button>
+        <button id="new-{size.name}" on.click={session.open_new_crate(size)}>{size.label}</button>
       }
     </div>
     <CodeForm/>
@@ -65,14 +65,23 @@ view Line(line: ListedCrate) {
       }
     </button>
     <button
+      id="throw-out-{line.code.text()}"
       class="plain throw-out"
       aria-label={@label}
       title={@label}
-      on.click={session.throw_out(line.code)}
+      on.click={throw_out(line.code)}
     >
       <Icon name={icons.trash_2}/>
     </button>
   </li>
+}
+
+// The focus goes to the line that takes this one's place, or else to the last.
+fn throw_out(code: Code) {
+  at = @crates.find_where(line => line.code == code) else return
+  session.throw_out(code)
+  next = @crates.get(at) else @crates.last()
+  Window.focus(if next is some(line) { "throw-out-{line.code.text()}" } else { "new-small" })
 }
 
 action copy_link(code: Code) {

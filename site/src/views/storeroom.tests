@@ -605,3 +605,70 @@ test "a link that was left in a tab's address doesn't bring a crate back at a re
   tab.visit("/?crate=S-2")
   expect codes(tab) == ["S-2", "S-1"] and shown_code(tab) == "S-2"
 }
+
+const save_with_two_crates = `{"current":{"crate":{"size":"large","number":999999}},"games":[{"case":{"crate":{"size":"small","number":1}},"seed":1000000001,"is_dealt_fairly":true},{"case":{"crate":{"size":"large","number":999999}},"seed":1002999999,"is_dealt_fairly":true}],"scores":[],"crates":[{"size":"small","number":1},{"size":"large","number":999999}],"is_in_empty_storeroom":false}`
+
+// Nothing in a line is cut off, wrapped, or laid over another part.
+fn expect_whole_lines(tab: BrowserTab) {
+  for part in ["html", ".crates"] { expect not tab.overflows_horizontally(css(part)) }
+  for at in 1..=tab.count(css(".crates li")) {
+    line = ".crates li:nth-child({at})"
+    expect not tab.overflows_horizontally(css(line))
+    [code, state, button] = tab.bounding_boxes(css("{line} :is(b, small, .throw-out)"))
+      else panic("a line has three parts")
+    expect code.x + code.width + 2.0 <= state.x and state.x + state.width <= button.x
+    expect code.height < 20.0 and button.width >= 24.0 and button.height >= 24.0
+  }
+}
+
+test "a save from before crates could be thrown out fits a phone, and the keyboard throws one out" {
+  tab = open_saved(save_with_two_crates)
+  tab.resize(390, 844)
+  expect listed(tab) == ["L-999999", "Unfinished", "S-1", "Unfinished"]
+  expect shown_code(tab) == "L-999999"
+  expect_whole_lines(tab)
+  tab.focus("Open")
+  for _ in 0..4 { tab.press("tab") }
+  expect tab.is_focused("Throw out S-1")
+  tab.press("enter")
+  expect codes(tab) == ["L-999999"] and tab.is_focused("Throw out L-999999")
+  tab.press("space")
+  expect tab.is_visible(welcome) and tab.is_focused("Small")
+}
+
+test "the widest codes fit their lines at any width, and a finger throws one out" {
+  set_time_limit(120s)
+  tab = open_blank_tab()
+  tab.add_touch_screen()
+  tab.visit("/?crate=M-888888")
+  type_code(tab, "M-999999")
+  for width in [320, 368, 376, 390, 641, 1001, 1366] {
+    tab.resize(width, 844)
+    expect_whole_lines(tab)
+  }
+
+  tab.tap("Throw out M-888888")
+  expect codes(tab) == ["M-999999"]
+}
+
+test "the focus stays in the list when throwing a crate out leads to a verdict" {
+  set_time_limit(120s)
+  tab = open_in_turn(["S-1", "S-2", "S-7"])
+  earn_three_stars(tab)
+  type_code(tab, "S-2")
+  tab.press_in("Throw out S-2", "enter")
+  wait(1s)
+  expect tab.is_visible("Established") and tab.is_focused("Throw out S-1")
+}
+
+test "a double click, or a held Enter, throws out only one crate" {
+  set_time_limit(120s)
+  tab = open_in_turn(["S-1", "S-2", "S-3", "S-4"])
+  tab.double_click("Throw out S-3")
+  expect codes(tab) == ["S-4", "S-2", "S-1"]
+  tab.focus("Throw out S-2")
+  tab.key_down("enter")
+  for _ in 0..3 { tab.key_repeat("enter") }
+  tab.key_up("enter")
+  expect codes(tab) == ["S-4", "S-1"]
+}
