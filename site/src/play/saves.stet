@@ -11,6 +11,8 @@ import ../rules/pieces { is_tidy }
 import ./bench { dealt_layout }
 import ./game { Game }
 
+part proofs/listing
+
 pub data SavedGame {
   case: Case,
   seed: Int,
@@ -174,7 +176,33 @@ pub fn Saves.opened_crates(self) -> Set<Code> {
 }
 
 // Newest first.
+fn Saves.listed_codes(self) -> List<Code> {
+  claim every code: Code {
+    result.count(it => it == code) == (if @is_listed(code) { 1 } else { 0 })
+  }
+
+  opened = @opened_crates().keys().reversed()
+  prove every code: Code {
+    opened.count(it => it == code) == (if @has_opened(code) { 1 } else { 0 })
+  }
+
+  prove every code: Code {
+    leaving_out(opened, @thrown_out).count(it => it == code)
+      == (if @is_listed(code) { 1 } else { 0 })
+  } by {
+    leaving_out_keeps_counts(opened, @thrown_out, code)
+  }
+
+  leaving_out(opened, @thrown_out)
+}
+
+fn leaving_out(codes: [Code], out: Set<Code>) -> List<Code> {
+  codes.filter(code => not out.has(code))
+}
+
 pub fn Saves.listed_crates(self) -> List<ListedCrate> {
+  claim result.map(line => line.code) == @listed_codes()
+
   // Each crate is listed once, with its own stars, unless it has been thrown out.
   claim every code: Code {
     result.count(line => line.code == code) == (if @is_listed(code) { 1 } else { 0 })
@@ -182,7 +210,7 @@ pub fn Saves.listed_crates(self) -> List<ListedCrate> {
 
   claim every line in result { (line.stars else 0) == @best(:crate(line.code)) }
 
-  @opened_crates().keys().filter(code => not @thrown_out.has(code)).reversed().map(code => {
+  @listed_codes().map(code => {
     stars = @best(:crate(code))
     is_finished = stars > 0 or @game(:crate(code))?.cited is not none
     ListedCrate { code, stars: if is_finished { stars } else { none } }
@@ -210,33 +238,33 @@ pub fn Saves.is_thrown_out(self, case: Case) -> Bool {
 pub fn Saves.refuge(self, case: Case) -> Case? {
   claim if result is some(refuge) { not @is_thrown_out(refuge) }
   claim if @is_thrown_out(case) {
-    result?.code() == @listed_crates().first()?.code
+    result?.code() == @listed_codes().first()
   } else {
     result == case
   }
 
   if not @is_thrown_out(case) { return case }
-  Case.crate((try @listed_crates().first()).code)
+  Case.crate(try @listed_codes().first())
 }
 
 pub fn Saves.throw_out(edit self, code: Code) {
-  // That crate leaves the list, and the others stay as they were, in the same order.
-  claim @listed_crates() == (old @listed_crates()).filter(line => line.code != code)
+  // That crate leaves the list, and the others keep their order.
+  claim @listed_codes() == (old @listed_codes()).filter(other => other != code)
 
   // No game or star is lost, and no crate can pass for a new one.
   claim identical(self, Saves { ..old self, thrown_out: @thrown_out })
   claim @total_stars() == old @total_stars()
 
   @thrown_out.add(code)
+  proof if @opened_crates() returns opened {
+    leaving_out_one_more(opened.keys().reversed(), old @thrown_out, @thrown_out, code)
+  }
 }
 
 // Puts a crate that was thrown out at the head of the list, and does nothing to any other.
 pub fn Saves.bring_back(edit self, code: Code) {
-  claim if old @thrown_out.has(code) {
-    @listed_crates().first()?.code == code
-  } else {
-    identical(self, old self)
-  }
+  claim if old @thrown_out.has(code) { @is_listed(code) } else { identical(self, old self) }
+  tested claim if old @thrown_out.has(code) { @listed_codes().first() == code }
 
   claim every other: Code { other == code or @is_listed(other) == old @is_listed(other) }
 
