@@ -116,3 +116,30 @@ pub fn submit(tab: BrowserTab) {
 }
 
 pub fn stars(tab: BrowserTab) -> Int { tab.count(css(".verdict .earned")) }
+
+pub fn shown_code(tab: BrowserTab) -> Text { tab.texts(css(".code")).join("") }
+pub fn listed(tab: BrowserTab) -> List<Text> { tab.texts(css(".crates :is(b, small, .stars)")) }
+
+pub fn type_code(tab: BrowserTab, typed: Str) {
+  tab.type("Crate's code", typed)
+  tab.press("enter")
+}
+
+pub fn progress(tab: BrowserTab) -> List<Text> { tab.texts(css(".guidance, .hours, .results li")) }
+
+// All that the tab's browser has saved, by key.
+pub fn stored(tab: BrowserTab) -> Map<Text, Text> {
+  Map.of(tab.stored_keys(:local), key => (key, tab.stored(:local, key) else panic("it's a key")))
+}
+
+// Makes the tab's browser hold just this, as if another tab had saved it.
+pub fn store(tab: BrowserTab, texts: Map<Text, Text>, is_heard: Bool = true) {
+  before = stored(tab)
+  for key, text in texts {
+    if before.get(key) != text { tab.store(:local, key, text, is_heard: is_heard) }
+  }
+
+  for key, _ in before {
+    if not texts.has(key) { tab.store(:local, key, none, is_heard: is_heard) }
+  }
+}

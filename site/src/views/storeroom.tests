@@ -1,7 +1,7 @@
 import test_tabs { BrowserTab, css, open_blank_tab, open_tab, wait }
 import ../helpers {
-  guidance, join, letter, open_deal, open_saved, run_test, run_test_of, select, stars, submit,
-  truth_of,
+  guidance, join, letter, listed, open_deal, open_saved, progress, run_test, run_test_of, select,
+  shown_code, stars, submit, truth_of, type_code,
 }
 import ../play/bench { dealt_layout }
 import ../play/game { Game }
@@ -13,8 +13,6 @@ with test_tabs
 
 fn visit(tab: BrowserTab, place: Str) { tab.click(css(".tray-name", text: "The {place}")) }
 
-fn shown_code(tab: BrowserTab) -> Text { tab.texts(css(".code")).join("") }
-fn listed(tab: BrowserTab) -> List<Text> { tab.texts(css(".crates :is(b, small, .stars)")) }
 fn total(tab: BrowserTab) -> Text { tab.texts(css(".star-total"))[0] }
 
 fn game_of(code: Str) -> Game { Game(:crate(read_code(code) else panic("it's a code")), 0) }
@@ -105,14 +103,7 @@ test "all seven tabs fit, with no sideways scrolling" {
 
 const refusal = "That isn't a crate's code. One looks like M-4821."
 
-fn type_code(tab: BrowserTab, typed: Str) {
-  tab.type("Crate's code", typed)
-  tab.press("enter")
-}
-
 fn open_crate(code: Str) -> BrowserTab { open_tab("/?crate={code}") }
-
-fn progress(tab: BrowserTab) -> List<Text> { tab.texts(css(".guidance, .hours, .results li")) }
 
 // One of the plan's tests, which the lab is sure to offer.
 fn run_first_test(tab: BrowserTab) {
