@@ -14,5 +14,7 @@ limits site
   only site/src/play/game, site/src/play/bench, site/src/rules/crates may use site/src/rules/draws.Draw.generator
   // The page gets its layouts from the moves and the search, which are proved to leave them tidy.
   only site/src/rules/moves, site/src/rules/search may use site/src/rules/layout.Layout.checked
+  // Anything else that wrote to storage could erase what another tab is saving.
+  only site/src/play/vault may use Storage.set
 
 ui site/

@@ -1,9 +1,10 @@
-import json
 import test_tabs { BrowserTab, css, open_tab, wait }
 import ./helpers {
-  is_turned, letter, open_both, open_deal, open_saved, run_test, shard, stars, submit,
+  is_turned, letter, open_both, open_deal, open_saved, run_test, shard, stars, store, stored,
+  submit,
 }
-import ./play/saves { SavedGame, Saves }
+import ./play/entries { assembled, entries_in }
+import ./play/saves { SavedGame, Saves, read_saves }
 import ./rules/catalog { Case }
 
 with test_tabs
@@ -161,20 +162,16 @@ test "tabs that take turns without a pause lose no result, and overspend no hour
   }
 }
 
-const save_key = "one-pot-or-two"
-
 // Opens a copy of what the tab has saved, in a browser of its own.
 fn open_copy(tab: BrowserTab) -> BrowserTab {
   twin = open_tab("/", browser: "twin")
-  twin.store(:local, save_key, tab.stored(:local, save_key))
+  store(twin, stored(tab))
   twin.reload()
   twin
 }
 
 // Puts the twin's save in the tab's browser, as another tab's that this one hasn't heard of.
-fn miss_save(tab: BrowserTab, twin: BrowserTab) {
-  tab.store(:local, save_key, twin.stored(:local, save_key), is_heard: false)
-}
+fn miss_save(tab: BrowserTab, twin: BrowserTab) { store(tab, stored(twin), is_heard: false) }
 
 test "a tab that has missed a result doesn't erase it" {
   tab = open_both()
@@ -203,8 +200,8 @@ fn perform(tab: BrowserTab, deed: Deed, method: Str) {
 }
 
 fn saved_well(tab: BrowserTab) -> SavedGame? {
-  saves = try json.try_decode<Saves>(try tab.stored(:local, save_key))
-  saves.game(:well)
+  earlier = try read_saves(try tab.stored(:local, "one-pot-or-two"))
+  assembled(earlier, entries_in(stored(tab))).game(:well)
 }
 
 test "whatever a tab does after missing a save, it catches up and replaces nothing" {
@@ -242,7 +239,7 @@ test "a game goes on while its saves fail, or after they've been erased" {
   if each(true, false) {
     tab.set_storage_full(true)
   } else {
-    tab.store(:local, save_key, none, is_heard: each(true, false))
+    store(tab, Map(), is_heard: each(true, false))
   }
 
   run_test(tab, 4, "marks")
@@ -251,6 +248,22 @@ test "a game goes on while its saves fail, or after they've been erased" {
   visit(tab, "The Cellar")
   visit(tab, "The Well")
   expect stars(tab) == 3
+}
+
+test "a save that fails is reported until it, or a later one, gets through with all that's owed" {
+  warning = "Your changes couldn't be saved on this device."
+  tab = open_both()
+  tab.set_storage_full(true)
+  run_test(tab, 4, "wall")
+  tab.click("Try again")
+  expect tab.is_visible(warning)
+  tab.set_storage_full(false)
+  if each(true, false) { tab.click("Try again") } else { visit(tab, "The Cellar") }
+  wait(1s)
+  expect not tab.is_visible(warning)
+  tab.reload()
+  visit(tab, "The Well")
+  expect tab.texts(css(".hours")) == ["1 of 3 hours left"]
 }
 
 test "saved text that can't be read gives a fresh first tray" {

@@ -105,7 +105,7 @@ test "a crate stays thrown out though another tab is opening a link" {
 }
 
 type Step = move | test | report
-type Deed = step(Step) | throw_out | open_link
+type Deed = step(Step) | throw_out | bring_back | open_link
 
 fn crate(number: CrateNumber) -> Case { :crate(Code { size: :small, number }) }
 
@@ -118,7 +118,7 @@ const errands: List<(Deed, Case)> = [
   (:step(:report), crate(3)),
   (:throw_out, crate(4)),
   (:throw_out, crate(5)),
-  (:open_link, crate(6)),
+  (:bring_back, crate(6)),
   (:step(:test), crate(7)),
   (:open_link, crate(8)),
   (:step(:test), crate(9)),
@@ -166,6 +166,7 @@ fn perform(tab: BrowserTab, deed: Deed, case: Case) {
   match deed {
     :step(step) => take_step(tab, case, step)
     :throw_out => tab.click("Throw out {code}")
+    :bring_back => go_to(tab, case)
     :open_link => tab.visit("/?crate={code}")
   }
 }

@@ -1,5 +1,6 @@
 // What's kept in the browser. A game is saved as its seed and what the player did, and is restored
-// by doing that again, so nothing that's saved can get round the rules.
+// by doing that again, so nothing that's saved can get round the rules. Earlier releases stored a
+// Saves whole, and this one stores it in parts (entries.stet).
 import json { Json }
 import ../rules/catalog { Case }
 import ../rules/codes { Code }
@@ -52,8 +53,7 @@ pub fn read_saves(text: Str) -> Saves? { json.try_decode<Saves>(text) else try s
 // Each part is read by itself, so one that's damaged costs only itself. This is none unless the
 // text is a JSON object.
 fn salvaged(text: Str) -> Saves? {
-  options = json.Options { allow_duplicates: true, keep_deeper_raw: true }
-  saved = json.parse_with(text, options) catch _ { return none }
+  saved = try leniently(text)
   if saved.root().as_object() is none { return none }
   Saves {
     current: json.try_decode<Case>(saved.at("current").json()) else Saves {}.current,
@@ -63,6 +63,11 @@ fn salvaged(text: Str) -> Saves? {
     thrown_out: Set.of(readable_items<Code>(saved.at("thrown_out"))),
     is_in_empty_storeroom: saved.at("is_in_empty_storeroom").as_bool() == true,
   }
+}
+
+pub fn leniently(text: Str) -> json.Doc? {
+  options = json.Options { allow_duplicates: true, keep_deeper_raw: true }
+  json.parse_with(text, options) catch _ { none }
 }
 
 fn readable_items<T: Json + Owned>(list: json.Node) -> List<T> {

@@ -1,7 +1,6 @@
 // The page's state, and everything that changes it.
 import browser
 import router
-import storage
 import extra/undo
 import ../art/geometry { Point, point }
 import ../art/shapes { shapes_of }
@@ -13,14 +12,10 @@ import ../rules/shards { Course, Edge, Shard }
 import ./bench { Bench, Felt }
 import ./game { Game }
 import ./grip { Grip }
-import ./saves { SavedGame, Saves, read_saves }
+import ./saves { SavedGame }
+import ./vault { vault }
 
-pub live saves = storage.slot(
-  "one-pot-or-two",
-  Saves {},
-  from_text: read_saves,
-  on.outside_change: follow_other_tab(),
-)
+pub live saves = vault(on.outside_change: follow_other_tab())
 
 var resumed = @saves.value.refuge(@saves.value.current)
 var opened = saved_or_new(@resumed else @saves.value.current).restore()
@@ -77,12 +72,16 @@ fn load(saved: SavedGame) {
   @history.clear()
 }
 
+fn save_step() { save(SavedGame(@game, @bench.layout)) }
+
+// A game that's only been looked at stays just as it was saved, even by an earlier release.
+fn save_visit() { save(@last_known else SavedGame(@game, @bench.layout)) }
+
 // If another tab has moved the game on or thrown it out unheard, this one's step is dropped and it
 // catches up.
-fn save() {
-  (saved, stars, known) = (SavedGame(@game, @bench.layout), @game.inquiry.stars(), @last_known)
-  is_away = @is_in_empty_storeroom
-  is_kept = @saves.change(it => {
+fn save(take saved: SavedGame) {
+  (stars, known, is_away) = (@game.inquiry.stars(), @last_known, @is_in_empty_storeroom)
+  is_kept = @saves.change(saved.case, it => {
     (it.current, it.is_in_empty_storeroom) = (saved.case, is_away)
     not it.is_thrown_out(saved.case) and it.keep(saved, stars, known)
   })
@@ -92,7 +91,7 @@ fn save() {
 
 // A deal has to look the same when it's next opened, even if nothing has been moved.
 task keep_the_first_deal {
-  if @saves.value.game(@case) is none { save() }
+  if @saves.value.game(@case) is none { save_visit() }
 }
 
 // Two tabs that show the same tray show the same game, so neither can spend the other's hours.
@@ -114,9 +113,9 @@ fn leave_if_thrown_out() {
 }
 
 pub fn throw_out(code: Code) {
-  @saves.change(it => it.throw_out(code))
+  @saves.change(:crate(code), it => it.throw_out(code))
   leave_if_thrown_out()
-  save()
+  save_visit()
 }
 
 pub fn open(chosen: Case) {
@@ -165,12 +164,12 @@ fn enter(chosen: Case) {
   if chosen == @case and not @is_in_empty_storeroom { return }
   @is_in_empty_storeroom = false
   load(saved_or_new(chosen))
-  save()
+  save_visit()
 }
 
 // Nothing else brings a crate back, not even a click on a list that's out of date.
 fn enter_by_code(code: Code) {
-  @saves.change(it => it.bring_back(code))
+  @saves.change(:crate(code), it => it.bring_back(code))
   enter(:crate(code))
 }
 
@@ -178,14 +177,12 @@ fn enter_storeroom() {
   if @case is :crate(_) and not @is_in_empty_storeroom { return }
   if @saves.value.last_crate() is some(code) { return enter(:crate(code)) }
   @is_in_empty_storeroom = true
-  save()
+  save_visit()
 }
 
 pub fn open_new_crate(size: CrateSize) {
-  from = 1 + Random.below(last_number)
-
-  // A change sees the newest save, even if this tab hasn't heard of it.
-  code = @saves.change(it => unopened_code(size, from, it.opened_crates()))
+  @saves.catch_up()
+  code = unopened_code(size, 1 + Random.below(last_number), @saves.value.opened_crates())
   open(:crate(code else panic("storage can't hold a game for every code")))
 }
 
@@ -193,7 +190,7 @@ pub fn open_new_crate(size: CrateSize) {
 pub fn deal_again() {
   if @case is :crate(_) { return }
   load(new_deal(@case))
-  save()
+  save_step()
 }
 
 fn is_narrow_window() -> Bool { Window.matches_media("(max-width: 640px)") }
@@ -234,7 +231,7 @@ fn change(take next: Bench, joined: Edge? = none) {
   @game.note(next.layout)
   @bench = next
   @just_joined = joined
-  save()
+  save_step()
 }
 
 // Undo takes back moves on the tray. A test can't be taken back.
@@ -244,16 +241,16 @@ pub fn undo() {
 
   // The move may have been made on a felt of the other shape.
   if not @felt.holds(@bench) { @bench = bench_for(@bench.layout) }
-  save()
+  save_step()
 }
 
 // The page offers only tests and reports that will be accepted, so a refusal needs no message.
 pub fn run(test: Test) {
   _ = @game.inquiry.run(test) catch _ { return }
-  save()
+  save_step()
 }
 
 pub fn submit(cited: [Test]) {
   _ = @game.inquiry.submit(@bench.layout, cited) catch _ { return }
-  save()
+  save_step()
 }

@@ -1,7 +1,7 @@
 import test_tabs { BrowserTab, css, open_blank_tab, open_tab, wait }
 import ../helpers {
   guidance, join, letter, listed, open_deal, open_saved, progress, run_test, run_test_of, select,
-  shown_code, stars, submit, truth_of, type_code,
+  shown_code, stars, store, stored, submit, truth_of, type_code,
 }
 import ../play/bench { dealt_layout }
 import ../play/game { Game }
@@ -184,13 +184,13 @@ test "what isn't a code is refused, and changes nothing" {
   set_time_limit(120s)
   tab = open_crate("S-7")
   run_first_test(tab)
-  (before, saved) = (progress(tab), tab.stored(:local, "one-pot-or-two"))
+  (before, saved) = (progress(tab), stored(tab))
   for typed in ["X-12", "M-0", "M-1000000", "M-12a", "M--12", "M", "tl", ""] {
     type_code(tab, "S-7")
     expect not tab.is_visible(refusal)
     type_code(tab, typed)
     expect tab.is_visible(refusal) and shown_code(tab) == "S-7" and progress(tab) == before
-    expect listed(tab) == ["S-7", "Unfinished"] and tab.stored(:local, "one-pot-or-two") == saved
+    expect listed(tab) == ["S-7", "Unfinished"] and stored(tab) == saved
   }
 
   for typed in ["S-1", "L-999999"] {
@@ -250,7 +250,7 @@ test "a tab that has missed a crate's save can't open it afresh, or spend its ho
   is_open = each(true, false)
   if is_open { type_code(tab, "S-7") }
   run_first_test(twin)
-  tab.store(:local, "one-pot-or-two", twin.stored(:local, "one-pot-or-two"), is_heard: false)
+  store(tab, stored(twin), is_heard: false)
   if is_open { join(tab, 0, 1) } else { type_code(tab, "S-7") }
   for _ in 0..2 {
     expect progress(tab) == progress(twin) and tab.count(css(".results li")) == 1
@@ -315,10 +315,11 @@ test "an older save opens with no crates, and a damaged crate costs nothing else
   kept = progress(tab)
   type_code(tab, "M-4821")
   run_first_test(tab)
-  saved = tab.stored(:local, "one-pot-or-two") else panic("it has been saved")
+  key = "one-pot-or-two/M-4821/play"
+  saved = tab.stored(:local, key) else panic("it has been saved")
   damaged = saved.replace("\"seed\":{game_of("M-4821").seed}", `"seed":"x"`)
   expect damaged != saved
-  tab.store(:local, "one-pot-or-two", damaged)
+  tab.store(:local, key, damaged)
   tab.reload()
 
   expect listed(tab) == ["M-4821", "Unfinished", "S-7", "Unfinished"]
@@ -477,8 +478,6 @@ test "throwing a crate out doesn't give its hours back, by its code or by its li
   }
 }
 
-const save_key = "one-pot-or-two"
-
 test "another tab that's showing a thrown-out crate moves on too, and forgets its link" {
   first = open_in_turn(["S-1", "S-2"])
   second = open_crate("S-2")
@@ -518,10 +517,10 @@ fn miss_throwing_out(inside: Str, typed: [Str]) -> BrowserTab {
   tab = open_in_turn(typed)
   type_code(tab, inside)
   twin = open_tab("/", browser: "twin")
-  twin.store(:local, save_key, tab.stored(:local, save_key))
+  store(twin, stored(tab))
   twin.reload()
   twin.click("Throw out S-2")
-  tab.store(:local, save_key, twin.stored(:local, save_key), is_heard: false)
+  store(tab, stored(twin), is_heard: false)
   expect codes(tab).has("S-2") and shown_code(tab) == inside
   tab
 }
@@ -568,7 +567,7 @@ test "a tab that has missed one crate's throwing out isn't led to it by throwing
 test "a tab that has missed a result doesn't erase it by throwing that crate out" {
   (tab, twin) = (open_crate("S-7"), open_tab("/?crate=S-7", browser: "twin"))
   run_first_test(twin)
-  tab.store(:local, save_key, twin.stored(:local, save_key), is_heard: false)
+  store(tab, stored(twin), is_heard: false)
   tab.click("Throw out S-7")
   expect_the_welcome(tab)
   type_code(tab, "S-7")
@@ -589,7 +588,7 @@ test "a link that was left in a tab's address doesn't bring a crate back at a re
   (tab, twin) = (open_crate("S-2"), open_tab("/?crate=S-1", browser: "twin"))
   type_code(twin, "S-2")
   twin.click("Throw out S-2")
-  tab.store(:local, save_key, twin.stored(:local, save_key), is_heard: false)
+  store(tab, stored(twin), is_heard: false)
   expect tab.address() == "/?crate=S-2"
   tab.reload()
   expect codes(tab) == ["S-1"] and shown_code(tab) == "S-1" and tab.address() == "/"
