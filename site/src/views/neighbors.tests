@@ -1,6 +1,6 @@
 // A ruling has to name the result that it rests on, so these tests have more than one to choose
 // from, or more than one rival to rule on.
-import test_tabs { BrowserTab, css }
+import test_tabs { BrowserTab, css, open_tab }
 import ../helpers {
   carry, guidance, is_turned, join, letter, open_deal, open_kitchen_with_two_results, open_seed,
   run_test, run_test_of, select, shard,
@@ -168,6 +168,41 @@ test "a result that makes a join less likely isn't said to strengthen it" {
   expect tab.texts(css(".results b")) == ["dot up"]
   expect marked(tab, "strengthened") == ["Join {letter(tab, 4)}"]
   expect tab.attribute(css("#shard-5 [data-side=dotted]"), "data-mark") == "fits"
+}
+
+// The whole of the selected shard's entry that has this button.
+fn entry(tab: BrowserTab, label: Str) -> List<Text> {
+  tab.texts(css(".candidate")).filter(text => text.starts_with(label))
+}
+
+fn glows(tab: BrowserTab, name: Str, mark: Str) -> Bool {
+  tab.count(css("[aria-label='Shard {name}'] [data-mark={mark}]")) > 0
+}
+
+// E is joined to A in three of the eight reconstructions, and in one of the four that are left.
+test "a join that two results together make less likely is no longer strengthened" {
+  tab = open_tab("/?crate=M-37")
+  (first, second) = each(("L", "C"), ("C", "L"))
+  run_test_of(tab, first, "marks")
+  if first == "L" {
+    select(tab, "E")
+    expect entry(tab, "Join A") == ["Join A Strengthened by the finger marks of L (dot down)."]
+    expect glows(tab, "A", "strengthened")
+  }
+
+  run_test_of(tab, second, "marks")
+  select(tab, "E")
+  expect entry(tab, "Join A") == ["Join A"]
+  expect glows(tab, "A", "fits") and not glows(tab, "A", "strengthened")
+  expect entry(tab, "Join C") == ["Join C Strengthened by the finger marks of C (dot up)."]
+}
+
+test "nor is one that goes from four in twelve to one in four" {
+  tab = open_tab("/?crate=L-15")
+  for name in ["N", "P"] { run_test_of(tab, name, "marks") }
+  select(tab, "J")
+  expect entry(tab, "Join B") == ["Join B"]
+  expect entry(tab, "Join K") == ["Join K Strengthened by the finger marks of P (dot up)."]
 }
 
 test "a rim below a shard, or a foot above it, would need it the other way up" {
