@@ -1,7 +1,8 @@
 // One deal of a tray, and the reconstructions that the player has found so far.
 import ../rules/catalog { Case }
 import ../rules/evidence {
-  Neighbor, Status, are_grounds, has_neighbor, is_possible, makes_likelier, narrows, refute,
+  Neighbor, Status, are_grounds, has_neighbor, is_less_likely, is_possible, makes_likelier, narrows,
+  refute,
 }
 import ../rules/inquiry { Inquiry }
 import ../rules/lab { Finding, Reading, Test, predict, reading_in }
@@ -118,6 +119,9 @@ pub fn Game.status(self, edge: Edge, neighbor: Neighbor) -> Status {
 
   // No result is said to strengthen a join unless it has made that join likelier.
   claim if result is :strengthened(finding) { makes_likelier(finding, assemblies, edge, neighbor) }
+
+  // Nor is a join ever strengthened while it's less likely than it was before any test.
+  claim if result is :strengthened(_) { not is_less_likely(findings, assemblies, edge, neighbor) }
 
   // It's strengthened just when it's still possible, and a result that makes it likelier
   // contradicts a rival for either of its edges.

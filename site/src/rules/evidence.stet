@@ -96,6 +96,24 @@ pub spec fn makes_likelier(
   left_having * assemblies.size > having * left
 }
 
+// All of the results together leave the join in a smaller share of the assemblies than it had.
+pub spec fn is_less_likely(
+  findings: [Finding],
+  assemblies: [Layout],
+  edge: Edge,
+  neighbor: Neighbor,
+) -> Bool {
+  having = assemblies.count(layout => has_neighbor(layout, edge, neighbor))
+  left = assemblies.count(layout => suits_all(findings, layout))
+  left_having =
+    assemblies.count(layout => suits_all(findings, layout) and has_neighbor(layout, edge, neighbor))
+  left_having * assemblies.size < having * left
+}
+
+spec fn suits_all(findings: [Finding], layout: Layout) -> Bool {
+  every finding in findings { finding.suits(layout) }
+}
+
 pub fn neighbor_in(layout: Layout, edge: Edge) -> Neighbor {
   claim every neighbor: Neighbor { (neighbor == result) == has_neighbor(layout, edge, neighbor) }
 
