@@ -123,10 +123,11 @@ pub fn Game.status(self, edge: Edge, neighbor: Neighbor) -> Status {
   // Nor is a join ever strengthened while it's less likely than it was before any test.
   claim if result is :strengthened(_) { not is_less_likely(findings, assemblies, edge, neighbor) }
 
-  // It's strengthened just when it's still possible, and a result that makes it likelier
-  // contradicts a rival for either of its edges.
+  // It's strengthened just when it's still possible and no less likely, and a result that makes it
+  // likelier contradicts a rival for either of its edges.
   claim (result is :strengthened(_))
     == (is_possible(findings, assemblies, edge, neighbor)
+      and not is_less_likely(findings, assemblies, edge, neighbor)
       and any finding in findings { supports(finding, assemblies, edge, neighbor) })
   claim if result is :strengthened(finding) {
     findings.has(finding) and supports(finding, assemblies, edge, neighbor)
@@ -135,7 +136,7 @@ pub fn Game.status(self, edge: Edge, neighbor: Neighbor) -> Status {
   ours = evidence.status(@inquiry.findings, @assemblies(), edge, neighbor)
   :edge(other) = neighbor else return ours
   if ours != :open { return ours }
-  proof evidence.likelihood_is_mutual(assemblies, edge, other)
+  proof evidence.likelihood_is_mutual(findings, assemblies, edge, other)
   evidence.status(@inquiry.findings, @assemblies(), other, :edge(edge))
 }
 

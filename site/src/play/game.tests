@@ -53,7 +53,6 @@ test "a join that only its other edge has a result for is strengthened too" {
 
 type Pick = Int where 0 <= it < 1000
 
-// The claim takes one result at a time, and this takes all that the player has.
 test "a join that's strengthened is no less likely than it was before any test" (
   case: Case,
   seed: Int,

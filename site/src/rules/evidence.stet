@@ -149,8 +149,8 @@ pub fn status(findings: [Finding], assemblies: [Layout], edge: Edge, neighbor: N
   claim (result is :ruled_out(_)) == refute(findings, assemblies, edge, neighbor)
   claim if result is :ruled_out(named) { are_grounds(named, findings, assemblies, edge, neighbor) }
 
-  // It's strengthened just when it's still possible, and a result both contradicts one of its
-  // rivals and makes it likelier.
+  // It's strengthened just when it's still possible and no less likely than at first, and a result
+  // both contradicts one of its rivals and makes it likelier.
   claim if result is :strengthened(finding) {
     findings.has(finding)
       and narrows(finding, assemblies, edge)
@@ -158,9 +158,11 @@ pub fn status(findings: [Finding], assemblies: [Layout], edge: Edge, neighbor: N
   }
 
   claim (result is :strengthened(_))
-    == (is_possible(findings, assemblies, edge, neighbor) and any finding in findings {
-      narrows(finding, assemblies, edge) and makes_likelier(finding, assemblies, edge, neighbor)
-    })
+    == (is_possible(findings, assemblies, edge, neighbor)
+      and not is_less_likely(findings, assemblies, edge, neighbor)
+      and any finding in findings {
+        narrows(finding, assemblies, edge) and makes_likelier(finding, assemblies, edge, neighbor)
+      })
 
   if grounds(findings, assemblies, edge, neighbor) is some(named) { return :ruled_out(named) }
   supporter = supporter(findings, assemblies, edge, neighbor) else return :open
@@ -237,7 +239,8 @@ pub proof fn no_named_result_is_spare(
 }
 
 // A result strengthens a join that's still possible by ruling out a rival for the same edge, unless
-// it has hit the join's own assemblies as hard as the rest.
+// it has hit the join's own assemblies as hard as the rest, or all the results have hit them
+// harder.
 fn supporter(
   findings: [Finding],
   assemblies: [Layout],
@@ -246,7 +249,7 @@ fn supporter(
 ) -> Finding? {
   is_standing =
     assemblies.any(layout => neighbor_in(layout, edge) == neighbor and survives(findings, layout))
-  if not is_standing { return none }
+  if not is_standing or has_lost_ground(findings, assemblies, edge, neighbor) { return none }
   rivals = neighbors_across(assemblies, edge)
   findings.first_where(finding => {
     rivals.any(rival => rules_out(finding, assemblies, edge, rival))
@@ -269,8 +272,47 @@ fn favors(finding: Finding, assemblies: [Layout], edge: Edge, neighbor: Neighbor
   left_having * assemblies.size > having * left
 }
 
+fn has_lost_ground(
+  findings: [Finding],
+  assemblies: [Layout],
+  edge: Edge,
+  neighbor: Neighbor,
+) -> Bool {
+  claim result == is_less_likely(findings, assemblies, edge, neighbor)
+
+  having = assemblies.count(layout => neighbor_in(layout, edge) == neighbor)
+  left = assemblies.count(layout => survives(findings, layout))
+  left_having =
+    assemblies.count(layout => survives(findings, layout) and neighbor_in(layout, edge) == neighbor)
+  prove having == assemblies.count(layout => has_neighbor(layout, edge, neighbor))
+  prove left == assemblies.count(layout => suits_all(findings, layout))
+  prove left_having == assemblies.count(
+    layout => suits_all(findings, layout) and has_neighbor(layout, edge, neighbor)
+  )
+  left_having * assemblies.size < having * left
+}
+
 // A join is as likely from one of its edges as from the other.
-pub proof fn likelihood_is_mutual(assemblies: [Layout], one: Edge, other: Edge) {
+pub proof fn likelihood_is_mutual(
+  findings: [Finding],
+  assemblies: [Layout],
+  one: Edge,
+  other: Edge,
+) {
+  claim is_less_likely(findings, assemblies, one, :edge(other))
+      == is_less_likely(findings, assemblies, other, :edge(one)) by {
+    count_same(
+      assemblies,
+      layout => has_neighbor(layout, one, :edge(other)),
+      layout => has_neighbor(layout, other, :edge(one)),
+    )
+    count_same(
+      assemblies,
+      layout => suits_all(findings, layout) and has_neighbor(layout, one, :edge(other)),
+      layout => suits_all(findings, layout) and has_neighbor(layout, other, :edge(one)),
+    )
+  }
+
   claim every finding: Finding {
     makes_likelier(finding, assemblies, one, :edge(other))
       == makes_likelier(finding, assemblies, other, :edge(one))
