@@ -662,3 +662,16 @@ test "a double click, or a held Enter, throws out only one crate" {
   tab.key_up("enter")
   expect codes(tab) == ["S-4", "S-1"]
 }
+
+test "after a click on Throw out, Space and Enter don't throw out another" {
+  tab = open_in_turn(["S-1", "S-2", "S-3"])
+  tab.click("Throw out S-2")
+  for key in ["space", "enter"] { tab.press(key) }
+  expect codes(tab) == ["S-3", "S-1"] and shown_code(tab) == "S-3"
+}
+
+test "after Space on Throw out, the focus is on the next crate's button" {
+  tab = open_in_turn(["S-1", "S-2", "S-3"])
+  tab.press_in("Throw out S-2", "space")
+  expect codes(tab) == ["S-3", "S-1"] and tab.is_focused("Throw out S-1")
+}
