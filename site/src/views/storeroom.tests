@@ -675,3 +675,24 @@ test "after Space on Throw out, the focus is on the next crate's button" {
   tab.press_in("Throw out S-2", "space")
   expect codes(tab) == ["S-3", "S-1"] and tab.is_focused("Throw out S-1")
 }
+
+// The focus may be anywhere beforehand, even on another crate's button.
+test "whichever crate a mouse or a finger throws out, no key then presses a button unasked" {
+  set_time_limit(120s)
+  (typed, chosen): (List<Text>, Text) = each(
+    (["S-1"], "S-1"),
+    (["S-1", "S-2", "S-3"], "S-1"),
+    (["S-1", "S-2", "S-3"], "S-2"),
+    (["S-1", "S-2", "S-3"], "S-3"),
+  )
+
+  tab = open_in_turn(typed)
+  tab.focus("Throw out S-1")
+  if each(true, false) { tab.click("Throw out {chosen}") } else { tab.tap("Throw out {chosen}") }
+  (shown, saved) = (tab.screen(), stored(tab))
+  expect codes(tab) == typed.reversed().filter(code => code != chosen)
+  for key in ["enter", "space", "enter"] {
+    tab.press(key)
+    expect tab.screen() == shown and stored(tab) == saved
+  }
+}
