@@ -9,6 +9,7 @@
   margin-bottom: 0.6rem;
   padding-block: 0.45rem;
   border-block: 1px solid var(--rule);
+  outline: none;
 }
 
 .shelves h2 { min-width: 8.4rem; font-size: 1.15rem; white-space: nowrap; }

@@ -21,7 +21,7 @@ pub view StarTotal() {
 }
 
 pub view Shelves() {
-  <section class="shelves" aria-label="Storeroom">
+  <section id="shelves" class="shelves" tabindex="-1" aria-label="Storeroom">
     if @open_code is some(code) {
       <div class="row">
         <h2>"Crate " <span class="code">{code.text()}</span></h2>
@@ -69,17 +69,19 @@ view Line(line: ListedCrate) {
       class="plain throw-out"
       aria-label={@label}
       title={@label}
-      on.click={throw_out(line.code)}
+      on.click={throw_out(line.code, is_by_pointer: event.click_count > 0)}
     >
       <Icon name={icons.trash_2}/>
     </button>
   </li>
 }
 
-// The focus goes to the line that takes this one's place, or else to the last.
-fn throw_out(code: Code) {
+// After a key, the focus goes to the line that takes this one's place, or else to the last. After a
+// click or a tap it shows no ring, so it goes where Space and Enter press nothing.
+fn throw_out(code: Code, is_by_pointer: Bool) {
   at = @crates.find_where(line => line.code == code) else return
   session.throw_out(code)
+  if is_by_pointer { return Window.focus("shelves") }
   next = @crates.get(at) else @crates.last()
   Window.focus(if next is some(line) { "throw-out-{line.code.text()}" } else { "new-small" })
 }
