@@ -1,7 +1,10 @@
 // The line under the tray, which says how things stand and what to do next.
 import ../rules/lab { Finding, Method, Test }
 import ../rules/layout { Layout }
+import ../rules/moves
+import ../rules/pieces { can_become_pots, is_tidy }
 import ../rules/shards { Edge, Shard }
+import ../rules/tray { Tray }
 import ./game { Game }
 import ./words
 
@@ -29,13 +32,41 @@ pub fn guidance(
       "Double-click to turn it over."
     }
 
-    "Drag a shard against one that it fits. {turning}"
-  } else if layout.edges()
-      .all(edge => layout.partner(edge) is not none or could_end_a_pot(layout, edge)) {
-    "Nearly there, but a pot has to stand on a dark base or a plain, flat collar. Turn one over, or join two."
-  } else {
-    "{pieces.with_noun("piece", "pieces")} on the tray. Keep joining until every shard is in a whole pot."
+    return "Drag a shard against one that it fits. {turning}"
   }
+
+  match outlook(game.inquiry.tray, layout) {
+    :nearly_there => "Nearly there, but a pot has to stand on a dark base or a plain, flat collar. Turn one over, or join two."
+    :keep_joining => "{pieces.with_noun("piece", "pieces")} on the tray. Keep joining until every shard is in a whole pot."
+    :dead_end => "These pieces can't all become whole pots. Part a break, and try another join."
+  }
+}
+
+type Outlook = nearly_there | keep_joining | dead_end
+
+// A wrong join isn't given away while a jagged edge is open and there's still something to join.
+fn outlook(tray: Tray, layout: Layout) -> Outlook {
+  require layout.courses == tray.assemblies[0].courses
+
+  // It's never nearly there if a break has to be parted, and never a dead end unless one has.
+  claim if result == :nearly_there { can_become_pots(layout) }
+  claim if result == :dead_end { not can_become_pots(layout) }
+
+  // If a break has to be parted, it only says to keep joining while two pieces still fit.
+  claim if result == :keep_joining and is_tidy(layout) and not can_become_pots(layout) {
+    any moving: Edge {
+      any fixed: Edge { moves.can_join(layout, moving, fixed) }
+    }
+  }
+
+  looks_finished =
+    layout.edges().all(edge => layout.partner(edge) is not none or could_end_a_pot(layout, edge))
+  can_finish = tray.can_finish(layout)
+  if looks_finished {
+    return if can_finish { :nearly_there } else { :dead_end }
+  }
+
+  if can_finish or moves.has_join_left(layout) { :keep_joining } else { :dead_end }
 }
 
 fn could_end_a_pot(layout: Layout, edge: Edge) -> Bool {

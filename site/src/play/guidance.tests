@@ -1,7 +1,6 @@
 import test_tabs { BrowserTab, css, open_tab }
 import ../helpers { join, letter, open_deal, select, shard }
 import ../rules/catalog { Case }
-import ../rules/moves
 
 const part_a_break = "These pieces can't all become whole pots. Part a break, and try another join."
 

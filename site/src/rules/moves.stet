@@ -106,6 +106,17 @@ pub fn joined(layout: Layout, moving: Edge, fixed: Edge) -> Layout? {
   if after.are_joined(moving, fixed) { after } else { none }
 }
 
+// Whether any two pieces can be put together, with nothing parted.
+pub fn has_join_left(layout: Layout) -> Bool {
+  claim if is_tidy(layout) {
+    result == any moving: Edge { any fixed: Edge { can_join(layout, moving, fixed) } }
+  }
+
+  layout.edges().any(moving => {
+    fitting(layout, moving).any(fixed => joined(layout, moving, fixed) is not none)
+  })
+}
+
 // Moves one piece up or down to meet the other. They're already the right way up for that.
 fn brought_together(aligned: Layout, moving: Edge, fixed: Edge) -> List<Place> {
   claim moving.shard < aligned.places.size and fixed.shard < aligned.places.size

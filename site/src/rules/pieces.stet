@@ -45,6 +45,11 @@ pub spec fn keeps_joins(before: Layout, after: Layout) -> Bool {
   }
 }
 
+// There are whole pots that have every join of the layout, so no break has to be parted.
+pub spec fn can_become_pots(layout: Layout) -> Bool {
+  any target: Layout { target.makes_whole_pots() and keeps_joins(layout, target) }
+}
+
 // The layout has this join, or else no layout could have it along with those it has.
 pub spec fn is_kept_if_possible(layout: Layout, a: Edge, b: Edge) -> Bool {
   layout.has_join(a, b)

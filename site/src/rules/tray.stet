@@ -1,7 +1,7 @@
 // A tray is a fair puzzle: it has rival assemblies, and a budget that's enough to tell them apart.
 import ./lab { Method, Test, cost, hours_for, reading_in }
 import ./layout { Layout }
-import ./pieces { are_same_pots, tidy_layouts_are_unique }
+import ./pieces { are_same_pots, can_become_pots, keeps_joins, tidy_layouts_are_unique }
 import ./search { is_assembly, lists_all_pots }
 import ./shards { Course }
 
@@ -67,6 +67,20 @@ pub fn Tray.par(self) -> Int {
   claim result == cost(@plan)
 
   hours_for(@plan)
+}
+
+pub fn Tray.can_finish(self, layout: Layout) -> Bool {
+  require layout.courses == @assemblies[0].courses
+  claim result == can_become_pots(layout)
+
+  @assemblies.any(assembly => has_all_joins(assembly, layout))
+}
+
+fn has_all_joins(whole: Layout, part: Layout) -> Bool {
+  require whole.courses == part.courses
+  claim result == keeps_joins(part, whole)
+
+  part.edges().all(edge => part.partner(edge) is not some(other) or whole.are_joined(edge, other))
 }
 
 // Every move leaves a tidy layout, so whatever whole pots the player builds are in the list.
