@@ -1,5 +1,5 @@
 import test_tabs { BrowserTab, css, open_blank_tab, wait }
-import ../helpers { carry, guidance, is_turned, open_seed, select, shard, spot }
+import ../helpers { carry, guidance, is_turned, letter, open_seed, select, shard, spot }
 
 with test_tabs
 
@@ -191,4 +191,49 @@ test "a carried shard follows the pointer, and a pressed one stays, however the 
   if is_carried { tab.point_at(css("#tray"), 480.0, 260.0) } else { tab.pointer_up() }
   (x, y) = if is_carried { (480.0, 260.0) } else { before }
   expect (spot(tab, 1).0 - x).abs() < 2.0 and (spot(tab, 1).1 - y).abs() < 2.0
+}
+
+// The middle of the one element that matches, in the units of a phone's felt.
+fn middle_of(tab: BrowserTab, target: Str) -> (F64, F64) {
+  (tray, box) = (tab.bounding_box(css("#tray")), tab.bounding_box(target))
+  scale = 600.0 / tray.width
+  ((box.x + box.width / 2.0 - tray.x) * scale, (box.y + box.height / 2.0 - tray.y) * scale)
+}
+
+fn tap_at(tab: BrowserTab, x: F64, y: F64) {
+  wait(1s)
+  tab.finger_down(css("#tray"), x, y)
+  tab.finger_up()
+}
+
+// The jar is as far right as it goes, where its scissors have to lie over it.
+fn open_jar_on_a_phone() -> BrowserTab {
+  tab = open_blank_tab()
+  tab.add_touch_screen()
+  tab.set_reduced_motion(true)
+  tab.resize(390, 844)
+  tab.visit("/")
+  tab.tap("Ask a colleague for one")
+  (x, y) = middle_of(tab, css("#shard-2 .label"))
+  tab.finger_down(css("#tray"), x, y)
+  tab.finger_move(css("#tray"), 598.0, y)
+  tab.finger_up()
+  tab
+}
+
+fn is_whole(tab: BrowserTab) -> Bool {
+  guidance(tab).starts_with("Reconstruction 1 makes one pot.")
+}
+
+test "a tap on a shard's edge only selects it, and a second tap there is on the scissors" {
+  set_time_limit(120s)
+  tab = open_jar_on_a_phone()
+  (x, y) = middle_of(tab, css(".scissors[aria-label^='Part {letter(tab, 3)}'] > circle"))
+  tap_at(tab, 60.0, 60.0)
+  expect tab.count(css(".scissors")) == 0
+  tap_at(tab, x - 8.0, y - 7.0)
+  expect is_whole(tab) and tab.count(css(".scissors")) == 3
+  expect tab.attribute(shard(5), "aria-pressed") == "true"
+  tap_at(tab, x - 8.0, y - 7.0)
+  expect guidance(tab).starts_with("Nearly there") and tab.count(css(".scissors")) == 1
 }
