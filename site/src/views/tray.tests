@@ -237,3 +237,27 @@ test "a tap on a shard's edge only selects it, and a second tap there is on the 
   tap_at(tab, x - 8.0, y - 7.0)
   expect guidance(tab).starts_with("Nearly there") and tab.count(css(".scissors")) == 1
 }
+
+test "no tap in or around the place of scissors that aren't showing changes a join" {
+  set_time_limit(120s)
+  tab = open_jar_on_a_phone()
+  lower = each(1, 3, 5)
+  (x, y) = middle_of(tab, css(".scissors[aria-label^='Part {letter(tab, lower)}'] > circle"))
+
+  // A press on them that came to nothing mustn't count for a later one.
+  tab.finger_down(css("#tray"), x, y)
+  tab.cancel_touch()
+
+  var selections = 0
+  for left in [0.0, 10.0, 18.0, 28.0] {
+    for down in [-12.0, 0.0, 12.0] {
+      tap_at(tab, 60.0, 60.0)
+      expect tab.count(css(".scissors")) == 0
+      tap_at(tab, x - left, y + down)
+      expect is_whole(tab)
+      selections += tab.count(css(".selected"))
+    }
+  }
+
+  expect selections > 0
+}
