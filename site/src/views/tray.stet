@@ -3,7 +3,7 @@ import icons { Icon }
 import ../play/dragging
 import ../play/session
 import ../play/tags { scissors_spot }
-import ../rules/shards { Shard }
+import ../rules/shards { Edge, Shard }
 import ./annotations { EdgeMarks, ResultTag }
 import ./shard { Pottery }
 
@@ -26,7 +26,7 @@ pub view Tray() {
       for tag in annotations.result_tags key tag.shard {
         <Placed shard={tag.shard}><ResultTag tag={tag}/></Placed>
       }
-      if dragging.shift is none { <Scissors/> } else { <Carried/> }
+      if dragging.shift is none { <Breaks/> } else { <Carried/> }
     </svg>
   </div>
 }
@@ -119,30 +119,38 @@ view Carried() {
 }
 
 // A button beside each break that runs across the selected piece.
-view Scissors() {
+view Breaks() {
   shard = session.selected else return
-  layout = session.bench.layout
 
-  for edge in layout.breaks_across(shard) key edge.shard {
-    other = layout.partner(edge) else continue
-    at = scissors_spot(session.felt, session.bench, edge)
-    <g
-      class="scissors"
-      tabindex="0"
-      role="button"
-      aria-label="Part {session.game.letter(edge.shard)} from {session.game.letter(other.shard)}"
-      transform="translate({at.x} {at.y})"
-      on.pointerdown={}
-      on.pointermove={}
-      on.click={session.part(edge)}
-      on.keydown.enter={session.part(edge)}
-      // As on a real button, Space acts when it's let go. Its repeats would otherwise outlast these
-      // scissors, and scroll the page.
-      on.keydown.space.prevent={}
-      on.keyup.space={session.part(edge)}
-    >
-      <circle r="16"/>
-      <g transform="translate(-9 -9)"><Icon name={icons.scissors}/></g>
-    </g>
-  }
+  for edge in session.bench.layout.breaks_across(shard) key edge.shard { <Scissors edge={edge}/> }
+}
+
+view Scissors(edge: Edge) {
+  // A tap's click goes to what's under the finger as it lifts, which that same tap may have drawn.
+  var has_been_pressed = false
+
+  other = session.bench.layout.partner(edge) else return
+  at = scissors_spot(session.felt, session.bench, edge)
+
+  <g
+    class="scissors"
+    tabindex="0"
+    role="button"
+    aria-label="Part {session.game.letter(edge.shard)} from {session.game.letter(other.shard)}"
+    transform="translate({at.x} {at.y})"
+    on.pointerdown={@has_been_pressed = true}
+    on.pointermove={}
+    // Nor does such a tap give them the focus.
+    on.mousedown={if not @has_been_pressed { event.prevent_default() }}
+    // A screen reader's click may come with no press, and then has no count.
+    on.click={if @has_been_pressed or event.click_count == 0 { session.part(edge) }}
+    on.keydown.enter={session.part(edge)}
+    // As on a real button, Space acts when it's let go. Its repeats would otherwise outlast these
+    // scissors, and scroll the page.
+    on.keydown.space.prevent={}
+    on.keyup.space={session.part(edge)}
+  >
+    <circle r="16"/>
+    <g transform="translate(-9 -9)"><Icon name={icons.scissors}/></g>
+  </g>
 }

@@ -234,6 +234,7 @@ test "a tap on a shard's edge only selects it, and a second tap there is on the 
   tap_at(tab, x - 8.0, y - 7.0)
   expect is_whole(tab) and tab.count(css(".scissors")) == 3
   expect tab.attribute(shard(5), "aria-pressed") == "true"
+    and tab.count(css(".scissors:focus")) == 0
   tap_at(tab, x - 8.0, y - 7.0)
   expect guidance(tab).starts_with("Nearly there") and tab.count(css(".scissors")) == 1
 }
