@@ -1,5 +1,7 @@
 # Reviews
 
+Bugs 1 to 4 below have since been fixed, and Space no longer throws out a second crate after a click. The other questions for the owner are still open.
+
 ## 2027-01-09, of 26c2cfb
 
 ### Bugs
