@@ -319,11 +319,6 @@ pub proof fn likelihood_is_mutual(
   } by {
     count_same(
       assemblies,
-      layout => has_neighbor(layout, one, :edge(other)),
-      layout => has_neighbor(layout, other, :edge(one)),
-    )
-    count_same(
-      assemblies,
       layout => finding.suits(layout) and has_neighbor(layout, one, :edge(other)),
       layout => finding.suits(layout) and has_neighbor(layout, other, :edge(one)),
     )
