@@ -109,7 +109,9 @@ pub fn joined(layout: Layout, moving: Edge, fixed: Edge) -> Layout? {
 // Whether any two pieces can be put together, with nothing parted.
 pub fn has_join_left(layout: Layout) -> Bool {
   claim if is_tidy(layout) {
-    result == any moving: Edge { any fixed: Edge { can_join(layout, moving, fixed) } }
+    result == any moving: Edge {
+      any fixed: Edge { can_join(layout, moving, fixed) }
+    }
   }
 
   layout.edges().any(moving => {
