@@ -1,26 +1,22 @@
 import test_tabs { BrowserTab, css, open_tab, wait }
 import ./helpers {
-  is_turned, letter, open_both, open_deal, open_saved, run_test, shard, stars, store, stored,
-  submit,
+  expect_the_well_and_five_stars, is_turned, letter, miss_save, open_both, open_copy, open_deal,
+  open_saved, run_test, scores, shard, stars, store, stored, submit, visit,
 }
 import ./play/entries { assembled, entries_in }
-import ./play/saves { SavedGame, Saves, read_saves }
+import ./play/saves { SavedGame, read_saves }
 import ./rules/catalog { Case }
 
 with test_tabs
-
-fn visit(tab: BrowserTab, title: Str) { tab.click(css(".tray-name", text: title)) }
-
-fn scores(tab: BrowserTab) -> List<Text> { tab.texts(css("[role=tab] .stars")) }
 
 test "a game outlasts a reload, and a visit to another tray" {
   tab = open_both()
   run_test(tab, 4, "wall")
   (results, advice) = (tab.texts(css(".results li")), helpers.guidance(tab))
-  visit(tab, "The Kiln")
+  visit(tab, "Kiln")
   tab.reload()
   expect tab.count(css(".handle")) == 16 and tab.texts(css(".hours")) == ["6 of 6 hours left"]
-  visit(tab, "The Well")
+  visit(tab, "Well")
   expect tab.texts(css(".hours")) == ["1 of 3 hours left"] and tab.is_disabled("Undo")
   expect tab.texts(css(".results li")) == results and helpers.guidance(tab) == advice
 }
@@ -32,18 +28,18 @@ fn faces(tab: BrowserTab) -> List<(Text, Bool)> {
 
 test "a new deal looks the same after a visit to another tray" {
   tab = open_tab("/")
-  visit(tab, "The Cellar")
+  visit(tab, "Cellar")
   before = faces(tab)
-  visit(tab, "The Well")
-  visit(tab, "The Cellar")
+  visit(tab, "Well")
+  visit(tab, "Cellar")
   expect faces(tab) == before and before.size == 10
 }
 
 test "the very first deal looks the same after a visit to another tray" {
   tab = open_tab("/")
   before = faces(tab)
-  visit(tab, "The Cellar")
-  visit(tab, "The Well")
+  visit(tab, "Cellar")
+  visit(tab, "Well")
   expect faces(tab) == before and before.size == 8
 }
 
@@ -59,7 +55,7 @@ test "a deal looks the same however it's opened again" {
       :new_tab => tab = open_tab("/")
       :other_tray => {
         case = if case == :well { :shrine } else { :well }
-        visit(tab, "The {place(case)}")
+        visit(tab, place(case))
       }
     }
 
@@ -136,7 +132,7 @@ test "a verdict outlasts a reload, and a new deal keeps the stars" {
 test "two tabs share one tray's hours, and leave each other's other trays alone" {
   first = open_both()
   (second, third) = (open_tab("/"), open_tab("/"))
-  visit(third, "The Cellar")
+  visit(third, "Cellar")
   third.click("Ask a colleague for one")
   run_test(first, 4, "wall")
   wait(1s)
@@ -162,17 +158,6 @@ test "tabs that take turns without a pause lose no result, and overspend no hour
   }
 }
 
-// Opens a copy of what the tab has saved, in a browser of its own.
-fn open_copy(tab: BrowserTab) -> BrowserTab {
-  twin = open_tab("/", browser: "twin")
-  store(twin, stored(tab))
-  twin.reload()
-  twin
-}
-
-// Puts the twin's save in the tab's browser, as another tab's that this one hasn't heard of.
-fn miss_save(tab: BrowserTab, twin: BrowserTab) { store(tab, stored(twin), is_heard: false) }
-
 test "a tab that has missed a result doesn't erase it" {
   tab = open_both()
   twin = open_copy(tab)
@@ -193,8 +178,8 @@ fn perform(tab: BrowserTab, deed: Deed, method: Str) {
     :test => run_test(tab, 4, method)
     :report => submit(tab)
     :visit => {
-      visit(tab, "The Cellar")
-      visit(tab, "The Well")
+      visit(tab, "Cellar")
+      visit(tab, "Well")
     }
   }
 }
@@ -223,14 +208,14 @@ test "whatever a tab does after missing a save, it catches up and replaces nothi
 test "a missed save of another tray costs neither tray anything" {
   tab = open_both()
   twin = open_copy(tab)
-  visit(twin, "The Cellar")
+  visit(twin, "Cellar")
   twin.click("Ask a colleague for one")
   miss_save(tab, twin)
   run_test(tab, 4, "wall")
   expect tab.texts(css(".hours")) == ["1 of 3 hours left"] and tab.is_enabled("Undo")
-  visit(tab, "The Cellar")
+  visit(tab, "Cellar")
   expect tab.texts(css(".tally")) == ["1 of 4 found"]
-  visit(tab, "The Well")
+  visit(tab, "Well")
   expect tab.texts(css(".hours")) == ["1 of 3 hours left"]
 }
 
@@ -245,8 +230,8 @@ test "a game goes on while its saves fail, or after they've been erased" {
   run_test(tab, 4, "marks")
   tab.click("Lay out reconstruction 1")
   submit(tab)
-  visit(tab, "The Cellar")
-  visit(tab, "The Well")
+  visit(tab, "Cellar")
+  visit(tab, "Well")
   expect stars(tab) == 3
 }
 
@@ -258,11 +243,11 @@ test "a save that fails is reported until it, or a later one, gets through with 
   tab.click("Try again")
   expect tab.is_visible(warning)
   tab.set_storage_full(false)
-  if each(true, false) { tab.click("Try again") } else { visit(tab, "The Cellar") }
+  if each(true, false) { tab.click("Try again") } else { visit(tab, "Cellar") }
   wait(1s)
   expect not tab.is_visible(warning)
   tab.reload()
-  visit(tab, "The Well")
+  visit(tab, "Well")
   expect tab.texts(css(".hours")) == ["1 of 3 hours left"]
 }
 
@@ -282,25 +267,19 @@ fn save_with_damaged_kiln(current: Str) -> Text {
     .replace("EARNED", earned)
 }
 
-fn expect_the_well_and_five_stars(tab: BrowserTab) {
-  expect tab.texts(css(".results li")) == ["Wall thickness of A: 8 mm"]
-  expect tab.texts(css(".hours")) == ["1 of 3 hours left"]
-  expect scores(tab) == ["★★★", "★★☆", "☆☆☆", "☆☆☆", "☆☆☆", "☆☆☆"]
-}
-
 test "a damaged game costs no other game, and no stars" {
   current = each("well", "kiln")
   tab = open_saved(save_with_damaged_kiln(current))
   if current == "well" {
     expect_the_well_and_five_stars(tab)
-    visit(tab, "The Kiln")
+    visit(tab, "Kiln")
   }
 
   expect tab.count(css(".handle")) == 16 and tab.texts(css(".hours")) == ["6 of 6 hours left"]
   dealt = faces(tab)
   tab.reload()
   expect faces(tab) == dealt
-  visit(tab, "The Well")
+  visit(tab, "Well")
   expect_the_well_and_five_stars(tab)
 }
 

@@ -1,6 +1,6 @@
 // What the page's tests share. Shards are named here by number, as in the catalog.
 import json
-import test_tabs { BrowserTab, css, open_tab }
+import test_tabs { BrowserTab, css, open_blank_tab, open_tab }
 import ./play/game { Game }
 import ./play/saves { SavedGame, Saves }
 import ./rules/catalog { Case }
@@ -117,6 +117,18 @@ pub fn submit(tab: BrowserTab) {
 
 pub fn stars(tab: BrowserTab) -> Int { tab.count(css(".verdict .earned")) }
 
+pub fn visit(tab: BrowserTab, place: Str) { tab.click(css(".tray-name", text: "The {place}")) }
+
+// The best stars of each of the six trays.
+pub fn scores(tab: BrowserTab) -> List<Text> { tab.texts(css("[role=tab] .stars")) }
+
+pub fn expect_the_well_and_five_stars(tab: BrowserTab) {
+  expect tab.texts(css(".results li")) == ["Wall thickness of A: 8 mm"]
+  expect tab.texts(css(".hours")) == ["1 of 3 hours left"]
+  expect scores(tab) == ["★★★", "★★☆", "☆☆☆", "☆☆☆", "☆☆☆", "☆☆☆"]
+}
+
+pub fn listed_codes(tab: BrowserTab) -> List<Text> { tab.texts(css(".crates b")) }
 pub fn shown_code(tab: BrowserTab) -> Text { tab.texts(css(".code")).join("") }
 pub fn listed(tab: BrowserTab) -> List<Text> { tab.texts(css(".crates :is(b, small, .stars)")) }
 
@@ -143,3 +155,19 @@ pub fn store(tab: BrowserTab, texts: Map<Text, Text>, is_heard: Bool = true) {
     if not texts.has(key) { tab.store(:local, key, none, is_heard: is_heard) }
   }
 }
+
+// A tab with no page yet, in a browser of its own that has all that this tab has saved.
+pub fn blank_copy(tab: BrowserTab, browser: Str) -> BrowserTab {
+  twin = open_blank_tab(browser: browser)
+  store(twin, stored(tab))
+  twin
+}
+
+pub fn open_copy(tab: BrowserTab, browser: Str = "twin") -> BrowserTab {
+  twin = blank_copy(tab, browser)
+  twin.visit("/")
+  twin
+}
+
+// Puts the twin's save in the tab's browser, as another tab's that this one hasn't heard of.
+pub fn miss_save(tab: BrowserTab, twin: BrowserTab) { store(tab, stored(twin), is_heard: false) }

@@ -3,24 +3,16 @@
 import json
 import test_tabs { BrowserTab, css, open_blank_tab, open_tab, wait }
 import ./helpers {
-  open_saved, progress, run_test, run_test_of, shown_code, store, stored, submit, truth_of,
-  type_code,
+  blank_copy, listed_codes, open_copy, open_saved, progress, run_test, run_test_of, shown_code,
+  store, stored, submit, truth_of, type_code, visit,
 }
 import ./play/game { Game }
 import ./play/saves { SavedGame, Saves }
 import ./rules/catalog { Case, place }
-import ./rules/codes { Code, CrateNumber }
+import ./rules/codes { CrateNumber }
+import ./rules/samples { small }
 
 with test_tabs
-
-fn codes(tab: BrowserTab) -> List<Text> { tab.texts(css(".crates b")) }
-
-// A tab with no page yet, which has all that the other has saved.
-fn beside(tab: BrowserTab, name: Str) -> BrowserTab {
-  other = open_blank_tab(browser: name)
-  store(other, stored(tab))
-  other
-}
 
 // What the tabs save during the deeds reaches storage in the tabs' order, and then they all hear.
 fn at_the_same_moment(tabs: [BrowserTab], deeds: fn()) {
@@ -47,17 +39,17 @@ fn at_the_same_moment(tabs: [BrowserTab], deeds: fn()) {
 test "links that are opened all at once are all listed, in one order" {
   first = open_tab("/?crate=S-1")
   links: List<Text> = ["M-1", "M-2", "M-3"]
-  others = links.map(code => beside(first, code))
+  others = links.map(code => blank_copy(first, code))
   at_the_same_moment([first] + others, () => {
     for at, tab in others { tab.visit("/?crate={links[at]}") }
   })
 
-  list = codes(first)
+  list = listed_codes(first)
   expect list.sorted() == links + ["S-1"] and list.last() == "S-1"
-  expect others.map(shown_code) == links and others.all(tab => codes(tab) == list)
+  expect others.map(shown_code) == links and others.all(tab => listed_codes(tab) == list)
   for tab in others { tab.close() }
   first.reload()
-  expect codes(first) == list
+  expect listed_codes(first) == list
 }
 
 fn open_two_crates() -> BrowserTab {
@@ -73,7 +65,7 @@ fn in_either_order(one: BrowserTab, other: BrowserTab) -> List<BrowserTab> {
 test "a test is kept though another tab is opening a link" {
   set_time_limit(120s)
   tab = open_two_crates()
-  other = beside(tab, "other")
+  other = blank_copy(tab, "other")
   (link, list): (Text, List<Text>) =
     each(("L-5", ["L-5", "M-4821", "S-1"]), ("M-4821", ["M-4821", "S-1"]))
   at_the_same_moment(in_either_order(tab, other), () => {
@@ -82,7 +74,7 @@ test "a test is kept though another tab is opening a link" {
   })
 
   for one in [tab, other, tab, other] {
-    expect codes(one) == list
+    expect listed_codes(one) == list
     type_code(one, "M-4821")
     expect one.texts(css(".results li")) == ["Finger marks of D: dot down"]
     expect one.texts(css(".hours")) == ["5 of 6 hours left"]
@@ -92,14 +84,14 @@ test "a test is kept though another tab is opening a link" {
 
 test "a crate stays thrown out though another tab is opening a link" {
   tab = open_two_crates()
-  other = beside(tab, "other")
+  other = blank_copy(tab, "other")
   at_the_same_moment(in_either_order(tab, other), () => {
     tab.click("Throw out S-1")
     other.visit("/?crate=L-5")
   })
 
   for one in [tab, other, tab, other] {
-    expect codes(one) == ["L-5", "M-4821"]
+    expect listed_codes(one) == ["L-5", "M-4821"]
     one.reload()
   }
 }
@@ -107,7 +99,7 @@ test "a crate stays thrown out though another tab is opening a link" {
 type Step = move | test | report
 type Deed = step(Step) | throw_out | bring_back | open_link
 
-fn crate(number: CrateNumber) -> Case { :crate(Code { size: :small, number }) }
+fn crate(number: CrateNumber) -> Case { :crate(small(number)) }
 
 // Each is in a different tray or crate. S-6 and S-7 begin thrown out, and those after are unopened.
 const errands: List<(Deed, Case)> = [
@@ -140,14 +132,8 @@ fn open_old_games() -> BrowserTab {
   }))
 }
 
-fn open_beside(tab: BrowserTab, name: Str) -> BrowserTab {
-  other = beside(tab, name)
-  other.visit("/")
-  other
-}
-
 fn go_to(tab: BrowserTab, case: Case) {
-  tab.click(css(".tray-name", text: "The {place(case)}"))
+  visit(tab, place(case))
   if case is :crate(code) { type_code(tab, code.text()) }
 }
 
@@ -176,7 +162,7 @@ fn shown_game(tab: BrowserTab) -> List<Text> {
 }
 
 fn list_in(tab: BrowserTab) -> List<Text> {
-  if tab.count(css(".shelves")) == 0 { tab.click(css(".tray-name", text: "The Storeroom")) }
+  if tab.count(css(".shelves")) == 0 { visit(tab, "Storeroom") }
   tab.texts(css(".crates li"))
 }
 
@@ -195,7 +181,7 @@ fn survey(tab: BrowserTab) -> List<Text> {
 test "whatever tabs do to different trays and crates at once ends as if they'd taken turns" {
   set_time_limit(120s)
   alone = open_old_games()
-  tabs = List.filled_by(errands.size, at => open_beside(alone, "tab {at}"))
+  tabs = List.filled_by(errands.size, at => open_copy(alone, "tab {at}"))
   at_the_same_moment(if each(true, false) { tabs } else { tabs.reversed() }, () => {
     for at, (deed, case) in errands { perform(tabs[at], deed, case) }
   })
@@ -209,7 +195,7 @@ test "whatever tabs do to different trays and crates at once ends as if they'd t
 test "a tab that only opens, and looks at the same games, undoes nothing" {
   set_time_limit(120s)
   alone = open_old_games()
-  (busy, idle) = (open_beside(alone, "busy"), beside(alone, "idle"))
+  (busy, idle) = (open_copy(alone, "busy"), blank_copy(alone, "idle"))
   at_the_same_moment([busy, idle], () => {
     for (deed, case) in errands { perform(busy, deed, case) }
     idle.visit("/?crate=S-4")
@@ -241,7 +227,7 @@ test "of two steps in one game at once, one is kept with its stars, and both tab
   case = each(Case.well, crate(1))
   me = open_old_games()
   go_to(me, case)
-  you = open_beside(me, "you")
+  you = open_copy(me, "you")
   var outcomes = List<List<Text>>()
   at_the_same_moment([me, you], () => {
     for (tab, step) in [(me, mine), (you, yours)] {

@@ -1,6 +1,7 @@
 import ../art/shapes { shapes_of }
 import ../rules/catalog { Case, six_trays }
 import ../rules/codes { Code }
+import ../rules/samples { Pick }
 import ../rules/shards { Side }
 import ./grip { Grip }
 
@@ -83,8 +84,6 @@ test "any edges that fit can be joined, from any reconstruction" {
     }
   }
 }
-
-type Pick = Int where 0 <= it < 1000
 
 type Move =
   | drag(Pick, Pick, Pick)

@@ -1,5 +1,5 @@
-import ../rules/codes { Code }
 import ../rules/lab { Test }
+import ../rules/samples { FewNumber, small }
 
 test "no two keys have the same text, since each is read back from its own" (key: Key) {
   expect read_key(key.text()) == key
@@ -8,8 +8,6 @@ test "no two keys have the same text, since each is read back from its own" (key
 test "an entry is read as it was written" (entry: Entry) {
   expect read_entry(json.encode(entry)) == entry
 }
-
-fn small(number: FewNumber) -> Code { Code { size: :small, number } }
 
 // The keys and texts are in players' browsers, so they can never change.
 test "this release's entries are read over an earlier one's save" {
@@ -45,7 +43,6 @@ test "damage to a game doesn't cost its stars, or the other way round" {
   expect read_entry(text.replace(part, each(`"x"`, "1.5", "[[0]]"))) == :played(left)
 }
 
-type FewNumber = Int where 1 <= it <= 4
 type Where = well | cellar | crate(FewNumber)
 type Deed = look | step(Stars) | leave_for_welcome | throw_out | bring_back
 

@@ -1,5 +1,6 @@
 import ../helpers { truth_of }
 import ../rules/lab { Method }
+import ../rules/samples { Pick }
 
 // A saved game has only its seed to say what these are, so they can never change.
 test "a seed always deals the same originals and letters" {
@@ -50,8 +51,6 @@ test "a join that only its other edge has a result for is strengthened too" {
   expect game.status(above, :edge(below)) == :strengthened(finding)
   expect game.status(below, :rim) == :open and game.status(above, :rim) == :ruled_out([finding])
 }
-
-type Pick = Int where 0 <= it < 1000
 
 test "a join that's strengthened is no less likely than it was before any test" (
   case: Case,

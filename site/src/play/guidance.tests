@@ -1,6 +1,7 @@
 import test_tabs { BrowserTab, css, open_tab }
 import ../helpers { join, letter, open_deal, select, shard }
 import ../rules/catalog { Case }
+import ../rules/samples { Pick }
 
 const part_a_break = "These pieces can't all become whole pots. Part a break, and try another join."
 
@@ -72,8 +73,6 @@ fn shows_no_sharp_break(layout: Layout) -> Bool {
     end.crack()?.is_smooth else true
   })
 }
-
-type Pick = Int where 0 <= it < 1000
 
 test "however the pieces are joined, the line's advice is what a slow model finds can be done" (
   case: Case,

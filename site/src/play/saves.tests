@@ -1,5 +1,6 @@
 import ../rules/codes { CrateNumber }
 import ../rules/lab { Method }
+import ../rules/samples { FewNumber, Pick, small }
 
 test "a finished game comes back as it was" {
   var game = Game(:kitchen, 5)
@@ -13,8 +14,6 @@ test "a finished game comes back as it was" {
   _ = game.inquiry.submit(layout, [copy game.inquiry.tray.plan[0]])
   expect SavedGame(game, layout).restore() == (game, some(layout))
 }
-
-type Pick = Int where 0 <= it < 1000
 
 // An assembly with some shards lifted out, and then some pieces turned over.
 fn half_mended(game: Game, lifts: [Pick], turns: [Pick]) -> Layout {
@@ -165,8 +164,6 @@ test "damage to the current tray's name, or to a whole list, costs only that" {
   expect read_saves(json.encode(saves).replace(part, each(junk))) == left
 }
 
-fn small(number: CrateNumber) -> Code { Code { size: :small, number } }
-
 fn keep_crate(edit saves: Saves, number: CrateNumber, stars: Stars?) {
   case = Case.crate(small(number))
   game = SavedGame { case, seed: 0, cited: stars.map(_ => List<Test>()) }
@@ -219,7 +216,6 @@ test "a crate that's brought back heads the list, even if the list's order was l
   expect lines(saves) == [("S-9", some(0)), ("S-7", some(3)), ("S-8", none)]
 }
 
-type FewNumber = Int where 1 <= it <= 4
 type Errand = open_by_code(FewNumber) | finish(FewNumber, Stars) | throw_out(FewNumber)
 
 test "the list and the total follow a plain model, whatever is opened, finished or thrown out" (

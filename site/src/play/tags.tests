@@ -1,8 +1,7 @@
 import ../art/shapes { shapes_of }
 import ../rules/catalog { Case }
 import ../rules/moves
-
-type Pick = Int where 0 <= it < 1000
+import ../rules/samples { Pick }
 
 // No budget buys more than seven results, or as many wide ones as this gives.
 fn widest_readings(picks: [Pick], shard_count: Int) -> Map<Shard, List<Text>> {

@@ -1,6 +1,6 @@
 import ./catalog { Case }
 import ./lab { Method, Test, predict }
-import ./samples { bowls, jar }
+import ./samples { Pick, bowls, jar }
 
 const brim = Edge { shard: 0, side: :dotted }
 const onto_top = Neighbor.edge(Edge { shard: 2, side: :plain })
@@ -58,8 +58,6 @@ fn first_set(findings: [Finding], count: Int, left: [Layout]) -> List<Finding>? 
 
   none
 }
-
-type Pick = Int where 0 <= it < 1000
 
 // There's no budget here, and results may repeat each other, so that many sets tie. No budget buys
 // more than seven.

@@ -1,6 +1,6 @@
 import ./catalog { Case, six_trays }
 import ./lab { Method }
-import ./samples { bowls, jar, two_bowls }
+import ./samples { Pick, bowls, jar, two_bowls }
 
 const marks = Test { shard: 2, method: :marks }
 const wall = Test { shard: 2, method: :wall }
@@ -85,8 +85,6 @@ test "every report on every tray is credited with just the pots that existed" {
     }
   }
 }
-
-type Pick = Int where 0 <= it < 1000
 
 // Hands in a report with each set of the boxes ticked.
 fn most_stars(inquiry: Inquiry, originals: Layout) -> Int {

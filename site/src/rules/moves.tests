@@ -1,4 +1,4 @@
-import ./samples { bowls, contour, course, crack, jar, two_bowls }
+import ./samples { Pick, bowls, contour, course, crack, jar, two_bowls }
 import ./shards { Side }
 
 fn edge(shard: Shard, side: Side) -> Edge { Edge { shard, side } }
@@ -32,7 +32,6 @@ test "shards that only meet at a corner fall apart" {
   expect lifted(lifted(jar(), 0), 3).pieces() == [[0], [1], [2], [3]]
 }
 
-type Pick = Int where 0 <= it < 64
 type Move = join(Pick, Pick) | turn(Pick) | lift(Pick) | part(Pick)
 
 test "each move changes only the joins that it should" (moves: List<Move>) {

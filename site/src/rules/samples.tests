@@ -1,4 +1,5 @@
-// Small sets of courses that the tests of the rules share.
+// What the tests of the rules share: numbers to generate, and small sets of courses.
+import ./codes { Code, CrateNumber }
 import ./evidence { neighbors_across, status }
 import ./inquiry { Inquiry }
 import ./lab { Method, Test }
@@ -6,6 +7,14 @@ import ./layout { Layout, Place }
 import ./moves
 import ./shards { Contour, Course, Crack, End }
 import ./tray { Tray }
+
+// A generated choice, which a test takes modulo the number of things to choose from.
+pub type Pick = Int where 0 <= it < 1000
+
+// So few crates that generated steps often meet in one.
+pub type FewNumber = Int where 1 <= it <= 4
+
+pub fn small(number: CrateNumber) -> Code { Code { size: :small, number } }
 
 pub const contour = Contour { radius: 50, flare: 0 }
 

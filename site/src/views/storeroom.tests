@@ -1,7 +1,8 @@
 import test_tabs { BrowserTab, css, open_blank_tab, open_tab, wait }
 import ../helpers {
-  guidance, join, letter, listed, open_deal, open_saved, progress, run_test, run_test_of, select,
-  shown_code, stars, store, stored, submit, truth_of, type_code,
+  expect_the_well_and_five_stars, guidance, join, letter, listed, listed_codes, miss_save,
+  open_copy, open_deal, open_saved, progress, run_test, run_test_of, scores, select, shown_code,
+  stars, stored, submit, truth_of, type_code, visit,
 }
 import ../play/bench { dealt_layout }
 import ../play/game { Game }
@@ -10,8 +11,6 @@ import ../rules/layout { Facing, Layout }
 import ../rules/shards { Edge }
 
 with test_tabs
-
-fn visit(tab: BrowserTab, place: Str) { tab.click(css(".tray-name", text: "The {place}")) }
 
 fn total(tab: BrowserTab) -> Text { tab.texts(css(".star-total"))[0] }
 
@@ -211,7 +210,7 @@ test "a link with a bad code shows the refusal in the Storeroom, and adds no cra
   earlier: List<Text> = each([], ["S-7"])
   for code in earlier { visit(open_crate(code), "Well") }
   tab = open_crate(each("X-12", ""))
-  expect tab.is_visible(refusal) and tab.texts(css(".crates b")) == earlier
+  expect tab.is_visible(refusal) and listed_codes(tab) == earlier
   expect tab.texts(css("[aria-selected=true] .tray-name")) == ["The Storeroom"]
   tab.click("Medium")
   code = shown_code(tab)
@@ -250,7 +249,7 @@ test "a tab that has missed a crate's save can't open it afresh, or spend its ho
   is_open = each(true, false)
   if is_open { type_code(tab, "S-7") }
   run_first_test(twin)
-  store(tab, stored(twin), is_heard: false)
+  miss_save(tab, twin)
   if is_open { join(tab, 0, 1) } else { type_code(tab, "S-7") }
   for _ in 0..2 {
     expect progress(tab) == progress(twin) and tab.count(css(".results li")) == 1
@@ -266,7 +265,7 @@ test "tabs that take turns in one crate and in others lose no crate, and no resu
   third.click("Large")
   wait(1s)
   expect progress(first) == progress(second) and first.count(css(".results li")) == 1
-  expect first.texts(css(".crates b")) == [shown_code(third), "S-8", "S-7"]
+  expect listed_codes(first) == [shown_code(third), "S-8", "S-7"]
   type_code(first, "S-8")
   expect first.count(css(".results li")) == 1
 }
@@ -290,18 +289,13 @@ test "a finished crate shows its verdict however it's opened, and its stars coun
 
   tab.visit("/?crate=S-7")
   expect tab.is_visible("Established") and total(tab) == "★ 3"
-  expect tab.texts(css("[role=tab] .stars")) == List.filled(6, Text("☆☆☆"))
+  expect scores(tab) == List.filled(6, Text("☆☆☆"))
   tab.click("Another crate")
   expect shown_code(tab).starts_with("S-") and not ["S-7", "S-8"].has(shown_code(tab))
   expect tab.count(css(".handle")) >= 8 and total(tab) == "★ 3"
 }
 
 const old_save = `{"current":"well","games":[{"case":"well","seed":3,"tests":[{"shard":4,"method":"wall"}]}],"scores":[{"case":"well","stars":3},{"case":"cellar","stars":2}]}`
-
-fn expect_the_well_and_five_stars(tab: BrowserTab) {
-  expect tab.texts(css(".results li")) == ["Wall thickness of A: 8 mm"]
-  expect tab.texts(css("[role=tab] .stars")).join("") == "★★★★★☆" + "☆".repeat(12)
-}
 
 test "an older save opens with no crates, and a damaged crate costs nothing else" {
   set_time_limit(120s)
@@ -386,8 +380,6 @@ fn expect_numbers_clear_of_the_pots(tab: BrowserTab) {
 
 const welcome = "Crates that nobody has opened"
 
-fn codes(tab: BrowserTab) -> List<Text> { tab.texts(css(".crates b")) }
-
 fn open_in_turn(typed: [Str]) -> BrowserTab {
   tab = open_storeroom()
   for code in typed { type_code(tab, code) }
@@ -404,12 +396,12 @@ test "throwing out another crate leaves my tray and Undo as they were" {
   join(tab, 0, 1)
   joined = progress(tab)
   tab.click("Throw out S-2")
-  expect codes(tab) == ["S-3", "S-1"] and shown_code(tab) == "S-3"
+  expect listed_codes(tab) == ["S-3", "S-1"] and shown_code(tab) == "S-3"
   expect progress(tab) == joined and joined != fresh
   tab.click("Undo")
   expect progress(tab) == fresh
   tab.reload()
-  expect codes(tab) == ["S-3", "S-1"] and shown_code(tab) == "S-3"
+  expect listed_codes(tab) == ["S-3", "S-1"] and shown_code(tab) == "S-3"
 }
 
 test "throwing out the crate that I'm in leads to the first one left, and then to the welcome" {
@@ -433,7 +425,7 @@ test "the Storeroom's tab returns to the crate that throwing one out led to" {
   tab.click("Throw out S-1")
   visit(tab, "Well")
   visit(tab, "Storeroom")
-  expect shown_code(tab) == "S-3" and codes(tab) == ["S-3", "S-2"]
+  expect shown_code(tab) == "S-3" and listed_codes(tab) == ["S-3", "S-2"]
 }
 
 test "a reload doesn't follow a thrown-out crate's link, and its code puts it at the head" {
@@ -473,7 +465,7 @@ test "throwing a crate out doesn't give its hours back, by its code or by its li
   tab.click("Throw out S-7")
   if each(true, false) { type_code(tab, "S-7") } else { tab.visit("/?crate=S-7") }
   for _ in 0..2 {
-    expect progress(tab) == left and left.size == 3 and codes(tab) == ["S-7"]
+    expect progress(tab) == left and left.size == 3 and listed_codes(tab) == ["S-7"]
     tab.reload()
   }
 }
@@ -484,7 +476,7 @@ test "another tab that's showing a thrown-out crate moves on too, and forgets it
   first.click("Throw out S-2")
   wait(1s)
   for tab in [first, second, first, second] {
-    expect shown_code(tab) == "S-1" and codes(tab) == ["S-1"]
+    expect shown_code(tab) == "S-1" and listed_codes(tab) == ["S-1"]
     tab.reload()
   }
 
@@ -509,19 +501,17 @@ test "of three tabs, only the one in the thrown-out crate moves, and a reload ke
   expect (progress(mine), progress(other)) == before and progress(moved) == before.1
   expect mine.is_enabled("Undo") and other.is_enabled("Undo")
   mine.reload()
-  expect shown_code(mine) == "S-1" and codes(mine) == ["S-3", "S-1"]
+  expect shown_code(mine) == "S-1" and listed_codes(mine) == ["S-3", "S-1"]
 }
 
 // The tab has opened these crates and is inside one. It hasn't heard that S-2 has been thrown out.
 fn miss_throwing_out(inside: Str, typed: [Str]) -> BrowserTab {
   tab = open_in_turn(typed)
   type_code(tab, inside)
-  twin = open_tab("/", browser: "twin")
-  store(twin, stored(tab))
-  twin.reload()
+  twin = open_copy(tab)
   twin.click("Throw out S-2")
-  store(tab, stored(twin), is_heard: false)
-  expect codes(tab).has("S-2") and shown_code(tab) == inside
+  miss_save(tab, twin)
+  expect listed_codes(tab).has("S-2") and shown_code(tab) == inside
   tab
 }
 
@@ -540,7 +530,7 @@ test "a tab that has missed a crate's throwing out doesn't put it back, or chang
   }
 
   for _ in 0..2 {
-    expect codes(tab) == others and shown_code(tab) == others.join("")
+    expect listed_codes(tab) == others and shown_code(tab) == others.join("")
     expect tab.is_visible(welcome) == others.is_empty()
     tab.reload()
   }
@@ -553,7 +543,7 @@ test "a tab that has missed a crate's throwing out can still bring it back by it
   tab = miss_throwing_out(each("S-1", "S-2"), ["S-2", "S-1"])
   type_code(tab, "S-2")
   for _ in 0..2 {
-    expect codes(tab) == ["S-2", "S-1"] and shown_code(tab) == "S-2"
+    expect listed_codes(tab) == ["S-2", "S-1"] and shown_code(tab) == "S-2"
     tab.reload()
   }
 }
@@ -561,13 +551,13 @@ test "a tab that has missed a crate's throwing out can still bring it back by it
 test "a tab that has missed one crate's throwing out isn't led to it by throwing out another" {
   tab = miss_throwing_out("S-3", ["S-1", "S-2", "S-3"])
   tab.click("Throw out S-3")
-  expect codes(tab) == ["S-1"] and shown_code(tab) == "S-1"
+  expect listed_codes(tab) == ["S-1"] and shown_code(tab) == "S-1"
 }
 
 test "a tab that has missed a result doesn't erase it by throwing that crate out" {
   (tab, twin) = (open_crate("S-7"), open_tab("/?crate=S-7", browser: "twin"))
   run_first_test(twin)
-  store(tab, stored(twin), is_heard: false)
+  miss_save(tab, twin)
   tab.click("Throw out S-7")
   expect_the_welcome(tab)
   type_code(tab, "S-7")
@@ -578,9 +568,9 @@ test "a crate can be thrown out and brought back while saves fail" {
   tab = open_in_turn(["S-1", "S-2"])
   tab.set_storage_full(true)
   tab.click("Throw out S-2")
-  expect codes(tab) == ["S-1"] and shown_code(tab) == "S-1"
+  expect listed_codes(tab) == ["S-1"] and shown_code(tab) == "S-1"
   type_code(tab, "S-2")
-  expect codes(tab) == ["S-2", "S-1"] and shown_code(tab) == "S-2"
+  expect listed_codes(tab) == ["S-2", "S-1"] and shown_code(tab) == "S-2"
 }
 
 // A phone unloads the tabs that are out of sight, and loads each again when it's next shown.
@@ -588,12 +578,12 @@ test "a link that was left in a tab's address doesn't bring a crate back at a re
   (tab, twin) = (open_crate("S-2"), open_tab("/?crate=S-1", browser: "twin"))
   type_code(twin, "S-2")
   twin.click("Throw out S-2")
-  store(tab, stored(twin), is_heard: false)
+  miss_save(tab, twin)
   expect tab.address() == "/?crate=S-2"
   tab.reload()
-  expect codes(tab) == ["S-1"] and shown_code(tab) == "S-1" and tab.address() == "/"
+  expect listed_codes(tab) == ["S-1"] and shown_code(tab) == "S-1" and tab.address() == "/"
   tab.visit("/?crate=S-2")
-  expect codes(tab) == ["S-2", "S-1"] and shown_code(tab) == "S-2"
+  expect listed_codes(tab) == ["S-2", "S-1"] and shown_code(tab) == "S-2"
 }
 
 const save_with_two_crates = `{"current":{"crate":{"size":"large","number":999999}},"games":[{"case":{"crate":{"size":"small","number":1}},"seed":1000000001,"is_dealt_fairly":true},{"case":{"crate":{"size":"large","number":999999}},"seed":1002999999,"is_dealt_fairly":true}],"scores":[],"crates":[{"size":"small","number":1},{"size":"large","number":999999}],"is_in_empty_storeroom":false}`
@@ -621,7 +611,7 @@ test "a save from before crates could be thrown out fits a phone, and the keyboa
   for _ in 0..4 { tab.press("tab") }
   expect tab.is_focused("Throw out S-1")
   tab.press("enter")
-  expect codes(tab) == ["L-999999"] and tab.is_focused("Throw out L-999999")
+  expect listed_codes(tab) == ["L-999999"] and tab.is_focused("Throw out L-999999")
   tab.press("space")
   expect tab.is_visible(welcome) and tab.is_focused("Small")
 }
@@ -638,7 +628,7 @@ test "the widest codes fit their lines at any width, and a finger throws one out
   }
 
   tab.tap("Throw out M-888888")
-  expect codes(tab) == ["M-999999"]
+  expect listed_codes(tab) == ["M-999999"]
 }
 
 test "the focus stays in the list when throwing a crate out leads to a verdict" {
@@ -655,25 +645,25 @@ test "a double click, or a held Enter, throws out only one crate" {
   set_time_limit(120s)
   tab = open_in_turn(["S-1", "S-2", "S-3", "S-4"])
   tab.double_click("Throw out S-3")
-  expect codes(tab) == ["S-4", "S-2", "S-1"]
+  expect listed_codes(tab) == ["S-4", "S-2", "S-1"]
   tab.focus("Throw out S-2")
   tab.key_down("enter")
   for _ in 0..3 { tab.key_repeat("enter") }
   tab.key_up("enter")
-  expect codes(tab) == ["S-4", "S-1"]
+  expect listed_codes(tab) == ["S-4", "S-1"]
 }
 
 test "after a click on Throw out, Space and Enter don't throw out another" {
   tab = open_in_turn(["S-1", "S-2", "S-3"])
   tab.click("Throw out S-2")
   for key in ["space", "enter"] { tab.press(key) }
-  expect codes(tab) == ["S-3", "S-1"] and shown_code(tab) == "S-3"
+  expect listed_codes(tab) == ["S-3", "S-1"] and shown_code(tab) == "S-3"
 }
 
 test "after Space on Throw out, the focus is on the next crate's button" {
   tab = open_in_turn(["S-1", "S-2", "S-3"])
   tab.press_in("Throw out S-2", "space")
-  expect codes(tab) == ["S-3", "S-1"] and tab.is_focused("Throw out S-1")
+  expect listed_codes(tab) == ["S-3", "S-1"] and tab.is_focused("Throw out S-1")
 }
 
 // The focus may be anywhere beforehand, even on another crate's button.
@@ -690,7 +680,7 @@ test "whichever crate a mouse or a finger throws out, no key then presses a butt
   tab.focus("Throw out S-1")
   if each(true, false) { tab.click("Throw out {chosen}") } else { tab.tap("Throw out {chosen}") }
   (shown, saved) = (tab.screen(), stored(tab))
-  expect codes(tab) == typed.reversed().filter(code => code != chosen)
+  expect listed_codes(tab) == typed.reversed().filter(code => code != chosen)
   for key in ["enter", "space", "enter"] {
     tab.press(key)
     expect tab.screen() == shown and stored(tab) == saved
