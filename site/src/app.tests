@@ -1,11 +1,10 @@
 import test_tabs { BrowserTab, css, open_tab, wait }
 import ./helpers {
-  expect_the_well_and_five_stars, is_turned, letter, miss_save, open_both, open_copy, open_deal,
-  open_saved, run_test, scores, shard, stars, store, stored, submit, visit,
+  expect_the_well_and_five_stars, is_turned, letter, open_both, open_deal, open_saved, run_test,
+  saved_well, scores, shard, stars, store, submit, visit,
 }
-import ./play/entries { assembled, entries_in }
-import ./play/saves { SavedGame, read_saves }
-import ./rules/catalog { Case }
+import ./play/saves { SavedGame }
+import ./rules/catalog { Case, place }
 
 with test_tabs
 
@@ -127,96 +126,6 @@ test "a verdict outlasts a reload, and a new deal keeps the stars" {
   expect tab.texts(css(".tally")) == ["0 of 2 found"]
     and tab.texts(css(".hours")) == ["3 of 3 hours left"]
   expect scores(tab)[..2] == ["★★☆", "☆☆☆"]
-}
-
-test "two tabs share one tray's hours, and leave each other's other trays alone" {
-  first = open_both()
-  (second, third) = (open_tab("/"), open_tab("/"))
-  visit(third, "Cellar")
-  third.click("Ask a colleague for one")
-  run_test(first, 4, "wall")
-  wait(1s)
-  expect second.texts(css(".hours")) == ["1 of 3 hours left"]
-  expect third.texts(css(".tally")) == ["1 of 4 found"] and third.is_enabled("Undo")
-}
-
-test "tabs that take turns without a pause lose no result, and overspend no hours" {
-  first = open_deal(:kitchen, 4)
-  (second, third) = (open_tab("/"), open_tab("/"))
-  run_test(first, 6, "wall")
-  second.click("Ask a colleague for one")
-  run_test(third, 4, "wall")
-  first.click("Ask a colleague for one")
-  wait(1s)
-  for tab in [first, second, third] {
-    for _ in 0..2 {
-      expect tab.texts(css(".results b")) == ["6 mm", "8 mm"]
-      expect tab.texts(css(".hours")) == ["1 of 5 hours left"]
-      expect tab.texts(css(".tally")) == ["2 of 6 found"]
-      tab.reload()
-    }
-  }
-}
-
-test "a tab that has missed a result doesn't erase it" {
-  tab = open_both()
-  twin = open_copy(tab)
-  run_test(twin, 4, "wall")
-  miss_save(tab, twin)
-  tab.click("Scatter")
-  tab.reload()
-  expect tab.texts(css(".hours")) == ["1 of 3 hours left"]
-    and tab.texts(css(".results b")) == ["7 mm"]
-}
-
-type Deed = move | undo | test | report | visit
-
-fn perform(tab: BrowserTab, deed: Deed, method: Str) {
-  match deed {
-    :move => tab.click("Ask a colleague for one")
-    :undo => tab.click("Undo")
-    :test => run_test(tab, 4, method)
-    :report => submit(tab)
-    :visit => {
-      visit(tab, "Cellar")
-      visit(tab, "Well")
-    }
-  }
-}
-
-fn saved_well(tab: BrowserTab) -> SavedGame? {
-  earlier = try read_saves(try tab.stored(:local, "one-pot-or-two"))
-  assembled(earlier, entries_in(stored(tab))).game(:well)
-}
-
-test "whatever a tab does after missing a save, it catches up and replaces nothing" {
-  set_time_limit(120s)
-  tab = open_deal(:well, 0)
-  tab.click("Ask a colleague for one")
-  twin = open_copy(tab)
-  missed = each(Deed.move, Deed.test, Deed.report)
-  perform(twin, missed, "wall")
-  if missed == :report and each(false, true) { twin.click("Deal this tray again") }
-  miss_save(tab, twin)
-  perform(tab, each(Deed.all), "marks")
-  expect saved_well(tab) is not none and saved_well(tab) == saved_well(twin)
-  for part in [".hours", ".results", ".guidance", ".verdict", ".tally"] {
-    expect tab.texts(css(part)) == twin.texts(css(part))
-  }
-}
-
-test "a missed save of another tray costs neither tray anything" {
-  tab = open_both()
-  twin = open_copy(tab)
-  visit(twin, "Cellar")
-  twin.click("Ask a colleague for one")
-  miss_save(tab, twin)
-  run_test(tab, 4, "wall")
-  expect tab.texts(css(".hours")) == ["1 of 3 hours left"] and tab.is_enabled("Undo")
-  visit(tab, "Cellar")
-  expect tab.texts(css(".tally")) == ["1 of 4 found"]
-  visit(tab, "Well")
-  expect tab.texts(css(".hours")) == ["1 of 3 hours left"]
 }
 
 test "a game goes on while its saves fail, or after they've been erased" {

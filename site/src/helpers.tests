@@ -1,8 +1,9 @@
 // What the page's tests share. Shards are named here by number, as in the catalog.
 import json
 import test_tabs { BrowserTab, css, open_blank_tab, open_tab }
+import ./play/entries { assembled, entries_in }
 import ./play/game { Game }
-import ./play/saves { SavedGame, Saves }
+import ./play/saves { SavedGame, Saves, read_saves }
 import ./rules/catalog { Case }
 
 pub fn shard(number: Int) -> Text { css("#shard-{number}") }
@@ -128,15 +129,6 @@ pub fn expect_the_well_and_five_stars(tab: BrowserTab) {
   expect scores(tab) == ["★★★", "★★☆", "☆☆☆", "☆☆☆", "☆☆☆", "☆☆☆"]
 }
 
-pub fn listed_codes(tab: BrowserTab) -> List<Text> { tab.texts(css(".crates b")) }
-pub fn shown_code(tab: BrowserTab) -> Text { tab.texts(css(".code")).join("") }
-pub fn listed(tab: BrowserTab) -> List<Text> { tab.texts(css(".crates :is(b, small, .stars)")) }
-
-pub fn type_code(tab: BrowserTab, typed: Str) {
-  tab.type("Crate's code", typed)
-  tab.press("enter")
-}
-
 pub fn progress(tab: BrowserTab) -> List<Text> { tab.texts(css(".guidance, .hours, .results li")) }
 
 // All that the tab's browser has saved, by key.
@@ -171,3 +163,8 @@ pub fn open_copy(tab: BrowserTab, browser: Str = "twin") -> BrowserTab {
 
 // Puts the twin's save in the tab's browser, as another tab's that this one hasn't heard of.
 pub fn miss_save(tab: BrowserTab, twin: BrowserTab) { store(tab, stored(twin), is_heard: false) }
+
+pub fn saved_well(tab: BrowserTab) -> SavedGame? {
+  earlier = try read_saves(try tab.stored(:local, "one-pot-or-two"))
+  assembled(earlier, entries_in(stored(tab))).game(:well)
+}

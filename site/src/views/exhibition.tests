@@ -1,7 +1,6 @@
 import test_tabs { css, open_tab, wait }
 import ../helpers {
-  letter, open_both, open_kitchen_with_two_results, open_seed, run_test, run_test_of, shard, stars,
-  submit,
+  letter, open_both, open_kitchen_with_two_results, open_seed, run_test, run_test_of, stars, submit,
 }
 
 with test_tabs
@@ -188,38 +187,4 @@ test "a key hands the report in only if it's pressed on Submit" {
   is_on_submit = tab.is_focused("Submit")
   tab.press(each("enter", "shift+enter", "space"))
   expect (tab.count(css(".verdict")) == 1) == is_on_submit
-}
-
-test "a report that another tab has closed doesn't open again by itself" {
-  tab = open_both()
-  tab.click("Submit these pots…")
-  open_tab("/").click("Scatter")
-  wait(1s)
-  expect tab.count(css("dialog")) == 0
-  tab.click("Lay out reconstruction 1")
-  expect tab.count(css("dialog")) == 0
-}
-
-test "a report stays open just while the pots that it was opened for can be submitted" {
-  (step, stays_open) = each(
-    ("Scatter", false),
-    ("Lay out reconstruction 1", false),
-    ("Turn over", false),
-    (css("[data-method=marks] button"), false),
-    ("Lay out reconstruction 2", true),
-    (css(".tray-name", text: "The Kiln"), true),
-  )
-
-  tab = open_both()
-  tab.click("Submit these pots…")
-  other = open_tab("/")
-  other.press_in(shard(4), "enter")
-  other.click(step)
-  wait(1s)
-  expect (tab.count(css("dialog")) == 1) == stays_open
-  if stays_open { return }
-  for number in [2, 1] {
-    tab.click("Lay out reconstruction {number}")
-    expect tab.count(css("dialog")) == 0
-  }
 }

@@ -1,26 +1,15 @@
 import test_tabs { BrowserTab, css, open_blank_tab, open_tab, wait }
-import ../helpers {
-  expect_the_well_and_five_stars, guidance, join, letter, listed, listed_codes, miss_save,
-  open_copy, open_deal, open_saved, progress, run_test, run_test_of, scores, select, shown_code,
-  stars, stored, submit, truth_of, type_code, visit,
+import ../crate_helpers {
+  build, earn_three_stars, expect_the_welcome, game_of, listed, listed_codes, open_crate,
+  open_in_turn, open_storeroom, originals_of, run_first_test, shown_code, total, type_code, welcome,
 }
-import ../play/bench { dealt_layout }
-import ../play/game { Game }
+import ../helpers {
+  expect_the_well_and_five_stars, guidance, join, letter, open_deal, open_saved, progress,
+  run_test_of, scores, stars, stored, submit, visit,
+}
 import ../rules/codes { read_code }
-import ../rules/layout { Facing, Layout }
-import ../rules/shards { Edge }
 
 with test_tabs
-
-fn total(tab: BrowserTab) -> Text { tab.texts(css(".star-total"))[0] }
-
-fn game_of(code: Str) -> Game { Game(:crate(read_code(code) else panic("it's a code")), 0) }
-
-fn open_storeroom(browser: Str = "tab") -> BrowserTab {
-  tab = open_tab("/", browser: browser)
-  visit(tab, "Storeroom")
-  tab
-}
 
 test "with nothing saved the Storeroom is empty, and stays in view after a reload" {
   tab = open_storeroom()
@@ -101,44 +90,6 @@ test "all seven tabs fit, with no sideways scrolling" {
 }
 
 const refusal = "That isn't a crate's code. One looks like M-4821."
-
-fn open_crate(code: Str) -> BrowserTab { open_tab("/?crate={code}") }
-
-// One of the plan's tests, which the lab is sure to offer.
-fn run_first_test(tab: BrowserTab) {
-  test = game_of(shown_code(tab)).inquiry.tray.plan[0]
-  run_test(tab, test.shard, test.method.name)
-}
-
-// Builds whole pots from a crate that's still as it was dealt, using the list of what fits.
-fn build(tab: BrowserTab, pots: Layout) {
-  game = game_of(shown_code(tab))
-  dealt = dealt_layout(pots.courses, game.order, game.seed)
-  for shard in pots.shards().sorted_by(shard => pots.places[shard].row) {
-    select(tab, game.letter(shard))
-    place = pots.places[shard]
-    if dealt.places[shard].is_turned != place.is_turned { tab.click("Turn over") }
-    facing = if shard % 2 == 1 { Facing.across } else { Facing.down }
-    other = pots.partner(Edge { shard, side: place.side_facing(facing) }) else continue
-    tab.click(css("[data-facing={facing.name}] button", text: "Join {game.letter(other.shard)}"))
-  }
-}
-
-fn originals_of(code: Str) -> Layout {
-  game = game_of(code)
-  game.assemblies()[truth_of(game)]
-}
-
-fn earn_three_stars(tab: BrowserTab) {
-  var inquiry = game_of(shown_code(tab)).inquiry
-  for test in copy inquiry.tray.plan {
-    _ = inquiry.run(test) catch _ { continue }
-    run_test(tab, test.shard, test.method.name)
-  }
-
-  build(tab, originals_of(shown_code(tab)))
-  submit(tab)
-}
 
 fn drawings(tab: BrowserTab) -> List<(Text, Text?)> {
   List.filled_by(
@@ -242,32 +193,6 @@ test "a crate is as I left it, by its code or its link, and a reload doesn't fol
   second.reload()
   expect second.texts(css("[aria-selected=true] .tray-name")) == ["The Well"]
   expect second.address() == "/" and progress(tab) == left
-}
-
-test "a tab that has missed a crate's save can't open it afresh, or spend its hours again" {
-  (tab, twin) = (open_storeroom(), open_tab("/?crate=S-7", browser: "twin"))
-  is_open = each(true, false)
-  if is_open { type_code(tab, "S-7") }
-  run_first_test(twin)
-  miss_save(tab, twin)
-  if is_open { join(tab, 0, 1) } else { type_code(tab, "S-7") }
-  for _ in 0..2 {
-    expect progress(tab) == progress(twin) and tab.count(css(".results li")) == 1
-    tab.reload()
-  }
-}
-
-test "tabs that take turns in one crate and in others lose no crate, and no result" {
-  (first, second, third) = (open_crate("S-7"), open_crate("S-7"), open_crate("S-8"))
-  run_first_test(first)
-  run_first_test(third)
-  join(second, 0, 1)
-  third.click("Large")
-  wait(1s)
-  expect progress(first) == progress(second) and first.count(css(".results li")) == 1
-  expect listed_codes(first) == [shown_code(third), "S-8", "S-7"]
-  type_code(first, "S-8")
-  expect first.count(css(".results li")) == 1
 }
 
 test "a finished crate shows its verdict however it's opened, and its stars count once" {
@@ -378,18 +303,6 @@ fn expect_numbers_clear_of_the_pots(tab: BrowserTab) {
   }
 }
 
-const welcome = "Crates that nobody has opened"
-
-fn open_in_turn(typed: [Str]) -> BrowserTab {
-  tab = open_storeroom()
-  for code in typed { type_code(tab, code) }
-  tab
-}
-
-fn expect_the_welcome(tab: BrowserTab) {
-  expect tab.is_visible(welcome) and tab.count(css(".crates, .handle, .code")) == 0
-}
-
 test "throwing out another crate leaves my tray and Undo as they were" {
   tab = open_in_turn(["S-1", "S-2", "S-3"])
   fresh = progress(tab)
@@ -470,119 +383,12 @@ test "throwing a crate out doesn't give its hours back, by its code or by its li
   }
 }
 
-test "another tab that's showing a thrown-out crate moves on too, and forgets its link" {
-  first = open_in_turn(["S-1", "S-2"])
-  second = open_crate("S-2")
-  first.click("Throw out S-2")
-  wait(1s)
-  for tab in [first, second, first, second] {
-    expect shown_code(tab) == "S-1" and listed_codes(tab) == ["S-1"]
-    tab.reload()
-  }
-
-  second.click("Throw out S-1")
-  wait(1s)
-  for tab in [first, second, first, second] {
-    expect_the_welcome(tab)
-    tab.reload()
-  }
-}
-
-test "of three tabs, only the one in the thrown-out crate moves, and a reload keeps my place" {
-  (mine, other, moved) = (open_crate("S-1"), open_crate("S-3"), open_crate("S-2"))
-  visit(mine, "Well")
-  visit(mine, "Storeroom")
-  type_code(mine, "S-1")
-  for tab in [mine, other, moved] { join(tab, 0, 1) }
-  before = (progress(mine), progress(other))
-  mine.click("Throw out S-2")
-  wait(1s)
-  expect [mine, other, moved].map(shown_code) == ["S-1", "S-3", "S-3"]
-  expect (progress(mine), progress(other)) == before and progress(moved) == before.1
-  expect mine.is_enabled("Undo") and other.is_enabled("Undo")
-  mine.reload()
-  expect shown_code(mine) == "S-1" and listed_codes(mine) == ["S-3", "S-1"]
-}
-
-// The tab has opened these crates and is inside one. It hasn't heard that S-2 has been thrown out.
-fn miss_throwing_out(inside: Str, typed: [Str]) -> BrowserTab {
-  tab = open_in_turn(typed)
-  type_code(tab, inside)
-  twin = open_copy(tab)
-  twin.click("Throw out S-2")
-  miss_save(tab, twin)
-  expect listed_codes(tab).has("S-2") and shown_code(tab) == inside
-  tab
-}
-
-type Slip = move | test | choose | throw_out_again
-
-test "a tab that has missed a crate's throwing out doesn't put it back, or change its game" {
-  set_time_limit(120s)
-  slip = each(Slip.all)
-  others: List<Text> = if slip == :choose { ["S-1"] } else { each([], ["S-1"]) }
-  tab = miss_throwing_out(if slip == :choose { "S-1" } else { "S-2" }, others + ["S-2"])
-  match slip {
-    :move => join(tab, 0, 1)
-    :test => run_first_test(tab)
-    :choose => tab.click(css(".crates b", text: "S-2"))
-    :throw_out_again => tab.click("Throw out S-2")
-  }
-
-  for _ in 0..2 {
-    expect listed_codes(tab) == others and shown_code(tab) == others.join("")
-    expect tab.is_visible(welcome) == others.is_empty()
-    tab.reload()
-  }
-
-  type_code(tab, "S-2")
-  expect progress(tab) == progress(open_tab("/?crate=S-2", browser: "fresh"))
-}
-
-test "a tab that has missed a crate's throwing out can still bring it back by its code" {
-  tab = miss_throwing_out(each("S-1", "S-2"), ["S-2", "S-1"])
-  type_code(tab, "S-2")
-  for _ in 0..2 {
-    expect listed_codes(tab) == ["S-2", "S-1"] and shown_code(tab) == "S-2"
-    tab.reload()
-  }
-}
-
-test "a tab that has missed one crate's throwing out isn't led to it by throwing out another" {
-  tab = miss_throwing_out("S-3", ["S-1", "S-2", "S-3"])
-  tab.click("Throw out S-3")
-  expect listed_codes(tab) == ["S-1"] and shown_code(tab) == "S-1"
-}
-
-test "a tab that has missed a result doesn't erase it by throwing that crate out" {
-  (tab, twin) = (open_crate("S-7"), open_tab("/?crate=S-7", browser: "twin"))
-  run_first_test(twin)
-  miss_save(tab, twin)
-  tab.click("Throw out S-7")
-  expect_the_welcome(tab)
-  type_code(tab, "S-7")
-  expect progress(tab) == progress(twin) and tab.count(css(".results li")) == 1
-}
-
 test "a crate can be thrown out and brought back while saves fail" {
   tab = open_in_turn(["S-1", "S-2"])
   tab.set_storage_full(true)
   tab.click("Throw out S-2")
   expect listed_codes(tab) == ["S-1"] and shown_code(tab) == "S-1"
   type_code(tab, "S-2")
-  expect listed_codes(tab) == ["S-2", "S-1"] and shown_code(tab) == "S-2"
-}
-
-// A phone unloads the tabs that are out of sight, and loads each again when it's next shown.
-test "a link that was left in a tab's address doesn't bring a crate back at a reload" {
-  (tab, twin) = (open_crate("S-2"), open_tab("/?crate=S-1", browser: "twin"))
-  type_code(twin, "S-2")
-  twin.click("Throw out S-2")
-  miss_save(tab, twin)
-  expect tab.address() == "/?crate=S-2"
-  tab.reload()
-  expect listed_codes(tab) == ["S-1"] and shown_code(tab) == "S-1" and tab.address() == "/"
-  tab.visit("/?crate=S-2")
   expect listed_codes(tab) == ["S-2", "S-1"] and shown_code(tab) == "S-2"
 }
 

@@ -2,15 +2,16 @@
 // a browser of its own here, and the test carries the news between them.
 import json
 import test_tabs { BrowserTab, css, open_blank_tab, open_tab, wait }
-import ./helpers {
-  blank_copy, listed_codes, open_copy, open_saved, progress, run_test, run_test_of, shown_code,
-  store, stored, submit, truth_of, type_code, visit,
+import ../crate_helpers { listed_codes, shown_code, type_code }
+import ../helpers {
+  blank_copy, open_copy, open_saved, progress, run_test, run_test_of, store, stored, submit,
+  truth_of, visit,
 }
-import ./play/game { Game }
-import ./play/saves { SavedGame, Saves }
-import ./rules/catalog { Case, place }
-import ./rules/codes { CrateNumber }
-import ./rules/samples { small }
+import ../play/game { Game }
+import ../play/saves { SavedGame, Saves }
+import ../rules/catalog { Case, place }
+import ../rules/codes { CrateNumber }
+import ../rules/samples { small }
 
 with test_tabs
 
