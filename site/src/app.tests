@@ -1,110 +1,14 @@
-import test_tabs { BrowserTab, css, open_tab, wait }
+// The page as a whole: games from start to finish, the keys, and the window's shape. The folders
+// saving/, storeroom/ and tabs/ test those subjects, and each view's tests are beside it.
+import test_tabs { BrowserTab, css, wait }
+import ./crate_helpers { open_storeroom }
 import ./helpers {
-  expect_the_well_and_five_stars, is_turned, letter, open_both, open_deal, open_saved, run_test,
-  saved_well, scores, shard, stars, store, submit, visit,
+  letter, open_both, open_deal, run_test, saved_well, scores, shard, stars, submit,
 }
 import ./play/saves { SavedGame }
-import ./rules/catalog { Case, place }
+import ./rules/catalog { Case }
 
 with test_tabs
-
-test "a game outlasts a reload, and a visit to another tray" {
-  tab = open_both()
-  run_test(tab, 4, "wall")
-  (results, advice) = (tab.texts(css(".results li")), helpers.guidance(tab))
-  visit(tab, "Kiln")
-  tab.reload()
-  expect tab.count(css(".handle")) == 16 and tab.texts(css(".hours")) == ["6 of 6 hours left"]
-  visit(tab, "Well")
-  expect tab.texts(css(".hours")) == ["1 of 3 hours left"] and tab.is_disabled("Undo")
-  expect tab.texts(css(".results li")) == results and helpers.guidance(tab) == advice
-}
-
-// Each shard's letter, and whether it's upside down.
-fn faces(tab: BrowserTab) -> List<(Text, Bool)> {
-  List.filled_by(tab.count(css(".handle")), number => (letter(tab, number), is_turned(tab, number)))
-}
-
-test "a new deal looks the same after a visit to another tray" {
-  tab = open_tab("/")
-  visit(tab, "Cellar")
-  before = faces(tab)
-  visit(tab, "Well")
-  visit(tab, "Cellar")
-  expect faces(tab) == before and before.size == 10
-}
-
-test "the very first deal looks the same after a visit to another tray" {
-  tab = open_tab("/")
-  before = faces(tab)
-  visit(tab, "Cellar")
-  visit(tab, "Well")
-  expect faces(tab) == before and before.size == 8
-}
-
-type Opening = reload | new_tab | other_tray
-
-test "a deal looks the same however it's opened again" {
-  set_time_limit(120s)
-  var tab = open_tab("/"), case = Case.well, seen = Map<Case, List<(Text, Bool)>>()
-  seen[case] = faces(tab)
-  for _ in 0..2 {
-    match each(Opening.all) {
-      :reload => tab.reload()
-      :new_tab => tab = open_tab("/")
-      :other_tray => {
-        case = if case == :well { :shrine } else { :well }
-        visit(tab, place(case))
-      }
-    }
-
-    shown = faces(tab)
-    expect seen.get_or_insert(case, shown) == shown
-  }
-}
-
-// What the first release saved after one test of shard 4, with the loose shards as it dealt them.
-fn first_release_save(seed: Int, method: Str, turned: [Int]) -> Text {
-  places = List.filled_by(8, at => "\{\"piece\":{at},\"row\":0,\"is_turned\":{turned.has(at)}\}")
-  `{"current":"well","games":[{"case":"well","seed":SEED,"tests":[{"shard":4,"method":"METHOD"}],"found":[],"places":[PLACES]}],"scores":[]}`
-    .replace("SEED", "{seed}")
-    .replace("METHOD", method)
-    .replace("PLACES", places.join(","))
-}
-
-test "a jar that the first release saved goes on to three stars" {
-  tab = open_saved(first_release_save(2, "marks", [2, 4, 5, 6]))
-  expect tab.texts(css(".results li")) == ["Finger marks of F: dot up"]
-  expect tab.texts(css(".hours")) == ["2 of 3 hours left"]
-  tab.click("Ask a colleague for one")
-  submit(tab)
-  expect stars(tab) == 3 and tab.texts(css(".members")) == ["Shards A B C D E F G H"]
-}
-
-test "two bowls that the first release saved go on to two stars" {
-  tab = open_saved(first_release_save(3, "wall", [0, 1]))
-  expect tab.texts(css(".results li")) == ["Wall thickness of A: 8 mm"]
-  expect tab.texts(css(".hours")) == ["1 of 3 hours left"]
-  tab.click("Ask a colleague for one")
-  submit(tab)
-  expect stars(tab) == 2 and tab.texts(css(".members")) == ["Shards C E F G", "Shards A B D H"]
-}
-
-// Shard 2 is A, which that release only dealt dot down if the originals were the jar.
-test "loose shards that the first release saved lie as they would be dealt now" {
-  tab = open_saved(first_release_save(2, "marks", [2, 4, 5, 6]))
-  opened = faces(tab)
-  tab.click("Scatter")
-  expect faces(tab) == opened
-}
-
-test "a move that's undone stays undone after a reload" {
-  tab = open_both()
-  expect helpers.guidance(tab).ends_with("Test a shard that the reconstructions disagree about.")
-  tab.click("Undo")
-  tab.reload()
-  expect helpers.guidance(tab).starts_with("Reconstruction 1 makes one pot.")
-}
 
 test "leaving a large tray with its last shard selected, or held, is harmless" {
   tab = open_deal(:kiln, 0)
@@ -113,83 +17,6 @@ test "leaving a large tray with its last shard selected, or held, is harmless" {
   tab.press_in(css("[role=tab][aria-selected=true]"), "home")
   tab.pointer_up()
   expect tab.count(css(".handle")) == 8 and tab.is_disabled("Turn over") and tab.is_disabled("Undo")
-}
-
-test "a verdict outlasts a reload, and a new deal keeps the stars" {
-  tab = open_both()
-  run_test(tab, 4, "wall")
-  tab.click("Lay out reconstruction 1")
-  submit(tab)
-  tab.reload()
-  expect stars(tab) == 2
-  tab.click("Deal this tray again")
-  expect tab.texts(css(".tally")) == ["0 of 2 found"]
-    and tab.texts(css(".hours")) == ["3 of 3 hours left"]
-  expect scores(tab)[..2] == ["★★☆", "☆☆☆"]
-}
-
-test "a game goes on while its saves fail, or after they've been erased" {
-  tab = open_both()
-  if each(true, false) {
-    tab.set_storage_full(true)
-  } else {
-    store(tab, Map(), is_heard: each(true, false))
-  }
-
-  run_test(tab, 4, "marks")
-  tab.click("Lay out reconstruction 1")
-  submit(tab)
-  visit(tab, "Cellar")
-  visit(tab, "Well")
-  expect stars(tab) == 3
-}
-
-test "a save that fails is reported until it, or a later one, gets through with all that's owed" {
-  warning = "Your changes couldn't be saved on this device."
-  tab = open_both()
-  tab.set_storage_full(true)
-  run_test(tab, 4, "wall")
-  tab.click("Try again")
-  expect tab.is_visible(warning)
-  tab.set_storage_full(false)
-  if each(true, false) { tab.click("Try again") } else { visit(tab, "Cellar") }
-  wait(1s)
-  expect not tab.is_visible(warning)
-  tab.reload()
-  visit(tab, "Well")
-  expect tab.texts(css(".hours")) == ["1 of 3 hours left"]
-}
-
-test "saved text that can't be read gives a fresh first tray" {
-  tab = open_tab("/")
-  tab.store(:local, "one-pot-or-two", "\{\"current\": 7")
-  tab.reload()
-  expect tab.count(css(".handle")) == 8
-}
-
-fn save_with_damaged_kiln(current: Str) -> Text {
-  well = `{"case":"well","seed":3,"tests":[{"shard":4,"method":"wall"}]}`
-  earned = `{"case":"well","stars":3},{"case":"cellar","stars":2}`
-  `{"current":"CURRENT","games":[WELL,{"case":"kiln","seed":"x"}],"scores":[EARNED]}`
-    .replace("CURRENT", current)
-    .replace("WELL", well)
-    .replace("EARNED", earned)
-}
-
-test "a damaged game costs no other game, and no stars" {
-  current = each("well", "kiln")
-  tab = open_saved(save_with_damaged_kiln(current))
-  if current == "well" {
-    expect_the_well_and_five_stars(tab)
-    visit(tab, "Kiln")
-  }
-
-  expect tab.count(css(".handle")) == 16 and tab.texts(css(".hours")) == ["6 of 6 hours left"]
-  dealt = faces(tab)
-  tab.reload()
-  expect faces(tab) == dealt
-  visit(tab, "Well")
-  expect_the_well_and_five_stars(tab)
 }
 
 // The kitchen's fifth assembly is the stemmed jar with the zigzag band, and the bowl with the
@@ -302,4 +129,19 @@ test "Undo takes back every move, onto the felt, whenever the window has changed
 fn expect_on_the_felt(tab: BrowserTab) {
   felt = tab.bounding_box(css("#tray"))
   expect tab.bounding_boxes(css(".handle .label")).all(label => label.overlaps(felt))
+}
+
+test "all seven tabs fit, with no sideways scrolling" {
+  tab = open_storeroom()
+  tab.click("Large")
+  for width in [320, 390, 641, 781, 1001] {
+    tab.resize(width, 844)
+    expect not tab.overflows_horizontally(css("html"))
+    expect not tab.overflows_horizontally(css("[role=tablist]"))
+    boxes = tab.bounding_boxes(css("[role=tab]"))
+    expect boxes.size == 7 and boxes.all(box => box.y == boxes[0].y)
+    for at in 1..7 {
+      expect boxes[at].x - boxes[at - 1].x - boxes[at - 1].width >= 4.0
+    }
+  }
 }

@@ -33,6 +33,11 @@ pub fn letter(tab: BrowserTab, number: Int) -> Text {
   tab.texts(css("#shard-{number} > .face > text"))[0]
 }
 
+// Each shard's letter, and whether it's upside down.
+pub fn faces(tab: BrowserTab) -> List<(Text, Bool)> {
+  List.filled_by(tab.count(css(".handle")), number => (letter(tab, number), is_turned(tab, number)))
+}
+
 // Joins two shards from the list of what fits.
 pub fn join(tab: BrowserTab, moving: Int, fixed: Int) {
   tab.press_in(shard(moving), "enter")
@@ -122,12 +127,6 @@ pub fn visit(tab: BrowserTab, place: Str) { tab.click(css(".tray-name", text: "T
 
 // The best stars of each of the six trays.
 pub fn scores(tab: BrowserTab) -> List<Text> { tab.texts(css("[role=tab] .stars")) }
-
-pub fn expect_the_well_and_five_stars(tab: BrowserTab) {
-  expect tab.texts(css(".results li")) == ["Wall thickness of A: 8 mm"]
-  expect tab.texts(css(".hours")) == ["1 of 3 hours left"]
-  expect scores(tab) == ["★★★", "★★☆", "☆☆☆", "☆☆☆", "☆☆☆", "☆☆☆"]
-}
 
 pub fn progress(tab: BrowserTab) -> List<Text> { tab.texts(css(".guidance, .hours, .results li")) }
 

@@ -1,5 +1,8 @@
 import test_tabs { BrowserTab, css, open_tab }
-import ../helpers { guidance, is_turned, join, letter, open_both, open_deal, run_test, shard }
+import ../crate_helpers { build, game_of, open_crate, open_storeroom, run_first_test, shown_code }
+import ../helpers {
+  guidance, is_turned, join, letter, open_both, open_deal, run_test, shard, visit,
+}
 
 with test_tabs
 
@@ -98,4 +101,54 @@ test "Join keeps the joins that aren't in its way" {
   tab.press_in(shard(4), "enter")
   expect tab.texts(css(".joined")).sorted()
     == [5, 7, 8].map(number => "Part from {letter(tab, number)}").sorted()
+}
+
+const ask = "Ask a colleague for one"
+const reason = "A colleague will help once you've built one by hand."
+
+test "in a crate the colleague helps once I've built a reconstruction, and says so until then" {
+  set_time_limit(120s)
+  tab = open_storeroom()
+  tab.click("Large")
+  run_first_test(tab)
+  tab.reload()
+  expect tab.is_disabled(ask) and tab.is_visible(reason)
+
+  build(tab, game_of(shown_code(tab)).assemblies()[0])
+  expect tab.is_enabled(ask) and not tab.is_visible(reason)
+  tab.click("Undo")
+  expect tab.is_enabled(ask) and not guidance(tab).starts_with("Reconstruction")
+  tab.reload()
+  tab.click(ask)
+  expect tab.count(css(".rival")) == 2
+
+  tab.click("Small")
+  expect tab.is_disabled(ask) and tab.is_visible(reason)
+  visit(tab, "Kiln")
+  expect tab.is_enabled(ask) and not tab.is_visible(reason)
+}
+
+test "no reconstruction's number overlaps a pot, whether or not it's ruled out" {
+  set_time_limit(120s)
+  tab = open_crate("L-4821")
+  tab.set_reduced_motion(true)
+  build(tab, game_of("L-4821").assemblies()[0])
+  for _ in 0..11 { tab.click(ask) }
+  expect tab.texts(css(".numeral")) == List.filled_by(12, at => "{at + 1}")
+  expect_numbers_clear_of_the_pots(tab)
+  run_first_test(tab)
+  expect tab.count(css(".struck")) > 0
+  expect_numbers_clear_of_the_pots(tab)
+}
+
+// A sketch draws nothing outside its own box, so this holds whatever shape the pots are.
+fn expect_numbers_clear_of_the_pots(tab: BrowserTab) {
+  for (width, height) in [(1366, 800), (390, 844)] {
+    tab.resize(width, height)
+    others = tab.bounding_boxes(css(".rival :is(.sketch, .caption)"))
+    expect others.size == 24
+    for number in tab.bounding_boxes(css(".numeral")) {
+      expect not others.any(other => other.overlaps(number))
+    }
+  }
 }
