@@ -108,7 +108,7 @@ test "Undo takes back every move, onto the felt, whenever the window has changed
   tab.press_in(shard(4), "enter")
   steps = ["Turn over", "Ask a colleague for one", "Lift out", "Scatter"]
   resized_after = each(0, 2, 3)
-  var saved = List<SavedGame?>()
+  var saved = List<SavedGame>()
   for at, step in steps {
     tab.click(step)
     saved.push(saved_well(tab))
@@ -117,7 +117,7 @@ test "Undo takes back every move, onto the felt, whenever the window has changed
 
   for at in reverse 0..steps.size - 1 {
     tab.click("Undo")
-    expect saved_well(tab)?.places == saved[at]?.places
+    expect saved_well(tab).places == saved[at].places
     expect_on_the_felt(tab)
   }
 

@@ -1,9 +1,10 @@
 // What the page's tests share. Shards are named here by number, as in the catalog.
 import json
 import test_tabs { BrowserTab, css, open_blank_tab, open_tab }
-import ./play/entries { assembled, entries_in }
+import ./play/bench { dealt_layout }
+import ./play/entries { Entry, Key, assembled, entries_in }
 import ./play/game { Game }
-import ./play/saves { SavedGame, Saves, read_saves }
+import ./play/saves { SavedGame, Saves }
 import ./rules/catalog { Case }
 
 pub fn shard(number: Int) -> Text { css("#shard-{number}") }
@@ -49,13 +50,23 @@ pub fn guidance(tab: BrowserTab) -> Text { tab.texts(css(".guidance"))[0] }
 // Opens a deal of the tray whose truth is the given one of its assemblies.
 pub fn open_deal(case: Case, truth: Int) -> BrowserTab { open_seed(case, seed_for(case, truth)) }
 
+// Opens the tray with this seed's deal saved, just as the page saves one that it has dealt.
 pub fn open_seed(case: Case, seed: Int) -> BrowserTab {
-  open_saved(json.encode(Saves { current: case, games: [SavedGame { case, seed }] }))
+  game = Game(case, seed)
+  deal = SavedGame(game, dealt_layout(case.courses(), game.order, game.seed))
+  tab = open_blank_tab()
+  tab.store(:local, Key { case, topic: :deal }.text(), json.encode(Entry.dealt(deal)))
+  tab.store(:local, Key { case, topic: :visit }.text(), json.encode(Entry.visited(1)))
+  tab.visit("/")
+  tab
 }
 
-pub fn open_saved(saves: Str) -> BrowserTab {
+pub const old_key = "one-pot-or-two"
+
+// Opens the page on a save that an earlier release wrote.
+pub fn open_old_save(text: Str) -> BrowserTab {
   tab = open_tab("/")
-  tab.store(:local, "one-pot-or-two", saves)
+  tab.store(:local, old_key, text)
   tab.reload()
   tab
 }
@@ -163,7 +174,6 @@ pub fn open_copy(tab: BrowserTab, browser: Str = "twin") -> BrowserTab {
 // Puts the twin's save in the tab's browser, as another tab's that this one hasn't heard of.
 pub fn miss_save(tab: BrowserTab, twin: BrowserTab) { store(tab, stored(twin), is_heard: false) }
 
-pub fn saved_well(tab: BrowserTab) -> SavedGame? {
-  earlier = try read_saves(try tab.stored(:local, "one-pot-or-two"))
-  assembled(earlier, entries_in(stored(tab))).game(:well)
+pub fn saved_well(tab: BrowserTab) -> SavedGame {
+  assembled(Saves {}, entries_in(stored(tab))).game(:well) else panic("the Well has been saved")
 }

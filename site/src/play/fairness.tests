@@ -1,10 +1,9 @@
 // Before the report is in, only the results may say anything about the originals.
-import json
 import test_tabs { BrowserTab }
 import ../art/geometry { Point, point }
 import ../art/outlines { radius_at }
 import ../art/shapes { shapes_of }
-import ../helpers { is_turned, open_saved, spot, truth_of }
+import ../helpers { is_turned, open_old_save, open_seed, spot, truth_of }
 import ../rules/catalog { Case, six_trays }
 import ../rules/codes { Code, CrateSize }
 import ../rules/inquiry { Inquiry }
@@ -12,7 +11,6 @@ import ../rules/lab { Method, Test }
 import ./bench { Bench, Felt, dealt_layout }
 import ./game { Game }
 import ./guidance { guidance }
-import ./saves { SavedGame, Saves }
 
 const wide = point(960.0, 520.0)
 const tall = point(600.0, 800.0)
@@ -114,7 +112,12 @@ test "every assembly is equally likely, whatever can be seen of a new deal" {
 // The tests above read the bench, and this one shows that the page draws that same bench.
 test "a deal is drawn as it was scattered, after Scatter, a reload and on a phone" with test_tabs {
   game = Game(:well, each(2, 3))
-  tab = open_saved(json.encode(Saves { games: [SavedGame { case: :well, seed: game.seed }] }))
+  tab = if each(true, false) {
+    open_seed(:well, game.seed)
+  } else {
+    open_old_save(`{"games":[{"case":"well","seed":SEED}]}`.replace("SEED", "{game.seed}"))
+  }
+
   tab.set_reduced_motion(true)
   expect_scattered(tab, game, wide)
   tab.click("Ask a colleague for one")

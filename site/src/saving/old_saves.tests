@@ -1,7 +1,9 @@
 // Saves that earlier releases wrote, and saves that have been damaged.
-import test_tabs { BrowserTab, css, open_tab }
+import test_tabs { BrowserTab, css }
 import ../crate_helpers { game_of, listed, run_first_test, type_code }
-import ../helpers { faces, open_saved, progress, scores, stars, submit, visit }
+import ../helpers {
+  faces, old_key, open_old_save, progress, run_test_of, scores, stars, submit, visit,
+}
 
 with test_tabs
 
@@ -15,7 +17,7 @@ fn first_release_save(seed: Int, method: Str, turned: [Int]) -> Text {
 }
 
 test "a jar that the first release saved goes on to three stars" {
-  tab = open_saved(first_release_save(2, "marks", [2, 4, 5, 6]))
+  tab = open_old_save(first_release_save(2, "marks", [2, 4, 5, 6]))
   expect tab.texts(css(".results li")) == ["Finger marks of F: dot up"]
   expect tab.texts(css(".hours")) == ["2 of 3 hours left"]
   tab.click("Ask a colleague for one")
@@ -24,7 +26,7 @@ test "a jar that the first release saved goes on to three stars" {
 }
 
 test "two bowls that the first release saved go on to two stars" {
-  tab = open_saved(first_release_save(3, "wall", [0, 1]))
+  tab = open_old_save(first_release_save(3, "wall", [0, 1]))
   expect tab.texts(css(".results li")) == ["Wall thickness of A: 8 mm"]
   expect tab.texts(css(".hours")) == ["1 of 3 hours left"]
   tab.click("Ask a colleague for one")
@@ -34,16 +36,35 @@ test "two bowls that the first release saved go on to two stars" {
 
 // Shard 2 is A, which that release only dealt dot down if the originals were the jar.
 test "loose shards that the first release saved lie as they would be dealt now" {
-  tab = open_saved(first_release_save(2, "marks", [2, 4, 5, 6]))
+  tab = open_old_save(first_release_save(2, "marks", [2, 4, 5, 6]))
   opened = faces(tab)
   tab.click("Scatter")
   expect faces(tab) == opened
 }
 
-test "saved text that can't be read gives a fresh first tray" {
-  tab = open_tab("/")
-  tab.store(:local, "one-pot-or-two", "\{\"current\": 7")
+const untested_well = `{"current":"well","games":[{"case":"well","seed":3}]}`
+
+test "an earlier release's game is played out and dealt again, and its save is never written" {
+  tab = open_old_save(untested_well)
+  tab.click("Ask a colleague for one")
+  tab.click("Undo")
+  run_test_of(tab, "A", "wall")
+  tab.click("Ask a colleague for one")
   tab.reload()
+  expect tab.texts(css(".hours, .tally")) == ["2 of 2 found", "1 of 3 hours left"]
+  submit(tab)
+  tab.reload()
+  expect stars(tab) == 2
+  tab.click("Deal this tray again")
+  dealt = faces(tab)
+  tab.reload()
+  expect tab.texts(css(".hours, .tally")) == ["0 of 2 found", "3 of 3 hours left"]
+  expect faces(tab) == dealt and scores(tab)[0] == "★★☆"
+  expect tab.stored(:local, old_key) == untested_well
+}
+
+test "saved text that can't be read gives a fresh first tray" {
+  tab = open_old_save(`{"current": 7`)
   expect tab.count(css(".handle")) == 8
 }
 
@@ -64,7 +85,7 @@ fn expect_the_well_and_five_stars(tab: BrowserTab) {
 
 test "a damaged game costs no other game, and no stars" {
   current = each("well", "kiln")
-  tab = open_saved(save_with_damaged_kiln(current))
+  tab = open_old_save(save_with_damaged_kiln(current))
   if current == "well" {
     expect_the_well_and_five_stars(tab)
     visit(tab, "Kiln")
@@ -82,7 +103,7 @@ const old_save = `{"current":"well","games":[{"case":"well","seed":3,"tests":[{"
 
 test "an older save opens with no crates, and a damaged crate costs nothing else" {
   set_time_limit(120s)
-  tab = open_saved(old_save)
+  tab = open_old_save(old_save)
   expect_the_well_and_five_stars(tab)
   visit(tab, "Storeroom")
   expect listed(tab).is_empty()

@@ -4,7 +4,7 @@ import ../crate_helpers {
   build, earn_three_stars, game_of, listed, listed_codes, open_crate, open_storeroom, originals_of,
   shown_code, total, type_code, welcome,
 }
-import ../helpers { guidance, join, open_deal, open_saved, scores, stars, submit, visit }
+import ../helpers { guidance, join, open_deal, open_old_save, scores, stars, submit, visit }
 import ../rules/codes { read_code }
 import ../rules/shards
 
@@ -119,7 +119,7 @@ fn expect_whole_lines(tab: BrowserTab) {
 }
 
 test "a save from before crates could be thrown out fits a phone, and the keyboard throws one out" {
-  tab = open_saved(save_with_two_crates)
+  tab = open_old_save(save_with_two_crates)
   tab.resize(390, 844)
   expect listed(tab) == ["L-999999", "Unfinished", "S-1", "Unfinished"]
   expect shown_code(tab) == "L-999999"

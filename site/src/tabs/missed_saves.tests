@@ -6,7 +6,8 @@ import ../crate_helpers {
   shown_code, type_code, welcome,
 }
 import ../helpers {
-  join, miss_save, open_both, open_copy, open_deal, progress, run_test, saved_well, submit, visit,
+  join, miss_save, open_both, open_copy, open_deal, open_old_save, progress, run_test, saved_well,
+  submit, visit,
 }
 
 with test_tabs
@@ -47,10 +48,20 @@ test "whatever a tab does after missing a save, it catches up and replaces nothi
   if missed == :report and each(false, true) { twin.click("Deal this tray again") }
   miss_save(tab, twin)
   perform(tab, each(Deed.all), "marks")
-  expect saved_well(tab) is not none and saved_well(tab) == saved_well(twin)
+  expect saved_well(tab) == saved_well(twin)
   for part in [".hours", ".results", ".guidance", ".verdict", ".tally"] {
     expect tab.texts(css(part)) == twin.texts(css(part))
   }
+}
+
+test "a missed step is kept in a game that an earlier release saved, too" {
+  tab = open_old_save(`{"games":[{"case":"well","seed":3}]}`)
+  twin = open_copy(tab)
+  perform(twin, :test, "wall")
+  miss_save(tab, twin)
+  perform(tab, each(Deed.move, Deed.test, Deed.visit), "marks")
+  expect saved_well(tab) == saved_well(twin) and progress(tab) == progress(twin)
+  expect tab.texts(css(".results li")) == ["Wall thickness of A: 8 mm"]
 }
 
 test "a missed save of another tray costs neither tray anything" {

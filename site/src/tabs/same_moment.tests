@@ -4,7 +4,7 @@ import json
 import test_tabs { BrowserTab, css, open_blank_tab, open_tab, wait }
 import ../crate_helpers { listed_codes, shown_code, type_code }
 import ../helpers {
-  blank_copy, open_copy, open_saved, progress, run_test, run_test_of, store, stored, submit,
+  blank_copy, open_copy, open_old_save, progress, run_test, run_test_of, store, stored, submit,
   truth_of, visit,
 }
 import ../play/game { Game }
@@ -125,7 +125,7 @@ fn open_old_games() -> BrowserTab {
   })
 
   crates = games.filter_map(game => game.case.code())
-  open_saved(json.encode(Saves {
+  open_old_save(json.encode(Saves {
     current: crate(1),
     games,
     crates,
