@@ -1,9 +1,10 @@
 // The page as a whole: games from start to finish, the keys, and the window's shape. The folders
 // saving/, storeroom/ and tabs/ test those subjects, and each view's tests are beside it.
 import test_tabs { BrowserTab, css, wait }
-import ./crate_helpers { open_storeroom }
+import ./crate_helpers { game_of, open_crate, open_storeroom }
 import ./helpers {
-  letter, open_both, open_deal, run_test, saved_well, scores, shard, stars, submit,
+  is_turned, letter, open_both, open_deal, run_test, saved_well, scores, select, shard, stars,
+  submit,
 }
 import ./play/saves { SavedGame }
 import ./rules/catalog { Case }
@@ -73,6 +74,19 @@ test "the keys do nothing behind the instructions, or once the report is in" {
   tab.press("ctrl+z")
   tab.reload()
   expect tab.is_visible("Those pots never existed")
+}
+
+test "Undo takes back just the last 200 moves" {
+  set_time_limit(120s)
+  tab = open_crate("S-1")
+  a = game_of("S-1").order[0]
+  expect letter(tab, a) == "A" and is_turned(tab, a)
+  select(tab, "A")
+  for _ in 0..201 { tab.press("t") }
+  for _ in 0..199 { tab.press("ctrl+z") }
+  expect tab.is_enabled("Undo") and is_turned(tab, a)
+  tab.click("Undo")
+  expect tab.is_disabled("Undo") and not is_turned(tab, a)
 }
 
 test "the largest tray fits a phone, and keeps its joins when the window changes" {

@@ -1,9 +1,11 @@
 // Storage that's full, or has been erased.
 import test_tabs { css, wait }
-import ../crate_helpers { listed_codes, open_in_turn, shown_code, type_code }
-import ../helpers { open_both, run_test, stars, store, submit, visit }
+import ../crate_helpers { listed_codes, open_crate, open_in_turn, shown_code, type_code }
+import ../helpers { open_both, run_test, run_test_of, stars, store, submit, visit }
 
 with test_tabs
+
+const warning = "Your changes couldn't be saved on this device."
 
 test "a game goes on while its saves fail, or after they've been erased" {
   tab = open_both()
@@ -22,7 +24,6 @@ test "a game goes on while its saves fail, or after they've been erased" {
 }
 
 test "a save that fails is reported until it, or a later one, gets through with all that's owed" {
-  warning = "Your changes couldn't be saved on this device."
   tab = open_both()
   tab.set_storage_full(true)
   run_test(tab, 4, "wall")
@@ -44,4 +45,21 @@ test "a crate can be thrown out and brought back while saves fail" {
   expect listed_codes(tab) == ["S-1"] and shown_code(tab) == "S-1"
   type_code(tab, "S-2")
   expect listed_codes(tab) == ["S-2", "S-1"] and shown_code(tab) == "S-2"
+}
+
+test "Try again saves what's owed for every crate, and where the player is" {
+  tab = open_crate("M-4821")
+  tab.set_storage_full(true)
+  run_test_of(tab, "D", "marks")
+  type_code(tab, "S-1")
+  tab.click("Throw out M-4821")
+  expect tab.is_visible(warning)
+  tab.set_storage_full(false)
+  tab.click("Try again")
+  wait(1s)
+  expect not tab.is_visible(warning)
+  tab.reload()
+  expect shown_code(tab) == "S-1" and listed_codes(tab) == ["S-1"]
+  type_code(tab, "M-4821")
+  expect tab.texts(css(".hours")) == ["5 of 6 hours left"]
 }

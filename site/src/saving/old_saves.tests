@@ -63,6 +63,22 @@ test "an earlier release's game is played out and dealt again, and its save is n
   expect tab.stored(:local, old_key) == untested_well
 }
 
+test "a tab of an earlier release counts only until this one takes a step in that game" {
+  tab = open_old_save(untested_well)
+  tested = untested_well.replace(`"seed":3`, `"seed":3,"tests":[{"shard":4,"method":"wall"}]`)
+  tab.store(:local, old_key, tested)
+  expect tab.texts(css(".hours, .results li")) == ["1 of 3 hours left", "Wall thickness of A: 8 mm"]
+  tab.click("Ask a colleague for one")
+  expect tab.stored(:local, old_key) == tested
+
+  tab.store(:local, old_key, untested_well)
+  for _ in 0..2 {
+    expect tab.texts(css(".tally, .hours, .results li"))
+      == ["1 of 2 found", "1 of 3 hours left", "Wall thickness of A: 8 mm"]
+    tab.reload()
+  }
+}
+
 test "saved text that can't be read gives a fresh first tray" {
   tab = open_old_save(`{"current": 7`)
   expect tab.count(css(".handle")) == 8

@@ -1,9 +1,26 @@
-// What's still there after a reload, or after a visit to another tray.
+// What's stored, and what's still there after a reload or a visit to another tray.
 import test_tabs { css, open_tab }
-import ../helpers { faces, guidance, open_both, run_test, scores, stars, submit, visit }
+import ../crate_helpers { open_in_turn }
+import ../helpers {
+  faces, guidance, open_both, run_test, run_test_of, scores, stars, submit, visit,
+}
 import ../rules/catalog { Case, place }
 
 with test_tabs
+
+// These keys are in players' browsers, so they can never change.
+test "each tray and crate is stored under keys of its own" {
+  tab = open_in_turn(["S-1", "M-4821"])
+  run_test_of(tab, "D", "marks")
+  tab.click("Throw out S-1")
+  names: List<Text> = [
+    "M-4821/listing", "M-4821/play", "M-4821/visit", "S-1/deal", "S-1/listing", "S-1/visit",
+    "Well/deal", "Well/visit",
+  ]
+
+  expect tab.stored_keys(:local).sorted() == names.map(name => "one-pot-or-two/{name}")
+  expect tab.stored(:local, "one-pot-or-two/S-1/listing") == `"thrown_out"`
+}
 
 test "a game outlasts a reload, and a visit to another tray" {
   tab = open_both()

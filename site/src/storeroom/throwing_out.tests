@@ -56,6 +56,14 @@ test "a reload doesn't follow a thrown-out crate's link, and its code puts it at
   expect tab.count(css(".handle")) == 10 and tab.texts(css(".hours")) == ["5 of 5 hours left"]
 }
 
+test "going back to a thrown-out crate's link doesn't follow it, and drops it" {
+  tab = open_crate("S-1")
+  for code in ["S-7", "S-2"] { tab.visit("/?crate={code}") }
+  tab.click("Throw out S-7")
+  tab.back()
+  expect shown_code(tab) == "S-2" and listed_codes(tab) == ["S-2", "S-1"] and tab.address() == "/"
+}
+
 test "a thrown-out crate's stars stay in the total, and it comes back with its verdict" {
   set_time_limit(120s)
   tab = open_crate("S-7")

@@ -97,6 +97,22 @@ test "a crate stays thrown out though another tab is opening a link" {
   }
 }
 
+test "a test is kept though another tab is throwing its crate out" {
+  tab = open_two_crates()
+  other = open_copy(tab)
+  at_the_same_moment(in_either_order(tab, other), () => {
+    run_test_of(tab, "D", "marks")
+    other.click("Throw out M-4821")
+  })
+
+  for one in [tab, other] {
+    expect shown_code(one) == "S-1" and listed_codes(one) == ["S-1"]
+    type_code(one, "M-4821")
+    expect one.texts(css(".results li")) == ["Finger marks of D: dot down"]
+    expect one.texts(css(".hours")) == ["5 of 6 hours left"]
+  }
+}
+
 type Step = move | test | report
 type Deed = step(Step) | throw_out | bring_back | open_link
 

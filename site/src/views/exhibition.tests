@@ -1,4 +1,4 @@
-import test_tabs { css, open_tab, wait }
+import test_tabs { BrowserTab, css, open_tab, wait }
 import ../helpers {
   letter, open_both, open_kitchen_with_two_results, open_seed, run_test, run_test_of, stars, submit,
 }
@@ -166,6 +166,34 @@ test "the originals turn until they're stopped" {
   stopped = tab.attribute(css(".mend"), "d")
   wait(500ms)
   expect stopped != first and tab.attribute(css(".mend"), "d") == stopped
+}
+
+test "with reduced motion the originals stand still, and stay where a drag turns them to" {
+  tab = open_seed(:well, 3)
+  tab.set_reduced_motion(true)
+  tab.click("Ask a colleague for one")
+  submit(tab)
+  expect tab.texts(css(".verdict h2")) == ["Those pots never existed"]
+  expect tab.texts(css("figcaption > *"))
+    == ["Red earthenware", "Shards C E F G", "Buff marl", "Shards A B D H"]
+  still = mends(tab)
+  wait(500ms)
+  expect mends(tab) == still and tab.texts(css(".gallery button")) == ["Turn"]
+
+  tab.point_at(css(".shelf"), 100.0, 100.0)
+  tab.pointer_down()
+  tab.point_at(css(".shelf"), 200.0, 100.0)
+  dragged = mends(tab)
+  expect dragged[0] != still[0] and dragged[1] != still[1]
+  tab.pointer_up()
+  tab.point_at(css(".shelf"), 260.0, 100.0)
+  wait(500ms)
+  expect mends(tab) == dragged
+}
+
+// The gold seams of the first two pots, which show how far each has turned.
+fn mends(tab: BrowserTab) -> List<Text?> {
+  [1, 2].map(number => tab.attribute(css("figure:nth-child({number}) .mend"), "d"))
 }
 
 test "Enter on a result in the report doesn't hand the report in" {

@@ -1,5 +1,6 @@
 import test_tabs { css, open_blank_tab, open_tab }
-import ../helpers { guidance, letter, open_both, open_kiln_with_q_tested, shard }
+import ../crate_helpers { open_crate }
+import ../helpers { guidance, letter, open_both, open_kiln_with_q_tested, run_test_of, shard }
 
 with test_tabs
 
@@ -46,6 +47,26 @@ test "no hours go on a reading that's already certain, and Undo gives none back"
   tab.click("Undo")
   expect tab.texts(css(".hours")) == ["2 of 3 hours left"]
   expect tab.is_disabled(css("[data-method=wall] button"))
+}
+
+test "the laboratory says what it's waiting for, and why each test is or isn't on offer" {
+  prompt = "Choose a shard on the tray to test it."
+  tab = open_crate("M-4821")
+  expect tab.texts(css(".prompt, .obstacle"))
+    == [prompt, "Nothing has been tested yet.", "Every shard has to be in a whole pot first."]
+
+  run_test_of(tab, "D", "marks")
+  expect tab.texts(css(".outlook")) == [
+    "Found: dot down",
+    "Every reconstruction that's left agrees on this.",
+    "This bears on a reconstruction that you haven't found.",
+  ]
+  expect tab.is_disabled(css("[data-method=wall] button"))
+  expect tab.is_enabled(css("[data-method=clay] button"))
+  expect tab.is_enabled("Turn over") and not tab.is_visible(prompt)
+
+  tab.press("escape")
+  expect tab.is_disabled("Turn over") and tab.is_visible(prompt)
 }
 
 test "the open edges that fit the selected shard light up" {
