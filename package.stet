@@ -6,10 +6,10 @@ limits site
   // A deal's generators are all made in one place, so that none repeats the one that chose the truth.
   only site/src/rules/draws, site/src/art/ may use random.new, random.stream
   // A test or a report that was tried on a copy of the game would give the originals away for free.
-  only site/src/play/session, site/src/play/saves may use site/src/rules/inquiry.Inquiry.run, site/src/rules/inquiry.Inquiry.submit
+  only site/src/play/session, site/src/play/saved_game may use site/src/rules/inquiry.Inquiry.run, site/src/rules/inquiry.Inquiry.submit
   // So would restoring a made-up save, dealing the game again, or comparing it with a made-up one.
-  only site/src/play/session may use site/src/play/saves.SavedGame.restore
-  only site/src/play/saves may use site/src/play/game.Game.new
+  only site/src/play/session may use site/src/play/saved_game.SavedGame.restore
+  only site/src/play/saved_game may use site/src/play/game.Game.new
   only site/src/play/game may use site/src/rules/inquiry.Inquiry.new
   only site/src/play/game, site/src/play/bench, site/src/rules/crates may use site/src/rules/draws.Draw.generator
   // The page gets its layouts from the moves and the search, which are proved to leave them tidy.

@@ -6,7 +6,7 @@ import ./helpers {
   is_turned, letter, open_both, open_deal, run_test, saved_well, scores, select, shard, stars,
   submit,
 }
-import ./play/saves { SavedGame }
+import ./play/saved_game { SavedGame }
 import ./rules/catalog { Case }
 
 with test_tabs

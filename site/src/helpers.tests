@@ -4,7 +4,8 @@ import test_tabs { BrowserTab, css, open_blank_tab, open_tab }
 import ./play/bench { dealt_layout }
 import ./play/entries { Entry, Key, assembled, entries_in }
 import ./play/game { Game }
-import ./play/saves { SavedGame, Saves }
+import ./play/saved_game { SavedGame }
+import ./play/saves { Saves }
 import ./rules/catalog { Case }
 
 pub fn shard(number: Int) -> Text { css("#shard-{number}") }

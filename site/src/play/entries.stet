@@ -5,7 +5,8 @@ import json { Json }
 import ../rules/catalog { Case, place, six_trays }
 import ../rules/codes { read_code }
 import ../rules/inquiry { Stars }
-import ./saves { SavedGame, Saves, Score, leniently }
+import ./saved_game { SavedGame }
+import ./saves { Saves, Score, leniently }
 
 // Looking at a game may write its deal, its listing and a visit, so the play is apart from those.
 pub type Topic = deal | play | listing | visit

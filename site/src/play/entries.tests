@@ -1,5 +1,6 @@
 import ../rules/lab { Test }
 import ../rules/samples { FewNumber, small }
+import ./saved_game { SavedGame }
 
 test "no two keys have the same text, since each is read back from its own" (key: Key) {
   expect read_key(key.text()) == key

@@ -12,7 +12,7 @@ import ../rules/shards { Course, Edge, Shard }
 import ./bench { Bench, Felt }
 import ./game { Game }
 import ./grip { Grip }
-import ./saves { SavedGame }
+import ./saved_game { SavedGame }
 import ./vault { vault }
 
 pub live saves = vault(on.outside_change: follow_other_tab())

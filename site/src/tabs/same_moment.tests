@@ -8,7 +8,8 @@ import ../helpers {
   truth_of, visit,
 }
 import ../play/game { Game }
-import ../play/saves { SavedGame, Saves }
+import ../play/saved_game { SavedGame }
+import ../play/saves { Saves }
 import ../rules/catalog { Case, place }
 import ../rules/codes { CrateNumber }
 import ../rules/samples { small }
