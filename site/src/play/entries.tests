@@ -1,6 +1,6 @@
 import ../rules/lab { Test }
 import ../rules/samples { FewNumber, small }
-import ./saved_game { SavedGame }
+import ./old_save { OldSave, Score }
 
 test "no two keys have the same text, since each is read back from its own" (key: Key) {
   expect read_key(key.text()) == key
@@ -24,17 +24,18 @@ test "this release's entries are read over an earlier one's save" {
     ("Attic/visit", `{"visited":8}`),
   ]
 
-  earlier = Saves {
+  earlier = OldSave {
     games: [SavedGame { case: :well, seed: 8 }, SavedGame { case: :cellar, seed: 9 }],
     scores: [Score { case: :cellar, stars: 2 }],
     crates: [small(1), small(2), small(4)],
     thrown_out: Set.of([small(2)]),
   }
 
-  saves = assembled(earlier, entries_in(Map.of(texts, it => ("one-pot-or-two/{it.0}", copy it.1))))
+  entries = entries_in(Map.of(texts, it => ("one-pot-or-two/{it.0}", copy it.1)))
+  saves = assembled(earlier.upgraded(), entries)
   expect [Case.well, Case.kiln, Case.cellar].map(case => saves.game(case)?.seed else 0) == [8, 2, 3]
   expect saves.listed_crates().map(line => line.code.text()) == ["S-2", "S-3", "S-4"]
-  expect saves.best(:cellar) == 2 and saves.current == :cellar and saves.is_in_empty_storeroom
+  expect saves.best(:cellar) == 2 and saves.location == :welcome(:cellar)
 }
 
 test "damage to a game doesn't cost its stars, or the other way round" {
@@ -67,21 +68,21 @@ fn perform(edit saves: Saves, case: Case, deed: Deed) {
 
   if deed == :bring_back and case is :crate(code) { saves.bring_back(code) }
   if saves.is_thrown_out(case) { return }
-  known = saves.game(case)
-  var game = copy known else SavedGame { case, seed: 0 }
+  last_seen = saves.game(case)
+  var game = copy last_seen else SavedGame { case, seed: 0 }
   if deed is :step(_) { game.tests.push(Test { shard: 0, method: :marks }) }
-  (saves.current, saves.is_in_empty_storeroom) = (case, deed == :leave_for_welcome)
-  expect saves.keep(game, if deed is :step(stars) { stars } else { 0 }, known)
+  saves.visit(if deed == :leave_for_welcome { :welcome(case) } else { :at(case) })
+  expect saves.keep(game, if deed is :step(stars) { stars } else { 0 }, last_seen)
 }
 
 // Each deed is done by a tab of its own, and none of them hears of the others until all are saved.
-fn at_once(earlier: Saves, edit known: Map<Key, Entry>, deeds: [(Where, Deed)]) {
-  (before, turn) = (assembled(earlier, known), next_turn(known))
+fn at_once(earlier: Saves, edit entries: Map<Key, Entry>, deeds: [(Where, Deed)]) {
+  (before, stamp) = (assembled(earlier, entries), next_stamp(entries))
   for (spot, deed) in deeds {
     var after = copy before
     perform(edit after, spot.case(), deed)
-    for (key, entry) in writes_for(spot.case(), before, after, turn) {
-      if entry is some(new) { known[key] = new } else { _ = known.swap_remove(key) }
+    for (key, entry) in writes_for(spot.case(), before, after, stamp) {
+      if entry is some(new) { entries[key] = new } else { _ = entries.swap_remove(key) }
     }
   }
 }
@@ -105,16 +106,15 @@ test "a save that goes on in entries is all that it would have been in one piece
   since: List<(Where, Deed)>,
 ) {
   earlier = played_through(long_ago)
-  var whole = copy earlier, known = Map<Key, Entry>()
+  var whole = copy earlier, entries = Map<Key, Entry>()
   for (spot, deed) in since {
     perform(edit whole, spot.case(), deed)
-    at_once(earlier, edit known, [(spot, deed)])
-    saves = assembled(earlier, known)
+    at_once(earlier, edit entries, [(spot, deed)])
+    saves = assembled(earlier, entries)
     expect_the_same_games(saves, whole)
     expect saves.listed_crates() == whole.listed_crates()
       and saves.last_crate() == whole.last_crate()
-    expect saves.current == whole.current
-      and saves.is_in_empty_storeroom == whole.is_in_empty_storeroom
+    expect saves.location == whole.location
   }
 }
 
@@ -123,12 +123,13 @@ test "changes to different trays at once are all kept, and look the same in any 
   moments: List<Map<Where, Deed>>,
 ) {
   earlier = played_through(long_ago)
-  var whole = copy earlier, known = Map<Key, Entry>()
+  var whole = copy earlier, entries = Map<Key, Entry>()
   for deeds in moments {
     for spot, deed in deeds { perform(edit whole, spot.case(), deed) }
-    at_once(earlier, edit known, deeds.map((spot, deed) => (spot, deed)))
-    saves = assembled(earlier, known)
+    at_once(earlier, edit entries, deeds.map((spot, deed) => (spot, deed)))
+    saves = assembled(earlier, entries)
     expect_the_same_games(saves, whole)
-    expect assembled(earlier, Map.of(known.keys().reversed(), key => (key, known[key]))) == saves
+    expect assembled(earlier, Map.of(entries.keys().reversed(), key => (key, entries[key])))
+      == saves
   }
 }

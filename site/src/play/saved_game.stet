@@ -71,3 +71,10 @@ fn with_loose_shards_as_dealt(game: Game, take layout: Layout) -> Layout {
 
   layout
 }
+
+// If two games are of one tray, the first counts.
+pub fn games_by_case(games: [SavedGame]) -> Map<Case, SavedGame> {
+  var found = Map<Case, SavedGame>()
+  for game in games { _ = found.get_or_insert(game.case, game) }
+  found
+}

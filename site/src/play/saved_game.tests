@@ -1,6 +1,6 @@
 import ../rules/lab { Method }
 import ../rules/samples { Pick }
-import ./saves { Saves, read_saves }
+import ./old_save { OldSave, read_old_save }
 
 test "a finished game comes back as it was" {
   var game = Game(:kitchen, 5)
@@ -64,8 +64,8 @@ test "a game comes back from its text as it was, after anything that a player do
     game.note(layout)
   }
 
-  text = json.encode(Saves { games: [SavedGame(game, layout)] })
-  expect read_saves(text)?.game(case)?.restore() == (game, some(layout))
+  text = json.encode(OldSave { games: [SavedGame(game, layout)] })
+  expect read_old_save(text)?.upgraded().game(case)?.restore() == (game, some(layout))
 }
 
 test "a save of the first release keeps its pieces, and nothing of how its loose shards lay" (

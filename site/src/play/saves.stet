@@ -1,71 +1,45 @@
-// What's kept in the browser. Earlier releases stored a Saves whole, and this one stores it in
-// parts (entries.stet).
-import json { Json }
+// The save that the page works on, and the rules for changing it. It's never stored in this shape:
+// entries.stet puts it together from what's in storage, and says what to write for a change.
 import ../rules/catalog { Case }
 import ../rules/codes { Code }
 import ../rules/inquiry { Stars }
+import ./location { Location }
 import ./saved_game { SavedGame }
 
 part proofs/listing
 
-pub data Score { case: Case, stars: Stars }
-
 pub data Saves {
-  current: Case = :well,
-  // The game that was saved last comes last.
-  games: List<SavedGame> = [],
-  scores: List<Score> = [],
+  location: Location = :at(:well),
+  // In the order that the player last went to them, latest last.
+  visited: List<Case> = [],
+  games: Map<Case, SavedGame> = Map(),
+  // The best that each tray or crate has earned.
+  stars: Map<Case, Stars> = Map(),
   // In the order that they were first opened, or last brought back.
   crates: List<Code> = [],
-  // These are only left off the list. Their games and scores stay, or they'd get a second try.
+  // These are only left off the list. Their games and stars stay, or they'd get a second try.
   thrown_out: Set<Code> = Set(),
-  // The player is in the Storeroom with no crate open, and not at the current tray.
-  is_in_empty_storeroom: Bool = false,
 }
 
 // A line of the Storeroom's list. An unfinished crate's stars are none.
 pub data ListedCrate { code: Code, stars: Stars? }
 
-Score is Json
-Saves is Json
+pub fn Saves.game(self, case: Case) -> SavedGame? { @games.get(case) }
 
-pub fn read_saves(text: Str) -> Saves? { json.try_decode<Saves>(text) else try salvaged(text) }
+pub fn Saves.best(self, case: Case) -> Stars { @stars.get(case) else 0 }
 
-// Each part is read by itself, so one that's damaged costs only itself. This is none unless the
-// text is a JSON object.
-fn salvaged(text: Str) -> Saves? {
-  saved = try leniently(text)
-  if saved.root().as_object() is none { return none }
-  Saves {
-    current: json.try_decode<Case>(saved.at("current").json()) else Saves {}.current,
-    games: readable_items<SavedGame>(saved.at("games")),
-    scores: readable_items<Score>(saved.at("scores")),
-    crates: readable_items<Code>(saved.at("crates")),
-    thrown_out: Set.of(readable_items<Code>(saved.at("thrown_out"))),
-    is_in_empty_storeroom: saved.at("is_in_empty_storeroom").as_bool() == true,
-  }
+pub fn Saves.visit(edit self, location: Location) {
+  if location == @location { return }
+  @location = location
+  @visited.retain(case => case != location.last_case())
+  @visited.push(location.last_case())
 }
 
-pub fn leniently(text: Str) -> json.Doc? {
-  options = json.Options { allow_duplicates: true, keep_deeper_raw: true }
-  json.parse_with(text, options) catch _ { none }
-}
-
-fn readable_items<T: Json + Owned>(list: json.Node) -> List<T> {
-  (list.as_list() else json.no_items).filter_map(item => json.try_decode<T>(item.json()))
-}
-
-pub fn Saves.game(self, case: Case) -> SavedGame? { @games.first_where(game => game.case == case) }
-
-pub fn Saves.best(self, case: Case) -> Stars {
-  @scores.first_where(score => score.case == case)?.stars else 0
-}
-
-// `known` is the tray's saved game as the caller last saw it. If another has been saved since, that
-// one stays, and this returns false.
-pub fn Saves.keep(edit self, game: SavedGame, stars: Stars, known: SavedGame?) -> Bool {
+// `last_seen` is the tray's saved game as the caller last saw it. If another has been saved since,
+// that one stays, and this returns false.
+pub fn Saves.keep(edit self, game: SavedGame, stars: Stars, last_seen: SavedGame?) -> Bool {
   // No game is replaced by a tab that hasn't seen it, and nothing else is refused.
-  claim result == (old @game(game.case) is none or old @game(game.case) == known)
+  claim result == (old @game(game.case) is none or old @game(game.case) == last_seen)
   claim result or identical(self, old self)
 
   // A tray keeps its best stars and its latest game, and the other trays keep theirs.
@@ -81,23 +55,16 @@ pub fn Saves.keep(edit self, game: SavedGame, stars: Stars, known: SavedGame?) -
   claim @crates.starts_with(old @crates) and identical(@thrown_out, old @thrown_out)
   claim if result and game.case is :crate(code) { @crates.has(code) }
 
-  if @game(game.case) is not none and @game(game.case) != known { return false }
-  @games.retain(other => other.case != game.case)
-  @games.push(game)
+  if @game(game.case) is not none and @game(game.case) != last_seen { return false }
+  @games[game.case] = game
   if game.case is :crate(code) and not @crates.has(code) { @crates.push(code) }
-  if stars > @best(game.case) {
-    @scores.retain(score => score.case != game.case)
-    @scores.push(Score { case: game.case, stars })
-  }
-
+  if stars > @best(game.case) { @stars[game.case] = stars }
   true
 }
 
 // A crate has been opened if any part of the save still says so.
 spec fn Saves.has_opened(self, code: Code) -> Bool {
-  @crates.has(code)
-    or (any game in @games { game.case == :crate(code) })
-    or any score in @scores { score.case == :crate(code) }
+  @crates.has(code) or @games.has(:crate(code)) or @stars.has(:crate(code))
 }
 
 spec fn Saves.is_listed(self, code: Code) -> Bool {
@@ -108,9 +75,10 @@ spec fn Saves.is_listed(self, code: Code) -> Bool {
 pub fn Saves.opened_crates(self) -> Set<Code> {
   claim every code: Code { result.has(code) == @has_opened(code) }
 
-  played = @games.filter_map(game => game.case.code()) + @scores.filter_map(it => it.case.code())
-  Set.of(@crates + played)
+  Set.of(@crates + crates_among(@games.keys() + @stars.keys()))
 }
+
+pub fn crates_among(cases: [Case]) -> List<Code> { cases.filter_map(case => case.code()) }
 
 // Newest first.
 fn Saves.listed_codes(self) -> List<Code> {
@@ -156,15 +124,14 @@ pub fn Saves.listed_crates(self) -> List<ListedCrate> {
 
 // Each crate counts once, whether or not it has been thrown out.
 pub fn Saves.total_stars(self) -> Int {
-  Set.of(@scores.filter_map(score => score.case.code()))
-    .keys()
-    .sum(code => Int(@best(:crate(code))))
+  crates_among(@stars.keys()).sum(code => Int(@best(:crate(code))))
 }
 
+// The listed crate that the player was last in.
 pub fn Saves.last_crate(self) -> Code? {
   claim if result is some(code) { @is_listed(code) }
 
-  @games.filter_map(game => game.case.code()).last_where(code => not @thrown_out.has(code))
+  crates_among(@visited).last_where(code => @games.has(:crate(code)) and not @thrown_out.has(code))
 }
 
 pub fn Saves.is_thrown_out(self, case: Case) -> Bool {

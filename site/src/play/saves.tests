@@ -1,88 +1,50 @@
+import json
 import ../rules/codes { CrateNumber }
 import ../rules/lab { Test }
-import ../rules/samples { FewNumber, Pick, small }
-import ./saved_game { SavedGame }
+import ../rules/samples { FewNumber, junk, small }
+import ./old_save { OldSave, Score, read_old_save }
 
 test "a worse attempt keeps the best score" {
   var saves = Saves {}
   for stars in [Stars(1), Stars(3), Stars(2)] {
-    known = saves.game(:wreck)
-    expect saves.keep(SavedGame { case: :wreck, seed: stars }, stars, known)
+    last_seen = saves.game(:wreck)
+    expect saves.keep(SavedGame { case: :wreck, seed: stars }, stars, last_seen)
   }
 
   expect saves.best(:wreck) == 3 and saves.best(:well) == 0
-  expect saves.games == [SavedGame { case: :wreck, seed: 2 }]
-}
-
-test "a save that's whole is read as it was written" (saves: Saves) {
-  expect read_saves(json.encode(saves)) == saves
-}
-
-test "text that isn't a save at all can't be read" {
-  expect read_saves(each("", `{"current": 7`, "7", "null", "[]", `"well"`)) is none
-}
-
-// None of these is right for any part of a save.
-const junk: List<Text> = [`"x"`, "1.5", "1e999", "[[0]]", `{"case":7}`, `{"a":1,"a":2}`]
-
-fn joined(items: [Text]) -> Text { "[{items.join(",")}]" }
-
-// Spoils one of the record's fields, or repeats it, or else spoils the whole record.
-fn spoiled(record: Str, field: Pick, damage: Pick) -> Text {
-  var fields = json.parse(record).root().entries().map(it => (Text(it.name), it.value.json()))
-  (at, value) = (field % (fields.size + 1), junk.get(damage % (junk.size + 1)))
-  if at == fields.size { return value else "null" }
-  if value is some(bad) { fields[at].1 = bad } else { fields.push(copy fields[at]) }
-  "\{{fields.map(((name, text)) => "\"{name}\":{text}").join(",")}\}"
-}
-
-// Each record as it's saved, with any damage that's given for it.
-fn written<T: Json>(records: [(T, (Pick, Pick)?)]) -> Text {
-  joined(records.map(((record, harm)) => {
-    text = json.encode(record)
-    if harm is some((field, damage)) { spoiled(text, field, damage) } else { text }
-  }))
-}
-
-test "whatever is damaged in some games and scores, all the others are read" (
-  current: Case,
-  games: List<(SavedGame, (Pick, Pick)?)>,
-  scores: List<(Score, (Pick, Pick)?)>,
-) {
-  text =
-    "\{\"current\":{json.encode(current)},\"games\":{written(games)},\"scores\":{written(scores)}\}"
-  expect read_saves(text) == Saves {
-    current,
-    games: games.filter(it => it.1 is none).map(it => it.0),
-    scores: scores.filter(it => it.1 is none).map(it => it.0),
-  }
-}
-
-test "damage to the current tray's name, or to a whole list, costs only that" {
-  saves = Saves {
-    current: :kiln,
-    games: [SavedGame { case: :well, seed: 3 }],
-    scores: [Score { case: :well, stars: 3 }],
-  }
-
-  (part, left) = each(
-    (`"kiln"`, Saves { ..saves, current: :well }),
-    (json.encode(saves.games), Saves { ..saves, games: [] }),
-    (json.encode(saves.scores), Saves { ..saves, scores: [] }),
-  )
-
-  expect read_saves(json.encode(saves).replace(part, each(junk))) == left
+  expect saves.games.values() == [SavedGame { case: :wreck, seed: 2 }]
 }
 
 fn keep_crate(edit saves: Saves, number: CrateNumber, stars: Stars?) {
   case = Case.crate(small(number))
   game = SavedGame { case, seed: 0, cited: stars.map(_ => List<Test>()) }
-  known = saves.game(case)
-  expect saves.keep(game, stars else 0, known)
+  last_seen = saves.game(case)
+  saves.visit(:at(case))
+  expect saves.keep(game, stars else 0, last_seen)
+}
+
+fn with_two_stars_for_the_well() -> Saves {
+  Saves { stars: Map.of([Case.well], it => (it, Stars(2))) }
+}
+
+// As the last of the earlier releases would have saved it.
+fn as_old_save(saves: Saves) -> OldSave {
+  OldSave {
+    games: saves.visited.filter_map(case => saves.game(case)),
+    scores: saves.stars.map((case, stars) => Score { case, stars }),
+    crates: saves.crates,
+    thrown_out: saves.thrown_out,
+  }
+}
+
+fn with_damage(save: OldSave, part: Str) -> Saves {
+  read = read_old_save(json.encode(save).replace(part, each(junk))) else panic("it's an object")
+  expect read != save
+  read.upgraded()
 }
 
 fn three_crates() -> Saves {
-  var saves = Saves { scores: [Score { case: :well, stars: 2 }] }
+  var saves = with_two_stars_for_the_well()
   keep_crate(edit saves, 7, none)
   keep_crate(edit saves, 9, 0)
   keep_crate(edit saves, 8, none)
@@ -102,10 +64,9 @@ test "crates are listed by when they were first opened, and a wrong report finis
 }
 
 test "a crate stays listed, with its stars, if its game or the list itself is damaged" {
-  saves = three_crates()
-  part = each(json.encode(saves.games[2]), json.encode(saves.crates))
-  read = read_saves(json.encode(saves).replace(part, each(junk))) else panic("it's an object")
-  expect read != saves and read.total_stars() == 3
+  save = as_old_save(three_crates())
+  read = with_damage(save, each(json.encode(save.games[2]), json.encode(save.crates)))
+  expect read.total_stars() == 3
   expect lines(read).sorted_by(line => line.0)
     == [("S-7", some(3)), ("S-8", none), ("S-9", some(0))]
 }
@@ -113,14 +74,14 @@ test "a crate stays listed, with its stars, if its game or the list itself is da
 test "a crate that's thrown out stays out if another part of the save is damaged" {
   var saves = three_crates()
   saves.throw_out(small(7))
-  part = each(json.encode(saves.games[2]), json.encode(saves.crates), `"well"`)
-  read = read_saves(json.encode(saves).replace(part, each(junk))) else panic("it's an object")
-  expect read != saves and read.total_stars() == 3 and read.last_crate() == small(8)
+  save = as_old_save(saves)
+  read = with_damage(save, each(json.encode(save.games[2]), json.encode(save.crates), `"well"`))
+  expect read.total_stars() == 3 and read.last_crate() == small(8)
   expect lines(read).sorted_by(line => line.0) == [("S-8", none), ("S-9", some(0))]
 }
 
 test "a crate that's brought back heads the list, even if the list's order was lost" {
-  var saves = Saves { ..three_crates(), crates: [] }
+  var saves = OldSave { ..as_old_save(three_crates()), crates: [] }.upgraded()
   saves.throw_out(small(9))
   saves.bring_back(small(9))
   expect lines(saves) == [("S-9", some(0)), ("S-7", some(3)), ("S-8", none)]
@@ -131,7 +92,7 @@ type Errand = open_by_code(FewNumber) | finish(FewNumber, Stars) | throw_out(Few
 test "the list and the total follow a plain model, whatever is opened, finished or thrown out" (
   errands: List<Errand>,
 ) {
-  var saves = Saves { scores: [Score { case: :well, stars: 2 }] }
+  var saves = with_two_stars_for_the_well()
   var listed = List<FewNumber>(), visited = List<FewNumber>(), earned = Map<FewNumber, Stars>()
   for errand in errands {
     match errand {
@@ -153,7 +114,8 @@ test "the list and the total follow a plain model, whatever is opened, finished 
       }
     }
 
-    saves = read_saves(json.encode(saves)) else panic("it was just written")
+    saves =
+      read_old_save(json.encode(as_old_save(saves)))?.upgraded() else panic("it was just written")
     expect lines(saves) == listed.map(number => ("S-{number}", earned.get(number)))
     expect saves.total_stars() == earned.values().sum(stars => Int(stars))
     expect saves.last_crate()?.number == visited.first_where(number => listed.has(number))

@@ -17,8 +17,8 @@ import ./vault { vault }
 
 pub live saves = vault(on.outside_change: follow_other_tab())
 
-var resumed = @saves.value.refuge(@saves.value.current)
-var opened = saved_or_new(@resumed else @saves.value.current).restore()
+var resumed = @saves.value.refuge(@saves.value.location.last_case())
+var opened = saved_or_new(@resumed else @saves.value.location.last_case()).restore()
 var is_narrow = is_narrow_window()
 var has_touch_screen = Window.matches_media("(pointer: coarse)")
 pub live is_touch = @is_narrow or @has_touch_screen
@@ -27,13 +27,13 @@ pub var game = @opened.0
 pub live case: Case = @game.case
 
 // While it has no crate to show, the Storeroom's welcome is shown in place of the game.
-pub var is_in_empty_storeroom = @saves.value.is_in_empty_storeroom or @resumed is none
+pub var is_in_empty_storeroom = @saves.value.location is :welcome(_) or @resumed is none
 
 // What was last typed, or linked to, wasn't a code.
 pub var is_code_refused = false
 
 // This tray's saved game, as this tab last read it or wrote it.
-var last_known = @saves.value.game(@case)
+var last_seen = @saves.value.game(@case)
 
 live courses: List<Course> = @game.inquiry.tray.courses()
 
@@ -67,7 +67,7 @@ fn load(saved: SavedGame) {
   @selected = none
   @just_joined = none
   @game = restored
-  @last_known = @saves.value.game(saved.case)
+  @last_seen = @saves.value.game(saved.case)
   @bench = bench_for(layout)
   @history.clear()
 }
@@ -75,18 +75,18 @@ fn load(saved: SavedGame) {
 fn save_step() { save(SavedGame(@game, @bench.layout)) }
 
 // A game that's only been looked at stays just as it was saved, even by an earlier release.
-fn save_visit() { save(@last_known else SavedGame(@game, @bench.layout)) }
+fn save_visit() { save(@last_seen else SavedGame(@game, @bench.layout)) }
 
 // If another tab has moved the game on or thrown it out unheard, this one's step is dropped and it
 // catches up.
 fn save(take saved: SavedGame) {
-  (stars, known, is_away) = (@game.inquiry.stars(), @last_known, @is_in_empty_storeroom)
+  (stars, seen, is_away) = (@game.inquiry.stars(), @last_seen, @is_in_empty_storeroom)
   is_kept = @saves.change(saved.case, it => {
-    (it.current, it.is_in_empty_storeroom) = (saved.case, is_away)
-    not it.is_thrown_out(saved.case) and it.keep(saved, stars, known)
+    it.visit(if is_away { :welcome(saved.case) } else { :at(saved.case) })
+    not it.is_thrown_out(saved.case) and it.keep(saved, stars, seen)
   })
 
-  if is_kept { @last_known = saved } else { follow_other_tab() }
+  if is_kept { @last_seen = saved } else { follow_other_tab() }
 }
 
 // A deal has to look the same when it's next opened, even if nothing has been moved.
@@ -98,7 +98,7 @@ task keep_the_first_deal {
 fn follow_other_tab() {
   leave_if_thrown_out()
   saved = @saves.value.game(@case) else return
-  if saved != @last_known { load(saved) }
+  if saved != @last_seen { load(saved) }
 }
 
 // This saves nothing, since a tab that has only heard the news would race the one that sent it.

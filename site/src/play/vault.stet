@@ -3,15 +3,16 @@ import json
 import storage
 import widgets/toasts
 import ../rules/catalog { Case }
-import ./entries { Entry, Key, assembled, entries_in, key_prefix, next_turn, read_key, writes_for }
-import ./saves { Saves, read_saves }
+import ./entries { Entry, Key, assembled, entries_in, key_prefix, next_stamp, read_key, writes_for }
+import ./old_save { OldSave, read_old_save }
+import ./saves { Saves }
 
 pub helper vault(on.outside_change) {
   // Earlier releases kept everything under this key. It's never written now.
-  live earlier = storage.slot(
+  live old_save = storage.slot(
     "one-pot-or-two",
-    Saves {},
-    from_text: read_saves,
+    OldSave {},
+    from_text: read_old_save,
     on.outside_change: on.outside_change(),
   )
 
@@ -19,13 +20,16 @@ pub helper vault(on.outside_change) {
 
   // What storage held when this tab last read it or wrote it, so that only changes are parsed.
   var texts = stored_texts()
-  var known = entries_in(@texts)
+
+  // What those texts say, with any changes that haven't been written yet.
+  var entries = entries_in(@texts)
 
   // These couldn't be written. The game goes on with them, and the next change tries again.
   var unsaved = List<Key>()
   var failures = 0
 
-  pub live value = assembled(@earlier.value, @known)
+  live earlier = @old_save.value.upgraded()
+  pub live value = assembled(@earlier, @entries)
 
   task warn_of_failure {
     run while not @unsaved.is_empty()
@@ -39,18 +43,18 @@ pub helper vault(on.outside_change) {
   }
 
   pub fn catch_up() {
-    @earlier.read_again()
+    @old_save.read_again()
     now = stored_texts()
     changed = now.filter((name, text) => @texts.get(name) != text)
     gone = @texts.keys().filter(name => not now.has(name))
     if changed.is_empty() and gone.is_empty() { return }
 
     for key in (changed.keys() + gone).filter_map(read_key) {
-      _ = @known.swap_remove(key)
+      _ = @entries.swap_remove(key)
       @unsaved.retain(other => other != key)
     }
 
-    for key, entry in entries_in(changed) { @known[key] = entry }
+    for key, entry in entries_in(changed) { @entries[key] = entry }
     @texts = now
     on.outside_change()
   }
@@ -61,8 +65,8 @@ pub helper vault(on.outside_change) {
     catch_up()
     var after = copy @value
     outcome = make_change(edit after)
-    for (key, entry) in writes_for(case, @value, after, next_turn(@known)) {
-      if entry is some(new) { @known[key] = new } else { _ = @known.swap_remove(key) }
+    for (key, entry) in writes_for(case, @value, after, next_stamp(@entries)) {
+      if entry is some(new) { @entries[key] = new } else { _ = @entries.swap_remove(key) }
       if not @unsaved.has(key) { @unsaved.push(key) }
     }
 
@@ -73,7 +77,7 @@ pub helper vault(on.outside_change) {
   // It stops at a failure, so that a deal isn't removed before the play that replaces it is saved.
   fn write_unsaved() {
     while @unsaved.first() is some(key) {
-      (name, text) = (key.text(), @known.get(key).map(entry => json.encode(entry)))
+      (name, text) = (key.text(), @entries.get(key).map(entry => json.encode(entry)))
       if not Storage.set(:local, name, text) {
         @failures += 1
         return

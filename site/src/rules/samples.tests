@@ -1,4 +1,4 @@
-// What the tests of the rules share: numbers to generate, and small sets of courses.
+// What the tests of the rules share: values to generate, and small sets of courses.
 import ./codes { Code, CrateNumber }
 import ./evidence { neighbors_across, status }
 import ./inquiry { Inquiry }
@@ -15,6 +15,9 @@ pub type Pick = Int where 0 <= it < 1000
 pub type FewNumber = Int where 1 <= it <= 4
 
 pub fn small(number: CrateNumber) -> Code { Code { size: :small, number } }
+
+// None of these is right for any part of a save.
+pub const junk: List<Text> = [`"x"`, "1.5", "1e999", "[[0]]", `{"case":7}`, `{"a":1,"a":2}`]
 
 pub const contour = Contour { radius: 50, flare: 0 }
 

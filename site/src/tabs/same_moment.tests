@@ -8,8 +8,8 @@ import ../helpers {
   truth_of, visit,
 }
 import ../play/game { Game }
+import ../play/old_save { OldSave }
 import ../play/saved_game { SavedGame }
-import ../play/saves { Saves }
 import ../rules/catalog { Case, place }
 import ../rules/codes { CrateNumber }
 import ../rules/samples { small }
@@ -142,7 +142,7 @@ fn open_old_games() -> BrowserTab {
   })
 
   crates = games.filter_map(game => game.case.code())
-  open_old_save(json.encode(Saves {
+  open_old_save(json.encode(OldSave {
     current: crate(1),
     games,
     crates,
