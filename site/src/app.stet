@@ -1,7 +1,10 @@
 import widgets/tabs
 import widgets/toasts
 import ./play/commands
+import ./play/device
 import ./play/guidance { guidance }
+import ./play/location { Location }
+import ./play/navigation
 import ./play/session
 import ./rules/catalog { Case, place, six_trays }
 import ./views/exhibition { Exhibition }
@@ -12,7 +15,7 @@ import ./views/report { Submission }
 import ./views/rivals { Rivals }
 import ./views/shard { ShardDefinitions }
 import ./views/stars { StarRow }
-import ./views/storeroom { EmptyStoreroom, Shelves, StarTotal }
+import ./views/storeroom { Shelves, StarTotal, Welcome }
 import ./views/toolbar { Toolbar }
 import ./views/tray { Tray }
 
@@ -20,10 +23,13 @@ type Tab = tray(Case) | storeroom
 
 const all_tabs: List<Tab> = six_trays.map(case => Tab.tray(case)) + [Tab.storeroom]
 
-live is_in_storeroom = session.is_in_empty_storeroom or session.case is :crate(_)
+table tab_for(location: Location) -> Tab {
+  :at(:crate(_)) or :welcome(_) => :storeroom
+  :at(case)                     => :tray(case)
+}
 
 view Page() {
-  <div class="page" on.keydown={commands.press(event)}>
+  <div class="page" on.keydown={if session.location is :at(_) { commands.press(event) }}>
     <ShardDefinitions shapes={session.felt.shapes}/>
     <header id="top" class="masthead">
       <h1>"One Pot or Two"</h1>
@@ -31,8 +37,10 @@ view Page() {
         id="trays"
         aria-label="Trays"
         items={all_tabs}
-        selected={if @is_in_storeroom { Tab.storeroom } else { Tab.tray(session.case) }}
-        on.select={if value is :tray(case) { session.open(case) } else { session.open_storeroom() }}
+        selected={tab_for(session.location)}
+        on.select={
+          if value is :tray(case) { navigation.go_to(case) } else { navigation.go_to_storeroom() }
+        }
       >
         view label(tab) {
           name = if tab is :tray(case) { place(case) } else { "Storeroom" }
@@ -48,11 +56,12 @@ view Page() {
     </header>
     <main>
       <tabs.Panel id="trays">
-        if @is_in_storeroom { <Shelves/> }
-        if session.is_in_empty_storeroom {
-          <EmptyStoreroom/>
+        shown = session.location.shown_case()
+        if tab_for(session.location) == :storeroom { <Shelves open_code={shown?.code()}/> }
+        if shown is some(case) {
+          <Room key={"{place(case)} {session.game.seed}"}/>
         } else {
-          <Room key={"{place(session.case)} {session.game.seed}"}/>
+          <Welcome/>
         }
       </tabs.Panel>
     </main>
@@ -91,7 +100,7 @@ view Workroom() {
           session.game,
           session.bench.layout,
           session.just_joined,
-          is_touch: session.is_touch,
+          is_touch: device.is_touch,
         )}
       </p>
       <Rivals/>

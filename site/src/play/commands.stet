@@ -17,8 +17,8 @@ pub fn press(event: KeyEvent) {
   // The pots that were submitted stay as they are.
   if session.game.inquiry.report is not none { return }
 
-  // So does a game that's out of sight, or one that's beside a code that's being typed.
-  if session.is_in_empty_storeroom or event.in_text_field { return }
+  // So does a game that's beside a code that's being typed.
+  if event.in_text_field { return }
 
   chosen = @listener.press(event, all) else return
   match chosen {

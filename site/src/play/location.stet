@@ -11,3 +11,7 @@ pub fn Location.last_case(self) -> Case {
     :at(case) | :welcome(case) => case
   }
 }
+
+pub fn Location.shown_case(self) -> Case? {
+  if self is :at(case) { case } else { none }
+}

@@ -151,6 +151,12 @@ pub fn Saves.refuge(self, case: Case) -> Case? {
   Case.crate(try @listed_codes().first())
 }
 
+// Where the page opens.
+pub fn Saves.resumed_location(self) -> Location {
+  case = @refuge(@location.last_case()) else return :welcome(@location.last_case())
+  if @location is :welcome(_) { :welcome(case) } else { :at(case) }
+}
+
 pub fn Saves.throw_out(edit self, code: Code) {
   // That crate leaves the list, and the others keep their order.
   claim @listed_codes() == (old @listed_codes()).filter(other => other != code)

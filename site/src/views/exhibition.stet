@@ -1,4 +1,5 @@
 // The end of a tray: the originals on display, and the curator's verdict.
+import ../play/navigation
 import ../play/session
 import ../play/words
 import ../rules/catalog { place, six_trays }
@@ -45,14 +46,18 @@ pub view Exhibition(report: Report, originals: Layout) {
 view Onward() {
   if session.case is :crate(code) {
     <footer class="row">
-      <button class="primary" on.click={session.open_new_crate(code.size)}>"Another crate"</button>
+      <button class="primary" on.click={navigation.go_to_new_crate(code.size)}>
+        "Another crate"
+      </button>
     </footer>
   } else {
     <footer class="row">
       if six_trays.find(session.case) is some(at) and six_trays.get(at + 1) is some(next) {
-        <button class="primary" on.click={session.open(next)}>"On to the {place(next)}"</button>
+        <button class="primary" on.click={navigation.go_to(next)}>"On to the {place(next)}"</button>
       } else {
-        <button class="primary" on.click={session.open_storeroom()}>"On to the Storeroom"</button>
+        <button class="primary" on.click={navigation.go_to_storeroom()}>
+          "On to the Storeroom"
+        </button>
       }
       <button on.click={session.deal_again()}>"Deal this tray again"</button>
     </footer>

@@ -1,16 +1,15 @@
 // The Storeroom's own controls: the ways to open a crate and to share it, and the list of those
 // that have been opened and not thrown out.
-import browser
 import icons { Icon }
-import router
 import widgets/toasts
+import ../play/links
+import ../play/navigation
 import ../play/saves { ListedCrate }
 import ../play/session
 import ../rules/codes { Code, CrateSize }
 import ./stars { StarRow }
 
 live crates = session.saves.value.listed_crates()
-live open_code = if session.is_in_empty_storeroom { none } else { session.case.code() }
 
 pub view StarTotal() {
   live total = session.saves.value.total_stars()
@@ -20,9 +19,9 @@ pub view StarTotal() {
   </span>
 }
 
-pub view Shelves() {
+pub view Shelves(open_code: Code?) {
   <section id="shelves" class="shelves" tabindex="-1" aria-label="Storeroom">
-    if @open_code is some(code) {
+    if open_code is some(code) {
       <div class="row">
         <h2>"Crate " <span class="code">{code.text()}</span></h2>
         <button class="ghost" on.click={copy_link(code)}>
@@ -33,29 +32,33 @@ pub view Shelves() {
     <div class="row" role="group" aria-labelledby="new-crate">
       <span id="new-crate" class="muted">"New crate"</span>
       for size in CrateSize.all {
-        <button id="new-{size.name}" on.click={session.open_new_crate(size)}>{size.label}</button>
+        <button id="new-{size.name}" on.click={navigation.go_to_new_crate(size)}>
+          {size.label}
+        </button>
       }
     </div>
     <CodeForm/>
     if not @crates.is_empty() {
       <ol class="crates" aria-label="Your crates">
-        for line in @crates key line.code.text() { <Line line={line}/> }
+        for line in @crates key line.code.text() {
+          <Line line={line} is_open={line.code == open_code}/>
+        }
       </ol>
     }
-    if session.is_code_refused {
+    if links.is_code_refused {
       <p id="refusal" role="alert">"That isn't a crate's code. One looks like M-4821."</p>
     }
   </section>
 }
 
-view Line(line: ListedCrate) {
+view Line(line: ListedCrate, is_open: Bool) {
   live label = "Throw out {line.code.text()}"
 
   <li>
     <button
       class="plain crate"
-      aria-current={if @open_code == line.code { "true" }}
-      on.click={session.open(:crate(line.code))}
+      aria-current={if is_open { "true" }}
+      on.click={navigation.go_to(:crate(line.code))}
     >
       <b>{line.code.text()}</b>
       if line.stars is some(stars) {
@@ -80,7 +83,7 @@ view Line(line: ListedCrate) {
 // click or a tap it shows no ring, so it goes where Space and Enter press nothing.
 fn throw_out(code: Code, is_by_pointer: Bool) {
   at = @crates.find_where(line => line.code == code) else return
-  session.throw_out(code)
+  navigation.throw_out(code)
   if is_by_pointer { return Window.focus("shelves") }
   next = @crates.get(at) else @crates.last()
   Window.focus(if next is some(line) { "throw-out-{line.code.text()}" } else { "new-small" })
@@ -89,7 +92,7 @@ fn throw_out(code: Code, is_by_pointer: Bool) {
 action copy_link(code: Code) {
   skip if running
 
-  link = "{window.origin}{router.url.cut('#').0.cut('?').0}?crate={code.text()}"
+  link = links.link_to(code)
   if await Clipboard.write(link) {
     toasts.show("Copied the link to {code.text()}.", kind: :success)
   } else {
@@ -101,8 +104,8 @@ view CodeForm() {
   var typed = ""
 
   fn open_typed() {
-    session.open_code(@typed)
-    if not session.is_code_refused { @typed = "" }
+    navigation.go_to_code(@typed)
+    if not links.is_code_refused { @typed = "" }
   }
 
   <form class="row" on.submit={open_typed()}>
@@ -112,15 +115,15 @@ view CodeForm() {
       autocomplete="off"
       autocapitalize="characters"
       spellcheck="false"
-      aria-invalid={session.is_code_refused}
-      aria-describedby={if session.is_code_refused { "refusal" }}
+      aria-invalid={links.is_code_refused}
+      aria-describedby={if links.is_code_refused { "refusal" }}
       value={edit @typed}
     />
     <button>"Open"</button>
   </form>
 }
 
-pub view EmptyStoreroom() {
+pub view Welcome() {
   <section class="sheet welcome">
     <h2>"Crates that nobody has opened"</h2>
     <p>"Choose a size, and you'll get a tray that you haven't seen. There's one try at each."</p>
