@@ -4,6 +4,7 @@ import ./play/commands
 import ./play/device
 import ./play/guidance { guidance }
 import ./play/location { Location }
+import ./play/mending
 import ./play/navigation
 import ./play/session
 import ./rules/catalog { Case, place, six_trays }
@@ -91,7 +92,7 @@ view Workroom() {
   <div class="workroom">
     <section class="bench" aria-label="Workbench">
       <header>
-        <p class="story">{catalog.story(session.case)}</p>
+        <p class="story">{catalog.story(session.game.case)}</p>
         <Toolbar/>
       </header>
       <Tray/>
@@ -99,7 +100,7 @@ view Workroom() {
         {guidance(
           session.game,
           session.bench.layout,
-          session.just_joined,
+          mending.just_joined,
           is_touch: device.is_touch,
         )}
       </p>
@@ -108,7 +109,7 @@ view Workroom() {
     <aside class="desk">
       <Laboratory/>
       <Results><Submission/></Results>
-      if session.selected is some(shard) {
+      if mending.selected is some(shard) {
         <Neighbors shard={shard}/>
       } else {
         <section class="sheet"><h2>"Which pots really existed?"</h2><Steps/></section>

@@ -1,5 +1,6 @@
 // The keyboard's shortcuts.
 import widgets/shortcuts { Command }
+import ./mending
 import ./session
 
 pub type Action = turn | lift | undo | deselect
@@ -22,9 +23,9 @@ pub fn press(event: KeyEvent) {
 
   chosen = @listener.press(event, all) else return
   match chosen {
-    :turn => session.turn(session.selected else return)
-    :lift => session.lift(session.selected else return)
-    :undo => session.undo()
-    :deselect => session.select(none)
+    :turn => mending.turn(mending.selected else return)
+    :lift => mending.lift(mending.selected else return)
+    :undo => mending.undo()
+    :deselect => mending.select(none)
   }
 }

@@ -3,6 +3,7 @@ import page
 import ../art/geometry { Point, point }
 import ../rules/shards { Shard }
 import ./grip { Grip }
+import ./mending
 import ./session
 
 // A press has to move this many pixels before it counts as a drag.
@@ -28,14 +29,14 @@ task let_go_when_the_bench_changes {
 }
 
 task let_go_when_deselected {
-  run while session.selected is none
+  run while mending.selected is none
 
   let_go()
 }
 
 pub fn take_hold(shard: Shard, event: PointerEvent) {
   if event.button != 0 or @grip is not none { return }
-  session.select(shard)
+  mending.select(shard)
   @grip = Grip(session.felt, session.bench, shard)
   @pointer = event.id
   @pressed_at = point(event.client_x, event.client_y)
@@ -61,7 +62,7 @@ pub fn drag(event: PointerEvent) {
 
 pub fn put_down(event: PointerEvent) {
   if event.id != @pointer { return }
-  if @grip is some(held) and @shift is some(by) { session.drop(held, by) }
+  if @grip is some(held) and @shift is some(by) { mending.drop(held, by) }
   let_go()
 }
 

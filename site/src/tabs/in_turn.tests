@@ -18,6 +18,15 @@ test "two tabs share one tray's hours, and leave each other's other trays alone"
   expect third.texts(css(".tally")) == ["1 of 4 found"] and third.is_enabled("Undo")
 }
 
+test "another tab's move empties Undo, and lets go of the selected shard" {
+  (tab, other) = (open_both(), open_tab("/"))
+  tab.press_in(shard(4), "enter")
+  expect tab.is_enabled("Undo") and tab.is_enabled("Turn over")
+  other.click("Scatter")
+  wait(1s)
+  expect tab.is_disabled("Undo") and tab.is_disabled("Turn over") and other.is_enabled("Undo")
+}
+
 test "tabs that take turns without a pause lose no result, and overspend no hours" {
   first = open_deal(:kitchen, 4)
   (second, third) = (open_tab("/"), open_tab("/"))

@@ -1,4 +1,5 @@
 // What's drawn on a shard in the tray: the standing of its edges, and its results.
+import ../play/mending
 import ../play/session
 import ../play/tags { Tag, letter_width, line_height }
 import ../play/words
@@ -15,7 +16,7 @@ live is_whole = @layout.is_whole()
 // the neighbor that it has, though it's only a rim or a foot once the pots are whole.
 fn mark_of(edge: Edge) -> Mark? {
   is_open = @layout.partner(edge) is none
-  if is_open and not @is_whole and session.selected is some(shard) {
+  if is_open and not @is_whole and mending.selected is some(shard) {
     side = try Side.all.first_where(side => moves.fit(@layout, edge, Edge { shard, side }))
     return judged(edge, :edge(Edge { shard, side })) else Mark.fits
   }

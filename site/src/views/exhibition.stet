@@ -44,7 +44,7 @@ pub view Exhibition(report: Report, originals: Layout) {
 }
 
 view Onward() {
-  if session.case is :crate(code) {
+  if session.game.case is :crate(code) {
     <footer class="row">
       <button class="primary" on.click={navigation.go_to_new_crate(code.size)}>
         "Another crate"
@@ -52,7 +52,7 @@ view Onward() {
     </footer>
   } else {
     <footer class="row">
-      if six_trays.find(session.case) is some(at) and six_trays.get(at + 1) is some(next) {
+      if six_trays.find(session.game.case) is some(at) and six_trays.get(at + 1) is some(next) {
         <button class="primary" on.click={navigation.go_to(next)}>"On to the {place(next)}"</button>
       } else {
         <button class="primary" on.click={navigation.go_to_storeroom()}>

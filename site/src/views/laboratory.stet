@@ -1,5 +1,6 @@
 // The budget, the tests that can be run on the selected shard, and the results so far.
 import icons { Icon }
+import ../play/mending
 import ../play/session
 import ../play/words
 import ../rules/lab { Finding, Method, Test, foot_mm }
@@ -38,7 +39,7 @@ pub view Laboratory() {
       </span>
       <span class="hours">"{@left} of {words.hours(@budget)} left"</span>
     </header>
-    if session.selected is none {
+    if mending.selected is none {
       <p class="muted prompt">"Choose a shard on the tray to test it."</p>
     }
     <ul class="methods">
@@ -48,7 +49,7 @@ pub view Laboratory() {
 }
 
 view Offer(method: Method) {
-  live test = session.selected.map(shard => Test { shard, method })
+  live test = mending.selected.map(shard => Test { shard, method })
   live refusal = session.game.inquiry.refusal(@test else Test { shard: 0, method })
 
   <li data-method={method}>

@@ -1,4 +1,5 @@
 // What could lie beyond each edge of the selected shard, and what the results say about it.
+import ../play/mending
 import ../play/session
 import ../play/words
 import ../rules/evidence { Neighbor }
@@ -49,7 +50,7 @@ view Candidate(edge: Edge, neighbor: Neighbor) {
       <button
         class="small"
         class.joined={is_joined}
-        on.click={if is_joined { session.part(edge) } else { session.join(edge, other) }}
+        on.click={if is_joined { mending.part(edge) } else { mending.join(edge, other) }}
       >
         if is_joined { "Part from {@name}" } else { "Join {@name}" }
       </button>

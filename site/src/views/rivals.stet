@@ -1,5 +1,6 @@
 // The reconstructions that have been found, and blanks for those that haven't.
 import icons { Icon }
+import ../play/mending
 import ../play/session
 import ../play/words
 import ../rules/layout { Layout }
@@ -24,7 +25,7 @@ pub view Rivals() {
         class="ghost small"
         disabled={@found == @total or not @will_help}
         aria-describedby={if not @will_help { "colleague" }}
-        on.click={session.ask_colleague()}
+        on.click={mending.ask_colleague()}
       >
         <Icon name={icons.pencil}/>"Ask a colleague for one"
       </button>
@@ -48,14 +49,14 @@ view Rival(number: Int, layout: Layout) {
       aria-describedby="caption-{number}"
       aria-label="Lay out reconstruction {number}"
       aria-pressed={layout == session.bench.layout}
-      on.click={session.lay_out(layout)}
+      on.click={mending.lay_out(layout)}
     >
       <span class="numeral">{number}</span>
       <Sketch
         layout={layout}
         shapes={session.felt.shapes}
         frame={@frame}
-        marked={session.selected}
+        marked={mending.selected}
       />
       <small id="caption-{number}" class="caption">
         if @objection is some(finding) {

@@ -1,6 +1,7 @@
 // The felt, with the shards on it to drag, turn and part.
 import icons { Icon }
 import ../play/dragging
+import ../play/mending
 import ../play/session
 import ../play/tags { scissors_spot }
 import ../rules/shards { Edge, Shard }
@@ -14,7 +15,7 @@ pub view Tray() {
       role="group"
       aria-label="Tray of shards"
       viewBox="0 0 {session.felt.size.x} {session.felt.size.y}"
-      on.pointerdown={if event.target_is_self and dragging.grip is none { session.select(none) }}
+      on.pointerdown={if event.target_is_self and dragging.grip is none { mending.select(none) }}
       on.pointermove={dragging.drag(event)}
       on.pointerup={dragging.put_down(event)}
       on.pointercancel={dragging.let_go()}
@@ -46,7 +47,7 @@ view Placed(shard: Shard, children: view()) {
 
 fn angle_of(shard: Shard) -> F64 {
   layout = session.bench.layout
-  is_idle = layout.piece_of(shard).size == 1 and session.selected != shard
+  is_idle = layout.piece_of(shard).size == 1 and mending.selected != shard
   tilt = if is_idle { session.felt.shapes[shard].tilt } else { 0.0 }
   tilt + (if layout.places[shard].is_turned { 180.0 } else { 0.0 })
 }
@@ -69,13 +70,13 @@ view Handle(shard: Shard) {
       role="button"
       tabindex="0"
       aria-label="Shard {session.game.letter(shard)}"
-      aria-pressed={session.selected == shard}
+      aria-pressed={mending.selected == shard}
       on.pointerdown={dragging.take_hold(shard, event)}
       on.pointermove={}
-      on.click={session.select(shard)}
-      on.dblclick={session.turn(shard)}
-      on.keydown.enter={session.select(shard)}
-      on.keydown.space.prevent={session.select(shard)}
+      on.click={mending.select(shard)}
+      on.dblclick={mending.turn(shard)}
+      on.keydown.enter={mending.select(shard)}
+      on.keydown.space.prevent={mending.select(shard)}
     >
       <Face shard={shard}/>
     </g>
@@ -83,7 +84,7 @@ view Handle(shard: Shard) {
 }
 
 view Face(shard: Shard) {
-  <g class="face" class.selected={session.selected == shard}>
+  <g class="face" class.selected={mending.selected == shard}>
     <g class="turning" style.transform="rotate({angle_of(shard)}deg)">
       <Pottery shard={shard} shape={session.felt.shapes[shard]}/>
       <EdgeMarks shard={shard}/>
@@ -120,7 +121,7 @@ view Carried() {
 
 // A button beside each break that runs across the selected piece.
 view Breaks() {
-  shard = session.selected else return
+  shard = mending.selected else return
 
   for edge in session.bench.layout.breaks_across(shard) key edge.shard { <Scissors edge={edge}/> }
 }
@@ -143,12 +144,12 @@ view Scissors(edge: Edge) {
     // Nor does such a tap give them the focus.
     on.mousedown={if not @has_been_pressed { event.prevent_default() }}
     // A screen reader's click may come with no press, and then has no count.
-    on.click={if @has_been_pressed or event.click_count == 0 { session.part(edge) }}
-    on.keydown.enter={session.part(edge)}
+    on.click={if @has_been_pressed or event.click_count == 0 { mending.part(edge) }}
+    on.keydown.enter={mending.part(edge)}
     // As on a real button, Space acts when it's let go. Its repeats would otherwise outlast these
     // scissors, and scroll the page.
     on.keydown.space.prevent={}
-    on.keyup.space={session.part(edge)}
+    on.keyup.space={mending.part(edge)}
   >
     <circle r="16"/>
     <g transform="translate(-9 -9)"><Icon name={icons.scissors}/></g>
