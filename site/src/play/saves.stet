@@ -89,6 +89,8 @@ fn Saves.listed_codes(self) -> List<Code> {
   opened = @opened_crates().keys().reversed()
   prove every code: Code {
     opened.count(it => it == code) == (if @has_opened(code) { 1 } else { 0 })
+  } by {
+    each_comes_once(@opened_crates(), code)
   }
 
   prove every code: Code {

@@ -16,3 +16,7 @@ proof fn leaving_out_keeps_counts(codes: [Code], out: Set<Code>, code: Code) {
 
   if codes.size > 0 { leaving_out_keeps_counts(codes[..codes.size - 1], out, code) }
 }
+
+proof fn each_comes_once(codes: Set<Code>, code: Code) {
+  claim codes.keys().reversed().count(it => it == code) == (if codes.has(code) { 1 } else { 0 })
+}
