@@ -1,9 +1,6 @@
 // One deal of a tray, and the reconstructions that the player has found so far.
 import ../rules/catalog { Case }
-import ../rules/evidence {
-  Neighbor, Status, are_grounds, has_neighbor, is_less_likely, is_possible, makes_likelier, narrows,
-  refute,
-}
+import ../rules/evidence { Neighbor, Status, has_neighbor }
 import ../rules/inquiry { Inquiry }
 import ../rules/lab { Finding, Reading, Test, predict, reading_in }
 import ../rules/layout { Layout }
@@ -96,14 +93,13 @@ pub fn Game.candidates(self, edge: Edge) -> List<Neighbor> {
   fits.map(other => Neighbor.edge(other)) + endings
 }
 
-// What the results say about a neighbor. A join that's strengthened from either side counts.
+// What the player's results say about a neighbor.
 pub fn Game.status(self, edge: Edge, neighbor: Neighbor) -> Status {
   spec findings = @inquiry.findings
   spec assemblies = @inquiry.tray.assemblies
 
-  // It's ruled out just when the player's results refute it, and names the fewest that do.
-  claim (result is :ruled_out(_)) == refute(findings, assemblies, edge, neighbor)
-  claim if result is :ruled_out(named) { are_grounds(named, findings, assemblies, edge, neighbor) }
+  // So all that's claimed of that function holds of what the player is told.
+  claim result == evidence.status(findings, assemblies, edge, neighbor)
 
   // A join that really existed is never ruled out.
   claim if has_neighbor(@inquiry.real_pots(), edge, neighbor) { result is not :ruled_out(_) }
@@ -117,33 +113,7 @@ pub fn Game.status(self, edge: Edge, neighbor: Neighbor) -> Status {
         and any rival in assemblies { has_neighbor(rival, edge, neighbor) })
   }
 
-  // No result is said to strengthen a join unless it has made that join likelier.
-  claim if result is :strengthened(finding) { makes_likelier(finding, assemblies, edge, neighbor) }
-
-  // Nor is a join ever strengthened while it's less likely than it was before any test.
-  claim if result is :strengthened(_) { not is_less_likely(findings, assemblies, edge, neighbor) }
-
-  // It's strengthened just when it's still possible and no less likely, and a result that makes it
-  // likelier contradicts a rival for either of its edges.
-  claim (result is :strengthened(_))
-    == (is_possible(findings, assemblies, edge, neighbor)
-      and not is_less_likely(findings, assemblies, edge, neighbor)
-      and any finding in findings { supports(finding, assemblies, edge, neighbor) })
-  claim if result is :strengthened(finding) {
-    findings.has(finding) and supports(finding, assemblies, edge, neighbor)
-  }
-
-  ours = evidence.status(@inquiry.findings, @assemblies(), edge, neighbor)
-  :edge(other) = neighbor else return ours
-  if ours != :open { return ours }
-  proof evidence.likelihood_is_mutual(findings, assemblies, edge, other)
-  evidence.status(@inquiry.findings, @assemblies(), other, :edge(edge))
-}
-
-spec fn supports(finding: Finding, assemblies: [Layout], edge: Edge, neighbor: Neighbor) -> Bool {
-  makes_likelier(finding, assemblies, edge, neighbor)
-    and (narrows(finding, assemblies, edge)
-      or (neighbor is :edge(other) and narrows(finding, assemblies, other)))
+  evidence.status(@inquiry.findings, @assemblies(), edge, neighbor)
 }
 
 pub fn Game.objection(self, layout: Layout) -> Finding? {

@@ -46,7 +46,8 @@ test "a join that only its other edge has a result for is strengthened too" {
   var game = Game(:kitchen, 3)
   finding = game.inquiry.run(Test { shard: 6, method: :marks })
   (below, above) = (Edge { shard: 4, side: :dotted }, Edge { shard: 7, side: :dotted })
-  expect evidence.status([finding], game.assemblies(), below, :edge(above)) == :open
+  rivals = evidence.neighbors_across(game.assemblies(), below)
+  expect rivals.all(rival => game.status(below, rival) is not :ruled_out(_))
   expect game.status(below, :edge(above)) == :strengthened(finding)
   expect game.status(above, :edge(below)) == :strengthened(finding)
   expect game.status(below, :rim) == :open and game.status(above, :rim) == :ruled_out([finding])

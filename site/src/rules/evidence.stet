@@ -114,6 +114,13 @@ spec fn suits_all(findings: [Finding], layout: Layout) -> Bool {
   every finding in findings { finding.suits(layout) }
 }
 
+// The result makes the join likelier, and contradicts a rival for either of its edges.
+spec fn supports(finding: Finding, assemblies: [Layout], edge: Edge, neighbor: Neighbor) -> Bool {
+  makes_likelier(finding, assemblies, edge, neighbor)
+    and (narrows(finding, assemblies, edge)
+      or (neighbor is :edge(other) and narrows(finding, assemblies, other)))
+}
+
 pub fn neighbor_in(layout: Layout, edge: Edge) -> Neighbor {
   claim every neighbor: Neighbor { (neighbor == result) == has_neighbor(layout, edge, neighbor) }
 
@@ -150,19 +157,14 @@ pub fn status(findings: [Finding], assemblies: [Layout], edge: Edge, neighbor: N
   claim if result is :ruled_out(named) { are_grounds(named, findings, assemblies, edge, neighbor) }
 
   // It's strengthened just when it's still possible and no less likely than at first, and a result
-  // both contradicts one of its rivals and makes it likelier.
-  claim if result is :strengthened(finding) {
-    findings.has(finding)
-      and narrows(finding, assemblies, edge)
-      and makes_likelier(finding, assemblies, edge, neighbor)
-  }
-
+  // supports it. That result is named.
   claim (result is :strengthened(_))
     == (is_possible(findings, assemblies, edge, neighbor)
       and not is_less_likely(findings, assemblies, edge, neighbor)
-      and any finding in findings {
-        narrows(finding, assemblies, edge) and makes_likelier(finding, assemblies, edge, neighbor)
-      })
+      and any finding in findings { supports(finding, assemblies, edge, neighbor) })
+  claim if result is :strengthened(finding) {
+    findings.has(finding) and supports(finding, assemblies, edge, neighbor)
+  }
 
   if grounds(findings, assemblies, edge, neighbor) is some(named) { return :ruled_out(named) }
   supporter = supporter(findings, assemblies, edge, neighbor) else return :open
@@ -238,9 +240,8 @@ pub proof fn no_named_result_is_spare(
   }
 }
 
-// A result strengthens a join that's still possible by ruling out a rival for the same edge, unless
-// it has hit the join's own assemblies as hard as the rest, or all the results have hit them
-// harder.
+// The result that strengthens the join. One that rules out a rival for this edge is named before
+// one that only does so for the edge that it meets.
 fn supporter(
   findings: [Finding],
   assemblies: [Layout],
@@ -249,36 +250,29 @@ fn supporter(
 ) -> Finding? {
   is_standing =
     assemblies.any(layout => neighbor_in(layout, edge) == neighbor and survives(findings, layout))
-  if not is_standing or has_lost_ground(findings, assemblies, edge, neighbor) { return none }
+  if not is_standing or gain(findings, assemblies, edge, neighbor) < 0 { return none }
+
+  favoring = findings.filter(finding => gain([finding], assemblies, edge, neighbor) > 0)
+  if favoring.is_empty() { return none }
+  if first_to_narrow(favoring, assemblies, edge) is some(finding) { return finding }
+  if neighbor is :edge(other) { first_to_narrow(favoring, assemblies, other) } else { none }
+}
+
+fn first_to_narrow(findings: [Finding], assemblies: [Layout], edge: Edge) -> Finding? {
+  claim (result is none) == (every finding in findings { not narrows(finding, assemblies, edge) })
+  claim if result is some(finding) { findings.has(finding) and narrows(finding, assemblies, edge) }
+
   rivals = neighbors_across(assemblies, edge)
-  findings.first_where(finding => {
-    rivals.any(rival => rules_out(finding, assemblies, edge, rival))
-      and favors(finding, assemblies, edge, neighbor)
-  })
+  findings.first_where(finding => rivals.any(rival => rules_out(finding, assemblies, edge, rival)))
 }
 
-fn favors(finding: Finding, assemblies: [Layout], edge: Edge, neighbor: Neighbor) -> Bool {
-  claim result == makes_likelier(finding, assemblies, edge, neighbor)
-
-  having = assemblies.count(layout => neighbor_in(layout, edge) == neighbor)
-  left = assemblies.count(layout => not finding.contradicts(layout))
-  left_having = assemblies.count(
-    layout => not finding.contradicts(layout) and neighbor_in(layout, edge) == neighbor
-  )
-  prove having == assemblies.count(layout => has_neighbor(layout, edge, neighbor))
-  prove left == assemblies.count(layout => finding.suits(layout))
-  prove left_having
-    == assemblies.count(layout => finding.suits(layout) and has_neighbor(layout, edge, neighbor))
-  left_having * assemblies.size > having * left
-}
-
-fn has_lost_ground(
-  findings: [Finding],
-  assemblies: [Layout],
-  edge: Edge,
-  neighbor: Neighbor,
-) -> Bool {
-  claim result == is_less_likely(findings, assemblies, edge, neighbor)
+// This is above zero if the results leave the join in a larger share of the assemblies than it had,
+// and below zero if in a smaller one.
+fn gain(findings: [Finding], assemblies: [Layout], edge: Edge, neighbor: Neighbor) -> Int {
+  claim (result < 0) == is_less_likely(findings, assemblies, edge, neighbor)
+  claim if findings.size == 1 {
+    (result > 0) == makes_likelier(findings[0], assemblies, edge, neighbor)
+  }
 
   having = assemblies.count(layout => neighbor_in(layout, edge) == neighbor)
   left = assemblies.count(layout => survives(findings, layout))
@@ -289,10 +283,23 @@ fn has_lost_ground(
   prove left_having == assemblies.count(
     layout => suits_all(findings, layout) and has_neighbor(layout, edge, neighbor)
   )
-  left_having * assemblies.size < having * left
+  proof if findings.size == 1 {
+    count_same(
+      assemblies,
+      layout => suits_all(findings, layout),
+      layout => findings[0].suits(layout),
+    )
+    count_same(
+      assemblies,
+      layout => suits_all(findings, layout) and has_neighbor(layout, edge, neighbor),
+      layout => findings[0].suits(layout) and has_neighbor(layout, edge, neighbor),
+    )
+  }
+
+  left_having * assemblies.size - having * left
 }
 
-// A join is as likely from one of its edges as from the other.
+// A join is as likely from one of its edges as from the other, so only one is counted.
 pub proof fn likelihood_is_mutual(
   findings: [Finding],
   assemblies: [Layout],

@@ -106,7 +106,6 @@ pub fn Inquiry.refusal(self, test: Test) -> Refusal? {
 }
 
 pub fn Inquiry.run(edit self, test: Test) -> Finding {
-  claim @truth == old @truth and @tray == old @tray
   claim fails == (old @refusal(test) is not none)
   claim if fails {
     identical(self, old self)
@@ -132,7 +131,7 @@ pub fn Inquiry.submit(edit self, layout: Layout, cited_tests: [Test]) -> Verdict
       and @tray.assemblies.has(layout)
       and evidence.objection(@findings, layout) is none)
   claim if fails { identical(self, old self) } else { @report?.verdict == result }
-  claim @truth == old @truth and @tray == old @tray and @findings == old @findings
+  claim @findings == old @findings
 
   // The report has these pots, and the results of just these tests.
   claim if succeeds {
