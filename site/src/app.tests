@@ -92,6 +92,7 @@ test "Undo takes back just the last 200 moves" {
 test "the largest tray fits a phone, and keeps its joins when the window changes" {
   tab = open_deal(:kiln, 0)
   tab.click("Ask a colleague for one")
+  expect tab.attribute(css("#tray"), "viewBox") == "0 0 960 520"
   tab.resize(360, 740)
   run_test(tab, 10, "marks")
   expect tab.attribute(css("#tray"), "viewBox") == "0 0 600 800"

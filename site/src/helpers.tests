@@ -1,7 +1,7 @@
 // What the page's tests share. Shards are named here by number, as in the catalog.
 import json
 import test_tabs { BrowserTab, css, open_blank_tab, open_tab }
-import ./play/bench { dealt_layout }
+import ./play/bench { FeltSize, dealt_layout }
 import ./play/entries { Entry, Key, assembled, entries_in }
 import ./play/game { Game }
 import ./play/saved_game { SavedGame }
@@ -10,11 +10,16 @@ import ./rules/catalog { Case }
 
 pub fn shard(number: Int) -> Text { css("#shard-{number}") }
 
-// The center of a shard's letter, in the units of the wide felt.
-pub fn spot(tab: BrowserTab, number: Int) -> (F64, F64) {
-  (tray, label) = (tab.bounding_box(css("#tray")), tab.bounding_box(css("#shard-{number} .label")))
-  scale = 960.0 / tray.width
-  ((label.x + label.width / 2.0 - tray.x) * scale, (label.y + label.height / 2.0 - tray.y) * scale)
+// The middle of the one element that matches, in the units of the felt.
+pub fn middle_of(tab: BrowserTab, target: Str, felt: FeltSize) -> (F64, F64) {
+  (tray, box) = (tab.bounding_box(css("#tray")), tab.bounding_box(target))
+  scale = felt.width / tray.width
+  ((box.x + box.width / 2.0 - tray.x) * scale, (box.y + box.height / 2.0 - tray.y) * scale)
+}
+
+// The center of a shard's letter.
+pub fn spot(tab: BrowserTab, number: Int, felt: FeltSize = :wide) -> (F64, F64) {
+  middle_of(tab, css("#shard-{number} .label"), felt)
 }
 
 // Presses on one shard, and carries it to a point that's measured from another.

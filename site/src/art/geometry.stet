@@ -6,6 +6,7 @@ pub fn point(x: F64, y: F64) -> Point { Point { x, y } }
 pub fn Point.plus(self, other: Point) -> Point { point(@x + other.x, @y + other.y) }
 pub fn Point.minus(self, other: Point) -> Point { point(@x - other.x, @y - other.y) }
 pub fn Point.times(self, factor: F64) -> Point { point(@x * factor, @y * factor) }
+pub fn Point.negated(self) -> Point { @times(-1.0) }
 pub fn Point.length(self) -> F64 { @x.hypot(@y) }
 
 // The point after half a turn about the origin, if `is_turned`.

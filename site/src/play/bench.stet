@@ -1,27 +1,54 @@
 // Where each shard lies on the felt. Every move keeps the pieces on it, and out of each other's
 // way.
 import ../art/geometry { Bounds, Point, point }
-import ../art/shapes { Shape, bounds_of, lined_up, offset }
+import ../art/shapes { Shape, bounds_of, lined_up, offset, shapes_of }
 import ../rules/layout { Layout }
 import ../rules/moves
 import ../rules/pieces { is_tidy, loses_only_what_it_must }
 import ../rules/shards { Course, Edge, Shard }
 import ../rules/draws { Draw }
 
+// A phone gets the tall felt. That's drawn small, so the letters, dots, scissors and tags on it are
+// zoomed to stay legible. tray.css has the same zoom for the first three.
+pub table FeltSize | width: F64 | height: F64 | zoom: F64 {
+  wide             | 960.0      | 520.0       | 1.0
+  tall             | 600.0      | 800.0       | 1.3
+}
+
 // What stays the same from one move to the next.
-pub data Felt { size: Point, shapes: List<Shape> }
+pub data Felt { size: Point, zoom: F64, shapes: List<Shape> }
+
+pub fn Felt.new(size: FeltSize, courses: [Course]) -> Felt {
+  Felt { size: point(size.width, size.height), zoom: size.zoom, shapes: shapes_of(courses) }
+}
 
 // `spots` has the center of each shard.
 pub data Bench { layout: Layout, spots: List<Point> }
 
+// Shards and tags keep this far from the felt's sides.
 const margin = 18.0
+
+// A piece that's moved out of the way tries to leave this much felt around each of its shards.
+const clearance = 5.0
+
+// Pots that are laid out have room between them for the widest tag. A second row needs less.
+const gap_between_pots = 125.0
+const gap_between_rows = 40.0
+
+// A dealt shard lies near the middle of its cell in a grid, but unevenly enough to look tipped out.
+// These are shares of the cell's width or height.
+const least_share_of_cell = 0.42
+const spread_in_cell = 0.16
+
+// A seed's deal can never change, so nor can this.
+const chance_of_upside_down = 0.3
 
 // The shards as they're dealt: loose, each a random way up, and at least one upside down.
 pub fn dealt_layout(courses: [Course], order: [Shard], seed: Int) -> Layout {
   var rng = Draw.ways_up.generator(seed)
   var layout = Layout.loose(courses)
   for shard in order {
-    if rng.chance(0.3) { layout = moves.turned(layout, shard) }
+    if rng.chance(chance_of_upside_down) { layout = moves.turned(layout, shard) }
   }
 
   if layout.places.any(place => place.is_turned) { return layout }
@@ -36,8 +63,8 @@ pub fn Felt.scatter(self, courses: [Course], order: [Shard], seed: Int) -> Bench
   cell = point((@size.x - 2.0 * margin) / F64(columns), (@size.y - 2.0 * margin) / F64(rows))
   var spots = List.filled(order.size, Point {})
   for at, shard in order {
-    x = F64(at % columns) + 0.42 + 0.16 * rng.float()
-    y = F64(at / columns) + 0.42 + 0.16 * rng.float()
+    x = F64(at % columns) + least_share_of_cell + spread_in_cell * rng.float()
+    y = F64(at / columns) + least_share_of_cell + spread_in_cell * rng.float()
     spots[shard] = point(margin + x * cell.x, margin + y * cell.y)
   }
 
@@ -47,10 +74,10 @@ pub fn Felt.scatter(self, courses: [Course], order: [Shard], seed: Int) -> Bench
 // Stands the pieces in a row across the middle, with room for a tag between them. If the felt is
 // too narrow for that, the second stands in front of the others.
 pub fn Felt.arrange(self, layout: Layout) -> Bench {
-  var row = lined_up(layout, @shapes, 125.0)
+  var row = lined_up(layout, @shapes, gap_between_pots)
   is_crowded = bounds_of(layout, @shapes, row, layout.shards()).width() > @size.x - 2.0 * margin
   if is_crowded and layout.pieces().get(1) is some(second) {
-    drop = bounds_of(layout, @shapes, row, second).height() + 40.0
+    drop = bounds_of(layout, @shapes, row, second).height() + gap_between_rows
     for shard in second { row[shard].y += drop }
   }
 
@@ -163,19 +190,42 @@ pub fn Felt.kept_inside(self, bounds: Bounds, shift: Point) -> Point {
   point(x, y)
 }
 
-// The shift that best trades a short move against lying on other shards.
+// The shift that best trades a short move against lying on other shards. Each square unit of
+// overlap costs as much as a unit of distance, so even a small one is worth a long move.
 fn Felt.way_out(self, bench: Bench, piece: [Shard]) -> Point {
   bounds = @bounds(bench, piece)
-  own = piece.map(shard => @bounds(bench, [shard]).grown(5.0))
+  own = piece.map(shard => @bounds(bench, [shard]).grown(clearance))
   strangers = bench.layout.shards().filter(shard => not piece.has(shard))
   others = strangers.map(shard => @bounds(bench, [shard]))
 
+  @cheapest_shift(bounds, rings: piece_rings, (shift, _) => {
+    shift.length() + own.sum(box => others.sum(other => box.moved(shift).overlap(other)))
+  })
+}
+
+// A search tries places about this far apart, on rings that are as far apart.
+const search_step = 18.0
+
+// These reach about as far as the tall felt is high.
+const piece_rings = 45
+
+// Searches outward, ring by ring, for the shift that costs least and keeps the box on the felt. It
+// stops once a ring is too far out to win, taking a shift to cost at least its length less
+// `head_start`. `cost_of` is also told the cost to beat, so that it can give up early.
+pub fn Felt.cheapest_shift(
+  self,
+  box: Bounds,
+  rings: Size,
+  first_ring: Size = 0,
+  head_start: F64 = 0.0,
+  cost_of: fn(Point, F64) -> F64,
+) -> Point {
   var best = Point {}, least_cost = F64.infinity()
-  for ring in 0..45 {
-    if F64(ring) * search_step > least_cost { break }
+  for ring in first_ring..rings {
+    if F64(ring) * search_step - head_start > least_cost { break }
     for wanted in points_round(ring) {
-      shift = @kept_inside(bounds, wanted)
-      cost = shift.length() + own.sum(box => others.sum(other => box.moved(shift).overlap(other)))
+      shift = @kept_inside(box, wanted)
+      cost = cost_of(shift, least_cost)
       if cost < least_cost { (best, least_cost) = (shift, cost) }
     }
   }
@@ -183,10 +233,8 @@ fn Felt.way_out(self, bench: Bench, piece: [Shard]) -> Point {
   best
 }
 
-pub const search_step = 18.0
-
 // Points about a step apart, on a circle whose radius is `ring` steps.
-pub fn points_round(ring: Size) -> List<Point> {
+fn points_round(ring: Size) -> List<Point> {
   count = max(8 * ring, 1)
   List.filled_by(count, at => {
     angle = (360.0 * F64(at) / F64(count)).to_radians()

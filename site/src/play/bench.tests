@@ -1,13 +1,8 @@
-import ../art/shapes { shapes_of }
 import ../rules/catalog { Case, six_trays }
 import ../rules/codes { Code }
 import ../rules/samples { Pick }
 import ../rules/shards { Side }
 import ./grip { Grip }
-
-fn felt_for(case: Case, size: Point = point(960.0, 520.0)) -> Felt {
-  Felt { size, shapes: shapes_of(case.courses()) }
-}
 
 fn scattered(felt: Felt, case: Case, seed: Int) -> Bench {
   felt.scatter(case.courses(), Layout.loose(case.courses()).shards(), seed)
@@ -42,7 +37,7 @@ test "every tray and every assembly fits on a wide felt and on a tall one" {
 test "so does any crate, and each of its assemblies" (code: Code) { expect_to_fit(:crate(code)) }
 
 fn expect_to_fit(case: Case) {
-  felt = felt_for(case, each(point(960.0, 520.0), point(600.0, 800.0)))
+  felt = Felt(each(FeltSize.all), case.courses())
   expect_tidy(felt, scattered(felt, case, 1))
   for layout in case.tray().assemblies { expect_tidy(felt, felt.arrange(layout)) }
 }
@@ -57,7 +52,7 @@ test "every deal starts loose, with some shard upside down" {
 }
 
 test "a shard that's dropped near its mate joins it, and one that's dropped farther off doesn't" {
-  felt = felt_for(:well)
+  felt = Felt(:wide, Case.well.courses())
   bench = scattered(felt, :well, each(1, 2, 3))
   grip = Grip(felt, bench, 0)
   landing = grip.landings.first_where(one => one.fixed.side == :inner) else panic("it has a mate")
@@ -66,7 +61,7 @@ test "a shard that's dropped near its mate joins it, and one that's dropped fart
 }
 
 test "joining an edge that's taken undoes its join first" {
-  felt = felt_for(:cellar)
+  felt = Felt(:wide, Case.cellar.courses())
   bench = felt.arrange(Case.cellar.tray().assemblies[0])
   expect bench.layout.pieces() == [[0, 1, 2, 3], [4, 5, 6, 7, 8, 9]]
   after = felt.rejoin(bench, Edge { shard: 8, side: :plain }, Edge { shard: 3, side: :plain })
@@ -75,7 +70,7 @@ test "joining an edge that's taken undoes its join first" {
 
 test "any edges that fit can be joined, from any reconstruction" {
   case = each(six_trays)
-  felt = felt_for(case)
+  felt = Felt(:wide, case.courses())
   for layout in case.tray().assemblies {
     for moving in layout.edges() {
       for fixed in moves.fitting(layout, moving) {
@@ -96,7 +91,7 @@ type Move =
 test "the bench stays tidy through any moves" (case: Case, steps: List<Move>) { play(case, steps) }
 
 fn play(case: Case, steps: [Move]) {
-  felt = felt_for(case)
+  felt = Felt(:wide, case.courses())
   var bench = scattered(felt, case, 7)
   count = bench.spots.size
   for move in steps {

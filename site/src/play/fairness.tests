@@ -2,25 +2,19 @@
 import test_tabs { BrowserTab }
 import ../art/geometry { Point, point }
 import ../art/outlines { radius_at }
-import ../art/shapes { shapes_of }
 import ../helpers { is_turned, open_old_save, open_seed, spot, truth_of }
 import ../rules/catalog { Case, six_trays }
 import ../rules/codes { Code, CrateSize }
 import ../rules/inquiry { Inquiry }
 import ../rules/lab { Method, Test }
-import ./bench { Bench, Felt, dealt_layout }
+import ./bench { Bench, Felt, FeltSize, dealt_layout }
 import ./game { Game }
 import ./guidance { guidance }
 
-const wide = point(960.0, 520.0)
-const tall = point(600.0, 800.0)
-
 data Deal { game: Game, bench: Bench, truth: Size }
 
-fn felt_for(case: Case, size: Point) -> Felt { Felt { size, shapes: shapes_of(case.courses()) } }
-
-fn deals(case: Case, size: Point = wide) -> List<Deal> {
-  felt = felt_for(case, size)
+fn deals(case: Case, size: FeltSize = :wide) -> List<Deal> {
+  felt = Felt(size, case.courses())
   List.filled_by(1000, seed => {
     game = Game(case, seed)
     Deal { bench: felt.scatter(case.courses(), game.order, game.seed), truth: truth_of(game), game }
@@ -106,7 +100,7 @@ fn is_lopsided(counts: [Int]) -> Bool {
 
 test "every assembly is equally likely, whatever can be seen of a new deal" {
   set_time_limit(120s)
-  expect giveaways(deals(each(six_trays), each(wide, tall))) == []
+  expect giveaways(deals(each(six_trays), each(FeltSize.all))) == []
 }
 
 // The tests above read the bench, and this one shows that the page draws that same bench.
@@ -119,24 +113,24 @@ test "a deal is drawn as it was scattered, after Scatter, a reload and on a phon
   }
 
   tab.set_reduced_motion(true)
-  expect_scattered(tab, game, wide)
+  expect_scattered(tab, game, :wide)
   tab.click("Ask a colleague for one")
   tab.click("Scatter")
-  expect_scattered(tab, game, wide)
+  expect_scattered(tab, game, :wide)
   tab.reload()
-  expect_scattered(tab, game, wide)
+  expect_scattered(tab, game, :wide)
   tab.resize(360, 740)
-  expect_scattered(tab, game, tall)
+  expect_scattered(tab, game, :tall)
   tab.click("Ask a colleague for one")
   tab.click("Scatter")
-  expect_scattered(tab, game, tall)
+  expect_scattered(tab, game, :tall)
 }
 
-fn expect_scattered(tab: BrowserTab, game: Game, size: Point) {
-  bench = felt_for(game.case, size).scatter(game.case.courses(), game.order, game.seed)
+fn expect_scattered(tab: BrowserTab, game: Game, size: FeltSize) {
+  bench = Felt(size, game.case.courses()).scatter(game.case.courses(), game.order, game.seed)
   for shard in game.order {
-    (x, y) = spot(tab, shard)
-    expect point(x, y).times(size.x / wide.x).minus(bench.spots[shard]).length() < 1.0
+    (x, y) = spot(tab, shard, size)
+    expect point(x, y).minus(bench.spots[shard]).length() < 1.0
     expect is_turned(tab, shard) == bench.layout.places[shard].is_turned
   }
 }

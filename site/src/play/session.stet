@@ -1,7 +1,5 @@
 // The game that's open, and keeping it in step with the save, which other tabs change too.
 // navigation.stet chooses the game, and mending.stet makes the moves in it.
-import ../art/geometry { point }
-import ../art/shapes { shapes_of }
 import ../rules/catalog { Case }
 import ../rules/codes { first_crate_seed }
 import ../rules/lab { Test }
@@ -30,12 +28,7 @@ var last_seen = @saves.value.game(@game.case)
 pub var replacements = 0
 
 live courses: List<Course> = @game.inquiry.tray.courses()
-
-pub live felt = Felt {
-  size: if device.is_narrow { point(600.0, 800.0) } else { point(960.0, 520.0) },
-  shapes: shapes_of(@courses),
-}
-
+pub live felt = Felt(if device.is_narrow { :tall } else { :wide }, @courses)
 pub var bench = bench_for(@first_game.1)
 
 // Finds places on the felt for the layout, or else scatters the shards as they were dealt.

@@ -1,8 +1,10 @@
-// Where the scissors and the results' tags go on the felt, so that none hides another.
+// Where the results' tags go on the felt, so that they hide nothing.
 import ../art/geometry { Bounds, Point, point }
-import ../art/shapes
-import ../rules/shards { Edge, Shard }
-import ./bench { Bench, Felt, points_round, search_step }
+import ../rules/shards { Shard }
+import ./bench { Bench, Felt }
+import ./marks {
+  dot_distance, dot_radius, letter_radius, outline_room, scissors_radius, scissors_spot,
+}
 
 // One shard's readings, with a string from its letter. The box is measured from that letter.
 pub data Tag { shard: Shard, readings: List<Text>, box: Bounds }
@@ -12,35 +14,31 @@ pub data Tag { shard: Shard, readings: List<Text>, box: Bounds }
 pub const letter_width = 20.0
 pub const line_height = 17.0
 const character_width = 6.5
+const padding = Point { x: 14.0, y: 2.0 }
 
-// A phone's felt is drawn small, so what's on its shards is drawn larger, as in tray.css.
-pub fn zoom(felt: Felt) -> F64 {
-  if felt.size.x < felt.size.y { 1.3 } else { 1.0 }
-}
+// Tags keep this far from each other, and try to keep this far from other shards.
+const gap_from_tags = 3.0
+const gap_from_shards = 6.0
 
-// A point just outside the pot's outline, where the edge meets it.
-pub fn scissors_spot(felt: Felt, bench: Bench, edge: Edge) -> Point {
-  line = shapes.edge_line(bench.layout, felt.shapes, edge)
-  corner = bench.spots[edge.shard].plus(line[line.size - 1])
-  outward = if bench.layout.places[edge.shard].is_left(edge.shard) { -24.0 } else { 24.0 }
-  point((corner.x + outward).clamp(18.0, felt.size.x - 18.0), corner.y)
-}
+// A loose shard is drawn at a tilt, which swings its dot to one side.
+const tilt_room = 9.0
+
+// A string is judged at points this far apart. They begin past the corners of the square that's
+// kept clear around its own letter, or it would be charged for crossing that.
+const string_step = 8.0
+const string_start = 21.0
 
 // A tag for each shard that has readings. Those that come first get the best places.
 pub fn tags_for(felt: Felt, bench: Bench, readings: Map<Shard, List<Text>>) -> List<Tag> {
-  var taken = marks(felt, bench), tags = List<Tag>()
+  var taken = marked_areas(felt, bench), tags = List<Tag>()
   for shard, lines in readings {
     longest = lines.map(line => line.size).max() else 0
-    size = point(
-      letter_width + character_width * F64(longest) + 14.0,
-      line_height * F64(lines.size) + 2.0,
-    )
-
-    tag = Tag { shard, readings: lines, box: best_box(felt, bench, shard, size, taken) }
+    writing = point(letter_width + character_width * F64(longest), line_height * F64(lines.size))
+    box = best_box(felt, bench, shard, writing.plus(padding), taken)
     spot = bench.spots[shard]
-    taken.push(tag.box.moved(spot).grown(3.0))
-    taken += along_string(felt, tag.box).map(at => square(at.plus(spot), 4.0))
-    tags.push(tag)
+    taken.push(box.moved(spot).grown(gap_from_tags))
+    taken += along_string(felt, box).map(at => square(at.plus(spot), string_step / 2.0))
+    tags.push(Tag { shard, readings: lines, box })
   }
 
   tags
@@ -48,63 +46,98 @@ pub fn tags_for(felt: Felt, bench: Bench, readings: Map<Shard, List<Text>>) -> L
 
 fn square(center: Point, reach: F64) -> Bounds { Bounds.around([center]).grown(reach) }
 
-// Every letter, dot and pair of scissors. There's room for a dot to tilt, and for the scissors of
-// every piece, so the tags stay where they are whichever shard is selected.
-fn marks(felt: Felt, bench: Bench) -> List<Bounds> {
-  (layout, scale) = (bench.layout, zoom(felt))
+// Every letter, dot and pair of scissors. There's room for the scissors of every piece, so the tags
+// stay where they are whichever shard is selected.
+fn marked_areas(felt: Felt, bench: Bench) -> List<Bounds> {
+  layout = bench.layout
   faces = layout.shards().flat_map(shard => {
-    dot = point(0.0, -20.0 * scale).turned(layout.places[shard].is_turned)
-    [square(bench.spots[shard], 14.0 * scale), square(bench.spots[shard].plus(dot), 13.0 * scale)]
+    spot = bench.spots[shard]
+    dot = point(0.0, -dot_distance * felt.zoom).turned(layout.places[shard].is_turned)
+    [
+      square(spot, (letter_radius + outline_room) * felt.zoom),
+      square(spot.plus(dot), (dot_radius + tilt_room) * felt.zoom),
+    ]
   })
 
   breaks = layout.pieces().flat_map(piece => layout.breaks_across(piece[0]))
-  faces + breaks.map(edge => square(scissors_spot(felt, bench, edge), 18.0 * scale))
+  reach = (scissors_radius + outline_room) * felt.zoom
+  faces + breaks.map(edge => square(scissors_spot(felt, bench, edge), reach))
 }
 
-// The box that best trades a short, clear string against lying on its shard, or touching another.
-// Covering anything that's taken costs more than any string could.
-fn best_box(felt: Felt, bench: Bench, shard: Shard, size: Point, taken: [Bounds]) -> Bounds {
-  spot = bench.spots[shard]
-  half = size.times(zoom(felt) / 2.0)
-  centered = Bounds { low: spot.minus(half), high: spot.plus(half) }
-  own = felt.bounds(bench, [shard])
-  strangers = bench.layout.shards().filter(other => other != shard)
-  others = strangers.map(other => felt.bounds(bench, [other]))
+// A place for a tag costs the length of its string, so each of these is how much longer a string
+// would be worth having to avoid that fault.
 
-  var best = centered, least_cost = F64.infinity()
-  for ring in 1..60 {
-    if F64(ring) * search_step - half.length() > least_cost { break }
-    for wanted in points_round(ring) {
-      box = centered.moved(felt.kept_inside(centered, wanted))
-      var cost = box.nearest_to(spot).minus(spot).length()
-      cost += 0.05 * box.overlap(own) + 0.2 * others.sum(other => box.grown(6.0).overlap(other))
-      if cost >= least_cost { continue }
-      if taken.any(other => box.overlap(other) > 0.0) { cost += 1_000_000.0 }
-      for step in along_string(felt, box.moved(spot.turned(true))) {
-        bit = square(step.plus(spot), 1.0)
-        if taken.any(other => bit.overlap(other) > 0.0) { cost += 60.0 }
-        if bit.overlap(own) == 0.0 and others.any(other => bit.overlap(other) > 0.0) {
-          cost += 20.0
-        }
-      }
+// For each square unit. A tag on another shard seems to belong to that one, so that's worse.
+const cost_of_covering_own_shard = 0.05
+const cost_of_covering_other_shard = 0.2
 
-      if cost < least_cost { (best, least_cost) = (box, cost) }
+// For each point of the string. Crossing a letter, a dot, scissors, a tag or another string spoils
+// it, where crossing a shard only looks untidy.
+const cost_of_crossing_taken = 60.0
+const cost_of_crossing_other_shard = 20.0
+
+// This is more than all the rest could add up to, so it's only paid if no place is clear.
+const cost_of_covering_taken = 1_000_000.0
+
+// What one shard's tag has to find a place among. `spot` is that shard's letter.
+data Surroundings { spot: Point, own: Bounds, others: List<Bounds>, taken: [Bounds] }
+
+// The string is the slowest part to judge, so that's left out if the box has already lost.
+fn Surroundings.cost_of(self, felt: Felt, box: Bounds, to_beat: F64) -> F64 {
+  on_others = @others.sum(other => box.grown(gap_from_shards).overlap(other))
+  var cost = box.nearest_to(@spot).minus(@spot).length()
+  cost += cost_of_covering_own_shard * box.overlap(@own) + cost_of_covering_other_shard * on_others
+  if cost >= to_beat { return cost }
+  if overlaps_any(box, @taken) { cost += cost_of_covering_taken }
+  for step in along_string(felt, box.moved(@spot.negated())) {
+    bit = square(step.plus(@spot), 1.0)
+    if overlaps_any(bit, @taken) { cost += cost_of_crossing_taken }
+    if bit.overlap(@own) == 0.0 and overlaps_any(bit, @others) {
+      cost += cost_of_crossing_other_shard
     }
   }
 
-  best.moved(spot.turned(true))
+  cost
+}
+
+fn overlaps_any(box: Bounds, others: [Bounds]) -> Bool {
+  others.any(other => box.overlap(other) > 0.0)
+}
+
+// These reach about as far as a felt's diagonal.
+const tag_rings = 60
+
+fn best_box(felt: Felt, bench: Bench, shard: Shard, size: Point, taken: [Bounds]) -> Bounds {
+  spot = bench.spots[shard]
+  half = size.times(felt.zoom / 2.0)
+  centered = Bounds { low: spot.minus(half), high: spot.plus(half) }
+  strangers = bench.layout.shards().filter(other => other != shard)
+  others = strangers.map(other => felt.bounds(bench, [other]))
+  around = Surroundings { spot, own: felt.bounds(bench, [shard]), others, taken }
+
+  best = felt.cheapest_shift(
+    centered,
+    rings: tag_rings,
+    // Ring 0 would cover the letter.
+    first_ring: 1,
+    // The string only has to reach the box's edge.
+    head_start: half.length(),
+    (shift, to_beat) => around.cost_of(felt, centered.moved(shift), to_beat),
+  )
+
+  centered.moved(best).moved(spot.negated())
 }
 
 // The ends of the string, at the rim of the shard's letter and at the tag.
 pub fn string_to(felt: Felt, box: Bounds) -> (Point, Point) {
   end = box.nearest_to(Point {})
-  (end.times(12.0 * zoom(felt) / max(end.length(), 1.0)), end)
+  (end.times(letter_radius * felt.zoom / max(end.length(), 1.0)), end)
 }
 
-// Points along the string, from where it has cleared its own letter.
+// Points along the string, from where it has cleared its own letter. No felt has room for 200.
 fn along_string(felt: Felt, box: Bounds) -> List<Point> {
   (_, end) = string_to(felt, box)
-  first = 21.0 * zoom(felt)
-  count = ((end.length() - first) / 8.0).ceil().to_int_clamped(0, 200)
-  List.filled_by(count, at => end.times((first + 8.0 * F64(at)) / end.length()))
+  first = string_start * felt.zoom
+  count = ((end.length() - first) / string_step).ceil().to_int_clamped(0, 200)
+  List.filled_by(count, at => end.times((first + string_step * F64(at)) / end.length()))
 }

@@ -1,7 +1,7 @@
-import ../art/shapes { shapes_of }
 import ../rules/catalog { Case }
 import ../rules/moves
 import ../rules/samples { Pick }
+import ./bench { FeltSize }
 
 // No budget buys more than seven results, or as many wide ones as this gives.
 fn widest_readings(picks: [Pick], shard_count: Int) -> Map<Shard, List<Text>> {
@@ -16,7 +16,7 @@ fn widest_readings(picks: [Pick], shard_count: Int) -> Map<Shard, List<Text>> {
 
 // The sizes here are those that the page draws, and not the ones that the search leaves room for.
 fn expect_clear(felt: Felt, bench: Bench, readings: Map<Shard, List<Text>>) {
-  (layout, scale) = (bench.layout, zoom(felt))
+  (layout, scale) = (bench.layout, felt.zoom)
   tags = tags_for(felt, bench, readings)
   expect tags.map(tag => tag.shard) == readings.keys()
   boxes = tags.map(tag => tag.box.moved(bench.spots[tag.shard]))
@@ -43,11 +43,10 @@ test "a tag stays on the felt, and covers no letter, dot, scissors or other tag"
   assembly: Pick,
   lifts: List<Pick>,
   tested: List<Pick>,
-  is_tall: Bool,
+  size: FeltSize,
 ) {
   tray = case.tray()
-  size = if is_tall { point(600.0, 800.0) } else { point(960.0, 520.0) }
-  felt = Felt { size, shapes: shapes_of(tray.courses()) }
+  felt = Felt(size, tray.courses())
   var layout = tray.assemblies[assembly % tray.assemblies.size]
   for pick in lifts { layout = moves.lifted(layout, pick % tray.shard_count()) }
   bench = felt.restore(layout, layout.shards(), assembly)

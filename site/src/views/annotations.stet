@@ -55,7 +55,7 @@ fn readings() -> Map<Shard, List<Text>> {
 }
 
 pub view ResultTag(tag: Tag) {
-  zoom = tags.zoom(session.felt)
+  zoom = session.felt.zoom
   (from, to) = tags.string_to(session.felt, tag.box)
   (width, height) = (tag.box.width() / zoom, tag.box.height() / zoom)
 

@@ -42,6 +42,7 @@ text { fill: #2b1a10; font: 700 15px var(--font-sans); text-anchor: middle; }
 @media (max-width: 640px) {
   /* On a short screen, the tray shrinks to leave room for the tests below it. */
   .frame { justify-self: center; width: clamp(15rem, (100svh - 11.5rem) * 0.75, 100%); }
+  /* This is the tall felt's zoom, in play/bench.stet. */
   .face > circle, .face > text, .chalk, .scissors > circle { scale: 1.3; }
 }
 

@@ -1,9 +1,9 @@
 // The felt, with the shards on it to drag, turn and part.
 import icons { Icon }
 import ../play/dragging
+import ../play/marks { dot_distance, dot_radius, letter_radius, scissors_radius, scissors_spot }
 import ../play/mending
 import ../play/session
-import ../play/tags { scissors_spot }
 import ../rules/shards { Edge, Shard }
 import ./annotations { EdgeMarks, ResultTag }
 import ./shard { Pottery }
@@ -88,9 +88,9 @@ view Face(shard: Shard) {
     <g class="turning" style.transform="rotate({angle_of(shard)}deg)">
       <Pottery shard={shard} shape={session.felt.shapes[shard]}/>
       <EdgeMarks shard={shard}/>
-      <circle class="chalk" cy="-20" r="4"/>
+      <circle class="chalk" cy={-dot_distance} r={dot_radius}/>
     </g>
-    <circle class="label" r="12"/>
+    <circle class="label" r={letter_radius}/>
     <text y="5.5">{session.game.letter(shard)}</text>
   </g>
 }
@@ -151,7 +151,7 @@ view Scissors(edge: Edge) {
     on.keydown.space.prevent={}
     on.keyup.space={mending.part(edge)}
   >
-    <circle r="16"/>
+    <circle r={scissors_radius}/>
     <g transform="translate(-9 -9)"><Icon name={icons.scissors}/></g>
   </g>
 }

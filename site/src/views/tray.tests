@@ -1,5 +1,6 @@
 import test_tabs { BrowserTab, css, open_blank_tab, wait }
-import ../helpers { carry, guidance, is_turned, letter, open_seed, select, shard, spot }
+import ../helpers { carry, guidance, is_turned, letter, middle_of, open_seed, select, shard, spot }
+import ../play/bench { FeltSize }
 
 with test_tabs
 
@@ -193,13 +194,6 @@ test "a carried shard follows the pointer, and a pressed one stays, however the 
   expect (spot(tab, 1).0 - x).abs() < 2.0 and (spot(tab, 1).1 - y).abs() < 2.0
 }
 
-// The middle of the one element that matches, in the units of a phone's felt.
-fn middle_of(tab: BrowserTab, target: Str) -> (F64, F64) {
-  (tray, box) = (tab.bounding_box(css("#tray")), tab.bounding_box(target))
-  scale = 600.0 / tray.width
-  ((box.x + box.width / 2.0 - tray.x) * scale, (box.y + box.height / 2.0 - tray.y) * scale)
-}
-
 fn tap_at(tab: BrowserTab, x: F64, y: F64) {
   wait(1s)
   tab.finger_down(css("#tray"), x, y)
@@ -214,9 +208,9 @@ fn open_jar_on_a_phone() -> BrowserTab {
   tab.resize(390, 844)
   tab.visit("/")
   tab.tap("Ask a colleague for one")
-  (x, y) = middle_of(tab, css("#shard-2 .label"))
+  (x, y) = spot(tab, 2, :tall)
   tab.finger_down(css("#tray"), x, y)
-  tab.finger_move(css("#tray"), 598.0, y)
+  tab.finger_move(css("#tray"), FeltSize.tall.width - 2.0, y)
   tab.finger_up()
   tab
 }
@@ -228,7 +222,7 @@ fn is_whole(tab: BrowserTab) -> Bool {
 test "a tap on a shard's edge only selects it, and a second tap there is on the scissors" {
   set_time_limit(120s)
   tab = open_jar_on_a_phone()
-  (x, y) = middle_of(tab, css(".scissors[aria-label^='Part {letter(tab, 3)}'] > circle"))
+  (x, y) = middle_of(tab, css(".scissors[aria-label^='Part {letter(tab, 3)}'] > circle"), :tall)
   tap_at(tab, 60.0, 60.0)
   expect tab.count(css(".scissors")) == 0
   tap_at(tab, x - 8.0, y - 7.0)
@@ -243,7 +237,7 @@ test "no tap in or around the place of scissors that aren't showing changes a jo
   set_time_limit(120s)
   tab = open_jar_on_a_phone()
   lower = each(1, 3, 5)
-  (x, y) = middle_of(tab, css(".scissors[aria-label^='Part {letter(tab, lower)}'] > circle"))
+  (x, y) = middle_of(tab, css(".scissors[aria-label^='Part {letter(tab, lower)}'] > circle"), :tall)
 
   // A press on them that came to nothing mustn't count for a later one.
   tab.finger_down(css("#tray"), x, y)
