@@ -35,17 +35,17 @@ pub fn guidance(
     return "Drag a shard against one that it fits. {turning}"
   }
 
-  match outlook(game.inquiry.tray, layout) {
+  match advice(game.inquiry.tray, layout) {
     :nearly_there => "Nearly there, but a pot has to stand on a dark base or a plain, flat collar. Turn one over, or join two."
     :keep_joining => "{pieces.with_noun("piece", "pieces")} on the tray. Keep joining until every shard is in a whole pot."
     :dead_end => "These pieces can't all become whole pots. Part a break, and try another join."
   }
 }
 
-type Outlook = nearly_there | keep_joining | dead_end
+type Advice = nearly_there | keep_joining | dead_end
 
 // A wrong join isn't given away while a jagged edge is open and there's still something to join.
-fn outlook(tray: Tray, layout: Layout) -> Outlook {
+fn advice(tray: Tray, layout: Layout) -> Advice {
   require layout.courses == tray.assemblies[0].courses
 
   // It's never nearly there if a break has to be parted, and never a dead end unless one has.

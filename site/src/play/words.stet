@@ -70,12 +70,4 @@ pub fn refutation(game: Game, named: [Finding], edge: Edge, neighbor: Neighbor) 
   "{ruling} It would have read {listed(needed.sorted(), "or")}."
 }
 
-pub fn neighbor_name(game: Game, neighbor: Neighbor) -> Text {
-  match neighbor {
-    :edge(other) => game.letter(other.shard)
-    :rim => "Rim"
-    :foot => "Foot"
-  }
-}
-
 pub fn hours(count: Int) -> Text { count.with_noun("hour", "hours") }

@@ -50,7 +50,6 @@ pub view Laboratory() {
 
 view Offer(method: Method) {
   live test = mending.selected.map(shard => Test { shard, method })
-  live refusal = session.game.inquiry.refusal(@test else Test { shard: 0, method })
 
   <li data-method={method}>
     <span class="symbol"><MethodIcon method={method}/></span>
@@ -63,7 +62,7 @@ view Offer(method: Method) {
       <button
         class="small"
         aria-label="Test the {words.test_name(session.game, test)}, for {words.hours(method.hours)}"
-        disabled={@refusal is not none}
+        disabled={session.game.inquiry.refusal(test) is not none}
         on.click={session.run(test)}
       >
         "Test {session.game.letter(test.shard)} · {method.hours} h"

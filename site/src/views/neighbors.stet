@@ -37,7 +37,6 @@ pub view Neighbors(shard: Shard) {
 }
 
 view Candidate(edge: Edge, neighbor: Neighbor) {
-  live name = words.neighbor_name(session.game, neighbor)
   live status = session.game.status(edge, neighbor)
 
   <div
@@ -46,13 +45,14 @@ view Candidate(edge: Edge, neighbor: Neighbor) {
     class.strengthened={@status is :strengthened(_)}
   >
     if neighbor is :edge(other) {
+      name = session.game.letter(other.shard)
       is_joined = session.bench.layout.are_joined(edge, other)
       <button
         class="small"
         class.joined={is_joined}
         on.click={if is_joined { mending.part(edge) } else { mending.join(edge, other) }}
       >
-        if is_joined { "Part from {@name}" } else { "Join {@name}" }
+        if is_joined { "Part from {name}" } else { "Join {name}" }
       </button>
     } else {
       <span class="ending">{ending(neighbor, session.bench.layout.facing(edge))}</span>
