@@ -57,7 +57,5 @@ pub fn undo() {
   var bench = session.bench
   if not @history.undo(edit bench) { return }
   @just_joined = none
-
-  // The move may have been made on a felt of the other shape.
-  session.make_move(if session.felt.holds(bench) { bench } else { session.bench_for(bench.layout) })
+  session.take_back_to(bench)
 }

@@ -83,6 +83,13 @@ pub fn make_move(take next: Bench) {
   save_step()
 }
 
+// An earlier bench has been noted already, so the game needn't change, or be drawn again.
+pub fn take_back_to(take earlier: Bench) {
+  // It may have been on a felt of the other shape.
+  @bench = if @felt.holds(earlier) { earlier } else { bench_for(earlier.layout) }
+  save_step()
+}
+
 // The page offers only tests and reports that will be accepted, so a refusal needs no message.
 pub fn run(test: Test) {
   _ = @game.inquiry.run(test) catch _ { return }
