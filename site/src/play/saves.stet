@@ -29,6 +29,8 @@ pub fn Saves.game(self, case: Case) -> SavedGame? { @games.get(case) }
 pub fn Saves.best(self, case: Case) -> Stars { @stars.get(case) else 0 }
 
 pub fn Saves.visit(edit self, location: Location) {
+  claim identical(self, Saves { ..old self, location, visited: @visited })
+
   if location == @location { return }
   @location = location
   @visited.retain(case => case != location.last_case())
@@ -155,6 +157,8 @@ pub fn Saves.refuge(self, case: Case) -> Case? {
 
 // Where the page opens.
 pub fn Saves.resumed_location(self) -> Location {
+  claim if result is :at(shown) { not @is_thrown_out(shown) }
+
   case = @refuge(@location.last_case()) else return :welcome(@location.last_case())
   if @location is :welcome(_) { :welcome(case) } else { :at(case) }
 }
