@@ -20,6 +20,33 @@ test "leaving a large tray with its last shard selected, or held, is harmless" {
   expect tab.count(css(".handle")) == 8 and tab.is_disabled("Turn over") and tab.is_disabled("Undo")
 }
 
+// README.md walks a new player through this, so the two have to change together.
+test "the README's crate goes from its link to three stars" {
+  tab = open_crate("S-9")
+  expect tab.count(css(".handle")) == 8 and tab.texts(css(".hours")) == ["3 of 3 hours left"]
+  for pair in ["EA", "GE", "CG", "DG", "FD", "HF", "BH"] {
+    tab.click("Shard {pair[..1]}")
+    tab.click("Join {pair[1..]}")
+  }
+
+  expect helpers.guidance(tab).starts_with("Reconstruction 1 makes one pot.")
+  for _ in 0..2 { tab.click("Ask a colleague for one") }
+  expect tab.texts(css(".tally")) == ["3 of 3 found"]
+
+  tab.click("Shard D")
+  expect tab.texts(css("[data-method=marks] :is(.forecast, button)"))
+    == ["dot up if no. 1", "dot down if no. 2 or 3", "Test D · 1 h"]
+  tab.click(css("[data-method=marks] button"))
+  expect tab.texts(css(".results li")) == ["Finger marks of D: dot up"]
+  expect tab.texts(css(".struck .numeral")) == ["2", "3"]
+
+  tab.click("Lay out reconstruction 1")
+  submit(tab)
+  expect tab.texts(css(".verdict :is(h2, .summary)"))
+    == ["Established", "These shards were one pot."]
+  expect stars(tab) == 3
+}
+
 // The kitchen's fifth assembly is the stemmed jar with the zigzag band, and the bowl with the
 // ferns.
 test "a larger tray can be played from start to finish" {
